@@ -1,0 +1,15 @@
+# Notes
+
+## Open questions about the spec
+- **Which way does a tie go?** The spec asks only for a fixed rule. Here the quotient goes toward zero, so 7 / 2 is 3 with remainder 1, and -7 / 2 is -3 with remainder -1. That way negating an operand just negates the quotient. Floats and decimal text break ties the same way.
+- **Nearest to what?** Dropping trits gives the nearest multiple of the last place that's kept, and that's what floats do here. Just above a point where numbers get one trit longer, a float of the shorter length can be nearer still: 5 is `+--`, so one trit of it is 9, though 3 is nearer. A ternary machine would just drop the trits, so this package does too.
+- **Which carries are traced?** Those of integer addition and subtraction. Products and quotients are worked out 32 trits at a time in binary registers, so they have no carries from trit to trit to show.
+
+## Rules that must always hold
+1. No digit is ever both positive and negative.
+2. Negating a value only swaps its masks.
+3. Sums, differences and products of integers are exact, however far a carry runs.
+4. Division leaves the remainder of smallest magnitude, and a tie always goes toward zero.
+5. An integer comes back unchanged from its decimal text, and from its ternary text.
+6. A float result is the exact answer with its extra digits dropped, so it's never off by more than half of its last place.
+7. A trace shows the carries that the addition really made.
