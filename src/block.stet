@@ -1,0 +1,94 @@
+// A block of 64 trits in two bit masks, and the adder that resolves all of a block's carries at
+// once.
+
+pub const block_size = 64
+
+// A digit of balanced ternary.
+pub type Trit = Int where -1 <= it <= 1
+
+type Column = Int where 0 <= it < block_size
+type Bit = u64 where it <= 1
+
+// Bit i of `plus` is set if the trit that's worth 3^i is 1, and bit i of `minus` if it's -1.
+pub type Block { pub readonly plus: u64, pub readonly minus: u64 }
+  // No trit is ever both positive and negative.
+  claim (@plus & @minus) == 0
+
+pub Block is Equal
+
+pub fn Block.zero() -> Block { Block { plus: 0, minus: 0 } }
+
+// Returns none if the masks overlap.
+pub fn Block.from_masks(plus: u64, minus: u64) -> Block? {
+  claim (result is none) == ((plus & minus) != 0)
+  claim if result is some(block) { block.plus == plus and block.minus == minus }
+
+  if (plus & minus) == 0 { Block { plus, minus } } else { none }
+}
+
+// `nonzero` marks the trits that aren't 0, and `negative` says which of those are -1.
+internal fn Block.from_signs(nonzero: u64, negative: u64) -> Block {
+  Block { plus: nonzero & ~negative, minus: nonzero & negative }
+}
+
+pub fn Block.trit(self, column: Column) -> Trit {
+  Int((@plus >> column) & 1) - Int((@minus >> column) & 1)
+}
+
+pub fn Block.is_zero(self) -> Bool { (@plus | @minus) == 0 }
+
+pub fn Block.negate(self) -> Block {
+  claim result.plus == @minus and result.minus == @plus
+
+  Block { plus: @minus, minus: @plus }
+}
+
+// The carry from one block to the next is worth `up - down`. The two bits are kept apart because
+// `down` doesn't depend on earlier blocks, so the processor can work on several blocks at a time.
+internal data Carry { up: Bit = 0, down: Bit = 0 }
+
+internal fn Carry.trit(self) -> Trit { Int(@up) - Int(@down) }
+
+// Trit i of `carries` is the carry into column i.
+internal data BlockSum { sum: Block, carries: Block, carry_out: Carry }
+
+// Adds two blocks and a carry, with no loop over their trits.
+//
+// A ternary carry has three values, so a binary adder can't pass it along as it is. But a column
+// whose two trits add up to less than zero can only send on -1 or 0, and any other only 0 or 1. So
+// each column of the first kind sends -1 in advance. All that's left to decide is whether a column
+// sends 1 on top of that, which is an ordinary binary carry, and one machine addition finds all 64.
+internal inline fn add_blocks(a: Block, b: Block, carry: Carry) -> BlockSum {
+  sends_down = (a.minus | b.minus) & ~(a.plus | b.plus)
+  downs = (sends_down <<% 1) | carry.down
+
+  // Each column now holds 0, 1 or 2, which `partial` shows as 0, 1 or -1, less the 1 that `downs`
+  // may take from it. If that leaves 2 it sends 1 up, and if it leaves 1 it passes on what it gets.
+  partial = add_without_carries(a, b)
+  generates = partial.minus & ~downs
+  propagates = (partial.minus & downs) | (partial.plus & ~downs)
+  ups = ((generates | propagates) +% generates +% carry.up) ^ propagates
+
+  carries = Block.from_signs(ups ^ downs, downs)
+  BlockSum {
+    sum: add_without_carries(partial, carries),
+    carries,
+    carry_out: Carry { up: (generates | (propagates & ups)) >> 63, down: sends_down >> 63 },
+  }
+}
+
+// Adds each column modulo 3.
+inline fn add_without_carries(a: Block, b: Block) -> Block {
+  differ = (a.plus | b.minus) ^ (a.minus | b.plus)
+  Block { plus: (a.minus | b.minus) ^ differ, minus: (a.plus | b.plus) ^ differ }
+}
+
+// The adder follows the schoolbook rule in every column.
+internal proof fn column_adds_up(a: Block, b: Block, carry: Carry, column: Column) {
+  spec added = add_blocks(a, b, carry)
+  spec sent = if column == 63 { added.carry_out.trit() } else { added.carries.trit(column + 1) }
+
+  claim added.carries.trit(0) == carry.trit()
+  claim a.trit(column) + b.trit(column) + added.carries.trit(column)
+    == added.sum.trit(column) + 3 * sent by bits
+}
