@@ -3,6 +3,8 @@
 pub module
 
 import ./src/block
+import ./src/integer
 
 pub type Trit = block.Trit
 pub type Block = block.Block
+pub type Integer = integer.Integer

@@ -43,6 +43,17 @@ pub fn Block.negate(self) -> Block {
   Block { plus: @minus, minus: @plus }
 }
 
+// Returns how many trits there are without the leading zeros.
+pub fn Block.trit_count(self) -> Int { (@plus | @minus).bit_width() }
+
+// Returns -1, 0 or 1 as this block is less than the other, equal to it or greater. The highest trit
+// in which they differ decides, and it's the highest bit of either `greater` or `less`.
+pub fn Block.compare(self, other: Block) -> Trit {
+  greater = (@plus & ~other.plus) | (other.minus & ~@minus)
+  less = (other.plus & ~@plus) | (@minus & ~other.minus)
+  Int(greater > less) - Int(greater < less)
+}
+
 // The carry from one block to the next is worth `up - down`. The two bits are kept apart because
 // `down` doesn't depend on earlier blocks, so the processor can work on several blocks at a time.
 internal data Carry { up: Bit = 0, down: Bit = 0 }

@@ -1,0 +1,90 @@
+// Integers of any length, as lists of blocks.
+
+import ./block { Block, Carry, Trit, add_blocks, block_size }
+
+// The lowest block comes first. The highest is never zero, so `==` compares values.
+pub type Integer { pub readonly blocks: List<Block> }
+  claim @blocks.is_empty() or not @blocks[@blocks.size - 1].is_zero()
+
+pub Integer is Equal
+
+pub fn Integer.zero() -> Integer { Integer { blocks: [] } }
+
+// The lowest block comes first.
+pub fn Integer.from_blocks(take blocks: List<Block>) -> Integer {
+  while blocks.last() is some(top) and top.is_zero() { _ = blocks.pop() }
+  Integer { blocks }
+}
+
+// The lowest trit comes first.
+pub fn Integer.from_trits(trits: [Trit]) -> Integer {
+  Integer.from_blocks(trits.chunks(block_size).map(chunk => {
+    var nonzero: u64 = 0, negative: u64 = 0
+    for column, trit in chunk {
+      nonzero |= u64(trit != 0) << column
+      negative |= u64(trit < 0) << column
+    }
+
+    Block.from_signs(nonzero, negative)
+  }))
+}
+
+// Returns the trit that's worth 3^place.
+pub fn Integer.trit(self, place: Size) -> Trit {
+  @block_at(place / block_size).trit(place % block_size)
+}
+
+// A number has endless zeros on either side of its blocks.
+fn Integer.block_at(self, index: Int) -> Block { @blocks.get(index) else Block.zero() }
+
+// Returns how many trits there are without leading zeros, which is 0 for zero.
+pub fn Integer.trit_count(self) -> Size {
+  top = @blocks.last() else return 0
+  (@blocks.size - 1) * block_size + top.trit_count()
+}
+
+pub fn Integer.is_zero(self) -> Bool { @blocks.is_empty() }
+
+// Returns the leading trit, which is the number's sign.
+pub fn Integer.sign(self) -> Trit { @block_at(@blocks.size - 1).compare(Block.zero()) }
+
+// Returns -1, 0 or 1 as this number is less than the other, equal to it or greater.
+pub fn Integer.compare(self, other: Integer) -> Trit {
+  for i in reverse 0..max(@blocks.size, other.blocks.size) {
+    order = @block_at(i).compare(other.block_at(i))
+    if order != 0 { return order }
+  }
+
+  0
+}
+
+pub fn Integer.negate(self) -> Integer {
+  claim result.blocks.size == @blocks.size
+  claim every i in 0..@blocks.size {
+    result.blocks[i].plus == @blocks[i].minus and result.blocks[i].minus == @blocks[i].plus
+  }
+
+  Integer { blocks: @blocks.map(each => each.negate()) }
+}
+
+pub fn Integer.abs(self) -> Integer {
+  if @sign() < 0 { @negate() } else { self }
+}
+
+pub fn Integer.add(self, other: Integer) -> Integer { add_or_subtract(self, other, false) }
+
+pub fn Integer.subtract(self, other: Integer) -> Integer { add_or_subtract(self, other, true) }
+
+inline fn add_or_subtract(a: Integer, b: Integer, subtracts: Bool) -> Integer {
+  size = max(a.blocks.size, b.blocks.size)
+  var blocks = List.filled(size + 1, Block.zero()), carry = Carry {}
+  for i in 0..size {
+    addend = if subtracts { b.block_at(i).negate() } else { b.block_at(i) }
+    added = add_blocks(a.block_at(i), addend, carry)
+    blocks[i] = added.sum
+    carry = added.carry_out
+  }
+
+  blocks[size] = Block.from_signs(carry.up ^ carry.down, carry.down)
+  Integer.from_blocks(blocks)
+}

@@ -1,0 +1,32 @@
+import ./reference { Sample, patterned, to_big }
+
+test "sums and differences are exact" (x: Sample, y: Sample) {
+  (a, b) = (x.integer(), y.integer())
+  expect to_big(a.add(b)) == to_big(a).add(to_big(b))
+  expect to_big(a.subtract(b)) == to_big(a).sub(to_big(b))
+  expect a.add(b).subtract(b) == a
+}
+
+test "a carry runs through every block and into a new one" {
+  size = each(63, 64, 65, 128, 640)
+  next = patterned(size, :ones, 0).add(Integer.from_trits([1]))
+  expect next == Integer.from_trits(List.filled(size, Trit(-1)) + [1])
+}
+
+test "order and sign agree with the values" (x: Sample, y: Sample) {
+  (a, b) = (x.integer(), y.integer())
+  expect a.compare(b) == to_big(a).compare(to_big(b))
+  expect a.add(b).compare(a) == to_big(b).sign()
+  expect a.sign() == to_big(a).sign()
+  expect to_big(a.negate()) == to_big(a).neg()
+  expect to_big(a.abs()) == to_big(a).abs()
+  expect a.trit_count() == x.size
+}
+
+test "trits read back, and leading zeros don't count" (trits: List<Trit>) {
+  n = Integer.from_trits(trits)
+  for place, trit in trits { expect n.trit(place) == trit }
+  expect Integer.from_trits(trits + List.filled(70, Trit(0))) == n
+}
+
+expect to_big(Integer.from_trits([-1, 0, 1])).to_int() == 8

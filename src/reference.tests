@@ -1,0 +1,39 @@
+// What the tests compare the package with. It's binary arithmetic from Stet's own library, and it
+// reads and builds ternary numbers a trit at a time.
+
+import big
+import random
+import ./block { Trit }
+import ./integer { Integer }
+
+pub fn to_big(n: Integer) -> big.Integer {
+  var value = big.Integer.from_int(0)
+  for place in reverse 0..n.trit_count() { value = value.mul_int(3).add_int(n.trit(place)) }
+  value
+}
+
+// Long runs of one trit, or of two in turn, make long carries and numbers that are nearly ties.
+pub type Pattern = mixed | runs | ones | alternating | power_of_three
+
+// Describes a number of up to five blocks, so that a test can be given one.
+pub data Sample { size: Int where 0 <= it <= 320, pattern: Pattern, seed: u8 }
+
+pub fn Sample.integer(self) -> Integer { patterned(@size, @pattern, @seed) }
+
+// Returns a number of exactly `size` trits. It's negative if the seed is odd.
+pub fn patterned(size: Size, pattern: Pattern, seed: u8) -> Integer {
+  var rng = random.new(seed), trits = List<Trit>(), run: Trit = 0
+  sign: Trit = if seed % 2 == 0 { 1 } else { -1 }
+  for place in 0..size - 1 {
+    if pattern is :mixed or (pattern is :runs and rng.below(30) == 0) { run = rng.below(3) - 1 }
+    trits.push(match pattern {
+      :mixed | :runs => run
+      :ones => if seed % 4 < 2 { 1 } else { -1 }
+      :alternating => if place % 2 == 0 { 1 } else { -1 }
+      :power_of_three => 0
+    })
+  }
+
+  if size > 0 { trits.push(sign) }
+  Integer.from_trits(trits)
+}
