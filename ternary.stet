@@ -4,7 +4,10 @@ pub module
 
 import ./src/block
 import ./src/integer
+import ./src/notation
 
 pub type Trit = block.Trit
 pub type Block = block.Block
 pub type Integer = integer.Integer
+pub type Notation = notation.Notation
+pub type ParseError = notation.ParseError

@@ -1,6 +1,9 @@
 // Integers of any length, as lists of blocks.
 
+part integer_text
+
 import ./block { Block, Carry, Trit, add_blocks, block_size }
+import ./notation { Notation, ParseError, expect_end, notation_of, skip_trits }
 
 // The lowest block comes first. The highest is never zero, so `==` compares values.
 pub type Integer { pub readonly blocks: List<Block> }

@@ -30,3 +30,23 @@ test "trits read back, and leading zeros don't count" (trits: List<Trit>) {
 }
 
 expect to_big(Integer.from_trits([-1, 0, 1])).to_int() == 8
+
+test "ternary text has each trit's symbol, and reads back" (x: Sample, notation: Notation) {
+  n = x.integer()
+  text = n.ternary(notation)
+  expect text.size == max(1, x.size)
+  for place in 0..text.size {
+    expect text[text.size - 1 - place] == notation.symbol(n.trit(place))
+  }
+
+  expect Integer.parse_ternary(text) == n
+}
+
+expect Integer.parse_ternary("00+0-") == Integer.from_trits([-1, 0, 1])
+expect Integer.parse_ternary("10T").ternary() == "+0-"
+expect Integer.parse_ternary("-0+").ternary(:letters) == "T01"
+expect "{Integer.zero()}" == "0"
+expect Integer.parse_ternary("") fails :missing_digit(0)
+expect Integer.parse_ternary("+2") fails :unexpected_character(1)
+expect Integer.parse_ternary("+é") fails :unexpected_character(1)
+expect Integer.parse_ternary("-10") fails :unexpected_character(0)
