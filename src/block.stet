@@ -54,6 +54,22 @@ pub fn Block.compare(self, other: Block) -> Trit {
   Int(greater > less) - Int(greater < less)
 }
 
+internal fn Block.trailing_zeros(self) -> Int { (@plus | @minus).trailing_zeros() }
+
+// Clears the trits above `top`.
+internal fn Block.up_to(self, top: Column) -> Block {
+  kept = u64.max_value() >> (63 - top)
+  Block { plus: @plus & kept, minus: @minus & kept }
+}
+
+// Returns the 64 trits that start at `column` of `low` and run on into `high`.
+internal fn straddle(low: Block, high: Block, column: Column) -> Block {
+  Block {
+    plus: (low.plus >> column) | ((high.plus <<% 1) <<% (63 - column)),
+    minus: (low.minus >> column) | ((high.minus <<% 1) <<% (63 - column)),
+  }
+}
+
 // The carry from one block to the next is worth `up - down`. The two bits are kept apart because
 // `down` doesn't depend on earlier blocks, so the processor can work on several blocks at a time.
 internal data Carry { up: Bit = 0, down: Bit = 0 }

@@ -2,7 +2,7 @@
 
 part integer_text
 
-import ./block { Block, Carry, Trit, add_blocks, block_size }
+import ./block { Block, Carry, Trit, add_blocks, block_size, straddle }
 import ./notation { Notation, ParseError, expect_end, notation_of, skip_trits }
 
 // The lowest block comes first. The highest is never zero, so `==` compares values.
@@ -90,4 +90,35 @@ inline fn add_or_subtract(a: Integer, b: Integer, subtracts: Bool) -> Integer {
 
   blocks[size] = Block.from_signs(carry.up ^ carry.down, carry.down)
   Integer.from_blocks(blocks)
+}
+
+// Multiplies by 3^places.
+pub fn Integer.shift_left(self, places: Size) -> Integer {
+  if @is_zero() { self } else { @trits_between(-places, @trit_count()) }
+}
+
+// Drops the lowest trits, which divides by 3^places and rounds to nearest. There can't be a tie.
+pub fn Integer.shift_right(self, places: Size) -> Integer { @trits_between(places, @trit_count()) }
+
+// Keeps the lowest trits, as a register of that width would when it overflows.
+pub fn Integer.wrap(self, width: Size) -> Integer { @trits_between(0, min(width, @trit_count())) }
+
+// Returns the trits at the places `from..to`, moved so that the first is worth 1.
+fn Integer.trits_between(self, from: Int, to: Int) -> Integer {
+  if to <= from { return Integer.zero() }
+
+  (first, column) = (from.floor_div(block_size), from.floor_mod(block_size))
+  var blocks = List.filled_by((to - from).ceil_div(block_size), i => {
+    straddle(@block_at(first + i), @block_at(first + i + 1), column)
+  })
+
+  edit top = blocks[blocks.size - 1]
+  top = top.up_to((to - from - 1) % block_size)
+  Integer.from_blocks(blocks)
+}
+
+// Returns the place of the lowest trit that isn't 0, or none for zero.
+pub fn Integer.trailing_zeros(self) -> Size? {
+  index = try @blocks.find_where(each => not each.is_zero())
+  index * block_size + @blocks[index].trailing_zeros()
 }

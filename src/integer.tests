@@ -1,4 +1,4 @@
-import ./reference { Sample, patterned, to_big }
+import ./reference { Sample, nearest, patterned, power, to_big }
 
 test "sums and differences are exact" (x: Sample, y: Sample) {
   (a, b) = (x.integer(), y.integer())
@@ -50,3 +50,20 @@ expect Integer.parse_ternary("") fails :missing_digit(0)
 expect Integer.parse_ternary("+2") fails :unexpected_character(1)
 expect Integer.parse_ternary("+é") fails :unexpected_character(1)
 expect Integer.parse_ternary("-10") fails :unexpected_character(0)
+
+test "shifts scale by powers of three, and round to nearest" (x: Sample, places: u8) {
+  n = x.integer()
+  expect to_big(n.shift_left(places)) == to_big(n).mul(power(3, places))
+  expect to_big(n.shift_right(places)) == nearest(to_big(n), power(3, places))
+  expect n.shift_right(places).shift_left(places).add(n.wrap(places)) == n
+}
+
+test "trailing zeros end at the lowest trit that's set" (x: Sample) {
+  n = x.integer()
+  expect n.trailing_zeros()
+    == List.filled_by(x.size, place => n.trit(place)).find_where(trit => trit != 0)
+}
+
+expect Integer.parse_ternary("+00-+").wrap(4).ternary() == "-+"
+expect Integer.parse_ternary("+-").wrap(1 << 56).ternary() == "+-"
+expect Integer.zero().shift_left(1 << 56).is_zero()

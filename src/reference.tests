@@ -12,6 +12,13 @@ pub fn to_big(n: Integer) -> big.Integer {
   value
 }
 
+pub fn power(base: Int, exponent: Size) -> big.Integer { big.Integer.from_int(base).pow(exponent) }
+
+// Divides, and rounds to nearest with ties toward zero.
+pub fn nearest(dividend: big.Integer, divisor: big.Integer) -> big.Integer {
+  dividend.div_rounded(divisor, :half_down) else panic("the divisor isn't zero")
+}
+
 // Long runs of one trit, or of two in turn, make long carries and numbers that are nearly ties.
 pub type Pattern = mixed | runs | ones | alternating | power_of_three
 
