@@ -3,6 +3,8 @@
 part integer_text
 
 import ./block { Block, Carry, Trit, add_blocks, block_size, straddle }
+import ./limbs { Limb, join_block, split_block, split_column, ternary_base }
+import ./product
 import ./notation { Notation, ParseError, expect_end, notation_of, skip_trits }
 
 // The lowest block comes first. The highest is never zero, so `==` compares values.
@@ -31,6 +33,28 @@ pub fn Integer.from_trits(trits: [Trit]) -> Integer {
     Block.from_signs(nonzero, negative)
   }))
 }
+
+pub fn Integer.from_int(n: Int) -> Integer { Integer.from_small(n) }
+
+// The number has to fit in one block.
+fn Integer.from_small(n: i128) -> Integer {
+  (low, high) = split_column(n, ternary_base)
+  Integer.from_blocks([join_block(low, Int(high))])
+}
+
+// Returns none if the number doesn't fit in an Int.
+pub fn Integer.to_int(self) -> Int? { Int.of(try @to_small()) }
+
+// Returns none if the number has more than one block.
+fn Integer.to_small(self) -> i128? {
+  if @blocks.size > 1 { return none }
+  halves = split_block(@block_at(0))
+  i128(halves[1]) * ternary_base + halves[0]
+}
+
+fn Integer.from_limbs(parts: [Limb]) -> Integer { Integer.from_blocks(limbs.to_blocks(parts)) }
+
+fn Integer.to_limbs(self) -> List<Limb> { limbs.from_blocks(@blocks) }
 
 // Returns the trit that's worth 3^place.
 pub fn Integer.trit(self, place: Size) -> Trit {
@@ -90,6 +114,10 @@ inline fn add_or_subtract(a: Integer, b: Integer, subtracts: Bool) -> Integer {
 
   blocks[size] = Block.from_signs(carry.up ^ carry.down, carry.down)
   Integer.from_blocks(blocks)
+}
+
+pub fn Integer.multiply(self, other: Integer) -> Integer {
+  Integer.from_limbs(product.multiply(@to_limbs(), other.to_limbs(), ternary_base))
 }
 
 // Multiplies by 3^places.

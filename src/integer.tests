@@ -67,3 +67,20 @@ test "trailing zeros end at the lowest trit that's set" (x: Sample) {
 expect Integer.parse_ternary("+00-+").wrap(4).ternary() == "-+"
 expect Integer.parse_ternary("+-").wrap(1 << 56).ternary() == "+-"
 expect Integer.zero().shift_left(1 << 56).is_zero()
+
+test "an Int converts both ways" (n: Int) {
+  expect to_big(Integer.from_int(n)).to_int() == n
+  expect Integer.from_int(n).to_int() == n
+}
+
+test "only what fits converts to an Int" (x: Sample) {
+  expect x.integer().to_int() == to_big(x.integer()).to_int()
+}
+
+expect Integer.from_int(Int.max_value()).add(Integer.from_int(1)).to_int() is none
+expect Integer.from_int(Int.min_value()).to_int() == Int.min_value()
+
+test "products are exact" (x: Sample, y: Sample) {
+  (a, b) = (x.integer(), y.integer())
+  expect to_big(a.multiply(b)) == to_big(a).mul(to_big(b))
+}

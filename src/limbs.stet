@@ -1,0 +1,100 @@
+// The working form for products and quotients. A *limb* is the value of 32 trits as an ordinary
+// signed number, so the processor's multiplier does the work of 1,024 products of trits at once.
+// Lists of limbs have the lowest first.
+
+import ./block { Block }
+
+internal const limb_size = 32
+internal const ternary_base = 1_853_020_188_851_841  // 3^32
+const max_limb = ternary_base / 2
+
+internal type Limb = Int where -max_limb <= it <= max_limb
+
+// What each limb is worth in terms of the one below it.
+internal type Base = Int where 3 <= it <= ternary_base
+
+// Limbs are converted eight trits at a time, by these two tables.
+const group_base: u64 = 6561  // 3^8
+
+// The value of a byte of a mask, in which bit i is worth 3^i.
+const byte_values: [u16; 256] = byte_value_table()
+
+// For each value of eight trits, from the least, which trits aren't 0 and which are -1. The second
+// mask is 32 bits above the first, so that four entries can be shifted into one word.
+const group_signs: [u64; 6561] = group_sign_table()
+
+fn byte_value_table() -> [u16; 256] {
+  var values = [u16(0); 256]
+  for byte in 1..256 { values[byte] = 3 * values[byte / 2] + u16(byte % 2) }
+  values
+}
+
+fn group_sign_table() -> [u64; 6561] {
+  var signs = [u64(0); 6561]
+  for index, edit entry in signs {
+    // Counting from the least value adds 1 to every trit, which makes it an ordinary digit.
+    var digits = index
+    for column in 0..8 {
+      entry |= (u64(digits % 3 != 1) | (u64(digits % 3 == 0) << 32)) << column
+      digits /= 3
+    }
+  }
+
+  signs
+}
+
+// Returns the value of the trits in the low halves of two masks.
+inline fn limb_of(plus: u64, minus: u64) -> Limb {
+  var value = 0
+  for group in reverse 0..4 {
+    value *= Int(group_base)
+    value += Int(byte_values[u8.wrap(plus >> (8 * group))])
+    value -= Int(byte_values[u8.wrap(minus >> (8 * group))])
+  }
+
+  value
+}
+
+// Returns a limb's trits, laid out like an entry of `group_signs`.
+inline fn signs_of(limb: Limb) -> u64 {
+  digits = u64(limb + max_limb)
+  (low, high) = (digits % (group_base * group_base), digits / (group_base * group_base))
+  group_signs[Int(low % group_base)]
+    | (group_signs[Int(low / group_base)] <<% 8)
+    | (group_signs[Int(high % group_base)] <<% 16)
+    | (group_signs[Int(high / group_base)] <<% 24)
+}
+
+internal inline fn split_block(block: Block) -> [Limb; 2] {
+  [limb_of(block.plus, block.minus), limb_of(block.plus >> 32, block.minus >> 32)]
+}
+
+internal inline fn join_block(low: Limb, high: Limb) -> Block {
+  (below, above) = (signs_of(low), signs_of(high))
+  Block.from_signs(
+    (below & 0xffff_ffff) | (above <<% 32),
+    (below >> 32) | (above & 0xffff_ffff_0000_0000),
+  )
+}
+
+internal fn from_blocks(blocks: [Block]) -> List<Limb> {
+  var limbs = List.filled(2 * blocks.size, Limb(0))
+  for i, block in blocks { limbs[2 * i..2 * i + 2].copy_from(split_block(block)) }
+  trim(edit limbs)
+  limbs
+}
+
+internal fn to_blocks(limbs: [Limb]) -> List<Block> {
+  List.filled_by(limbs.size.ceil_div(2), i => join_block(limbs[2 * i], limbs.get(2 * i + 1) else 0))
+}
+
+// Removes leading zeros.
+internal fn trim(edit limbs: List<Limb>) {
+  while limbs.last() == 0 { _ = limbs.pop() }
+}
+
+// Splits a column's total into the limb that stays there, and the carry to the next column.
+internal inline fn split_column(total: i128, base: Base) -> (Limb, i128) {
+  carry = (total + base / 2).floor_div(base)
+  (Int(total - carry * base), carry)
+}
