@@ -1,6 +1,10 @@
 // Multiplies lists of limbs.
 
 import ./limbs { Base, Limb, split_column, trim }
+import ./transform { Columns }
+
+// Transforms only pay if the shorter factor has more limbs than this.
+const max_schoolbook = 128
 
 internal fn multiply(a: [Limb], b: [Limb], base: Base) -> List<Limb> {
   var total = List.filled(a.size + b.size, Limb(0))
@@ -11,8 +15,29 @@ internal fn multiply(a: [Limb], b: [Limb], base: Base) -> List<Limb> {
 
 // Adds a × b to `total`, which has to have enough limbs for the sum.
 internal fn add_product(edit total: [Limb], a: [Limb], b: [Limb], base: Base) {
-  if a.is_empty() or b.is_empty() { return }
-  add_columns(edit total, a.size + b.size - 1, base, column => column_of_product(a, b, column))
+  (short, long) = if a.size <= b.size { (a, b) } else { (b, a) }
+  if short.is_empty() { return }
+
+  count = short.size + long.size - 1
+  if short.size <= max_schoolbook {
+    add_columns(edit total, count, base, column => column_of_product(short, long, column))
+  } else if cut_for(short.size, long.size) is some(cut) {
+    add_product(edit total, short, long[..cut], base)
+    add_product(edit total[cut..], short, long[cut..], base)
+  } else {
+    columns = Columns(short, long)
+    add_columns(edit total, count, base, column => columns.at(column))
+  }
+}
+
+// Returns where to cut the longer factor in two, or none if one transform should do all of it.
+fn cut_for(short: Size, long: Size) -> Size? {
+  if long > transform.max_terms or long > 8 * short { return long / 2 }
+
+  // If the product is only just too long for a transform of half the size, cut off the excess.
+  half = transform.size_for(short + long - 1) / 2
+  excess = short + long - 1 - half
+  if excess <= min(long / 2, max_schoolbook) { long - excess } else { none }
 }
 
 // Returns the sum of a[i] × b[j] for which i + j is `column`. Nothing is carried until a column is

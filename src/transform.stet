@@ -1,0 +1,176 @@
+// Finds the columns of a long product in n log n time, by number-theoretic transforms. Each column
+// is worked out modulo two primes, and then put together by the Chinese remainder theorem.
+
+import ./limbs { Limb }
+
+// The primes tell apart the numbers within 2^122.9 of zero, and a product of limbs is within
+// 2^99.5. So a column can be the sum of this many products.
+internal const max_terms = 1 << 23
+
+// Each prime is 1 more than a multiple of 2^32, and four times it still fits in a u64.
+const first = Field.new(0x3fff_ffee_0000_0001, 3)
+const second = Field.new(0x3fff_ffb4_0000_0001, 17)
+const inverse_of_first = second.power(second.factor(first.prime), second.prime - 2)
+
+// Arithmetic modulo a prime. A *factor* is a residue that has been multiplied by 2^64 and fully
+// reduced, which is Montgomery's form. Other residues are only kept below 2 or 4 times the prime.
+type Field {
+  prime: u64,
+  inverse: u64,      // Of the prime, modulo 2^64.
+  scale: u64,        // 2^128, modulo the prime.
+  roots: [u64; 33],  // Item k is a factor whose order is 2^k.
+}
+
+fn Field.new(prime: u64, non_square: u64) -> Field {
+  (_, one) = u64(1).div_wide(0, prime)
+  (_, scale) = one.div_wide(0, prime)
+  var field = Field { prime, inverse: 2 -% prime, scale, roots: [0; 33] }
+  for k in 0..=32 {
+    field.roots[k] = field.power(field.factor(non_square), (prime - 1) >> k)
+  }
+
+  field
+}
+
+// Returns x × y / 2^64, below twice the prime. It needs x × y to be below the prime × 2^64.
+inline fn Field.times(self, x: u64, y: u64) -> u64 {
+  x.mul_high(y) -% (x *% (y *% @inverse)).mul_high(@prime) +% @prime
+}
+
+// Takes a number that's below twice the limit to one that's below it, without a branch.
+inline fn reduce(x: u64, limit: u64) -> u64 { min(x, x -% limit) }
+
+inline fn Field.reduced_times(self, x: u64, y: u64) -> u64 { reduce(@times(x, y), @prime) }
+
+fn Field.factor(self, x: u64) -> u64 { @reduced_times(x, @scale) }
+
+// Takes and returns a factor.
+fn Field.power(self, base: u64, exponent: u64) -> u64 {
+  var value = @factor(1)
+  for bit in reverse 0..exponent.bit_width() {
+    value = @reduced_times(value, value)
+    if ((exponent >> bit) & 1) != 0 { value = @reduced_times(value, base) }
+  }
+
+  value
+}
+
+// Returns the powers of a root of order `size`, in bit-reversed order. That way each span of a
+// transform uses one of them throughout, and span k splits into spans 2k and 2k + 1.
+fn Field.twiddles(self, size: Size) -> List<u64> {
+  var table = List.filled(size / 2, @factor(1))
+  for level in 0..size.trailing_zeros() - 1 {
+    done = 1 << level
+    for k in 0..done {
+      table[done + k] = @reduced_times(table[k], @roots[level + 2])
+    }
+  }
+
+  table
+}
+
+// Takes and returns residues below four times the prime.
+inline fn Field.split(self, x: u64, y: u64, twiddle: u64) -> (u64, u64) {
+  (low, high) = (reduce(x, 2 *% @prime), @times(y, twiddle))
+  (low +% high, low -% high +% 2 *% @prime)
+}
+
+// Takes and returns residues below twice the prime.
+inline fn Field.merge(self, x: u64, y: u64, twiddle: u64) -> (u64, u64) {
+  (reduce(x +% y, 2 *% @prime), @times(x -% y +% 2 *% @prime, twiddle))
+}
+
+// Transforms a span whose size is a power of two. It does two levels in each pass, and finishes
+// one quarter before it starts the next, so that most passes stay in the cache.
+fn Field.forward(self, edit xs: [u64], twiddles: [u64], span: Size) {
+  if xs.size == 2 {
+    (xs[0], xs[1]) = @split(xs[0], xs[1], twiddles[span])
+    return
+  }
+
+  n = xs.size / 4
+  (outer, left, right) = (twiddles[span], twiddles[2 * span], twiddles[2 * span + 1])
+  for i in 0..n {
+    (a, c) = @split(xs[i], xs[2 * n + i], outer)
+    (b, d) = @split(xs[n + i], xs[3 * n + i], outer)
+    (xs[i], xs[n + i]) = @split(a, b, left)
+    (xs[2 * n + i], xs[3 * n + i]) = @split(c, d, right)
+  }
+
+  if n == 1 { return }
+  for k in 0..4 {
+    @forward(edit xs[k * n..(k + 1) * n], twiddles, 4 * span + k)
+  }
+}
+
+// Undoes `forward`, except that the items come out multiplied by their count. It uses the same
+// twiddles and not their inverses, which puts item i at -i, modulo that count.
+fn Field.backward(self, edit xs: [u64], twiddles: [u64], span: Size) {
+  if xs.size == 2 {
+    (xs[0], xs[1]) = @merge(xs[0], xs[1], twiddles[span])
+    return
+  }
+
+  n = xs.size / 4
+  if n > 1 {
+    for k in 0..4 {
+      @backward(edit xs[k * n..(k + 1) * n], twiddles, 4 * span + k)
+    }
+  }
+
+  (outer, left, right) = (twiddles[span], twiddles[2 * span], twiddles[2 * span + 1])
+  for i in 0..n {
+    (a, b) = @merge(xs[i], xs[n + i], left)
+    (c, d) = @merge(xs[2 * n + i], xs[3 * n + i], right)
+    (xs[i], xs[2 * n + i]) = @merge(a, c, outer)
+    (xs[n + i], xs[3 * n + i]) = @merge(b, d, outer)
+  }
+}
+
+fn Field.spectrum(self, limbs: [Limb], twiddles: [u64]) -> List<u64> {
+  var xs = List.filled(2 * twiddles.size, u64(0))
+  for i, limb in limbs { xs[i] = u64.wrap(limb) +% @prime }
+  @forward(edit xs, twiddles, 0)
+  xs
+}
+
+// Returns each column of a × b modulo the prime, followed by zeros up to `size`.
+fn Field.columns(self, a: [Limb], b: [Limb], size: Size) -> List<u64> {
+  twiddles = @twiddles(size)
+  var xs = @spectrum(a, twiddles)
+  if a == b {
+    for edit x in xs { x = @times(reduce(x, 2 *% @prime), reduce(x, 2 *% @prime)) }
+  } else {
+    for i, y in @spectrum(b, twiddles) {
+      xs[i] = @times(reduce(xs[i], 2 *% @prime), reduce(y, 2 *% @prime))
+    }
+  }
+
+  @backward(edit xs, twiddles, 0)
+  xs[1..].reverse()
+
+  // This divides by `size`, and puts back the 2^64 that the products above lost.
+  correction = @factor(@factor(@prime - (@prime - 1) / u64(size)))
+  for edit x in xs { x = @reduced_times(x, correction) }
+  xs
+}
+
+// The columns of a product, before any carries.
+internal type Columns { by_first: List<u64>, by_second: List<u64> }
+
+// Returns how many columns the transforms for such a product have room for.
+internal fn size_for(count: Size) -> Size { 1 << max(1, count - 1).bit_width() }
+
+internal fn Columns.new(a: [Limb], b: [Limb]) -> Columns {
+  require 1 <= min(a.size, b.size) <= max_terms, a.size + b.size <= 1 << 32
+
+  size = size_for(a.size + b.size - 1)
+  Columns { by_first: first.columns(a, b, size), by_second: second.columns(a, b, size) }
+}
+
+internal inline fn Columns.at(self, column: Size) -> i128 {
+  low = @by_first[column]
+  steps = second.reduced_times(@by_second[column] + 2 * second.prime - low, inverse_of_first)
+  signed_steps = Int(steps) - if steps > second.prime / 2 { Int(second.prime) } else { 0 }
+  i128(signed_steps) * Int(first.prime) + low
+}
