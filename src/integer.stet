@@ -5,7 +5,10 @@ part integer_text
 import ./block { Block, Carry, Trit, add_blocks, block_size, straddle }
 import ./limbs { Limb, join_block, split_block, split_column, ternary_base }
 import ./product
-import ./notation { Notation, ParseError, expect_end, notation_of, skip_trits }
+import ./notation {
+  Notation, ParseError, expect_end, notation_of, read_sign, skip_digits, skip_trits,
+}
+import ./radix
 
 // The lowest block comes first. The highest is never zero, so `==` compares values.
 pub type Integer { pub readonly blocks: List<Block> }

@@ -1,4 +1,4 @@
-import ./reference { Sample, nearest, patterned, power, to_big }
+import ./reference { Pattern, Sample, nearest, patterned, power, to_big }
 
 test "sums and differences are exact" (x: Sample, y: Sample) {
   (a, b) = (x.integer(), y.integer())
@@ -84,3 +84,30 @@ test "products are exact" (x: Sample, y: Sample) {
   (a, b) = (x.integer(), y.integer())
   expect to_big(a.multiply(b)) == to_big(a).mul(to_big(b))
 }
+
+test "decimal text is right, and reads back" (x: Sample) {
+  n = x.integer()
+  expect n.decimal() == to_big(n).decimal()
+  expect Integer.parse_decimal(n.decimal()) == n
+}
+
+test "long integers survive conversion to decimal and back" {
+  n = patterned(each(449, 1_800, 12_000), each(Pattern.mixed, Pattern.ones), 1)
+  expect n.decimal() == to_big(n).decimal()
+  expect Integer.parse_decimal(n.decimal()) == n
+}
+
+test "decimal digits that carry from limb to limb survive" {
+  filler = each("0", "9", "499999999999999", "500000000000000")
+  text = each("-1", "4", "5", "9") + filler.repeat(each(1, 14, 15, 29, 240))
+  n = Integer.parse_decimal(text)
+  expect to_big(n).decimal() == text
+  expect n.decimal() == text
+}
+
+expect Integer.parse_decimal("+008").ternary() == "+0-"
+expect Integer.parse_decimal("-" + "0".repeat(500)).decimal() == "0"
+expect Integer.parse_decimal("") fails :missing_digit(0)
+expect Integer.parse_decimal("-") fails :missing_digit(1)
+expect Integer.parse_decimal("--1") fails :unexpected_character(1)
+expect Integer.parse_decimal("12 ") fails :unexpected_character(2)

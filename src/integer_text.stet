@@ -51,6 +51,21 @@ internal simd fn Integer.padded_ternary(self, width: Size, notation: Notation) -
   symbols.into_text() else panic("the symbols are ASCII")
 }
 
+// Reads an optional sign, and then any number of decimal digits.
+pub fn Integer.parse_decimal(text: Str) -> Integer fails ParseError {
+  (is_negative, start) = read_sign(text, 0)
+  expect_end(text, skip_digits(text, start))
+  Integer.from_digits(text[start..], is_negative)
+}
+
+// The caller has checked that each byte is a decimal digit.
+internal fn Integer.from_digits(digits: [u8], is_negative: Bool) -> Integer {
+  magnitude = Integer.from_limbs(radix.from_decimal(digits))
+  if is_negative { magnitude.negate() } else { magnitude }
+}
+
+pub fn Integer.decimal(self) -> Text { radix.to_decimal(@to_limbs()) }
+
 pub Integer is Shown {
   fn text(self) -> Text { @ternary() }
 }

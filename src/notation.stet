@@ -24,6 +24,7 @@ pub ParseError is Shown {
 
 const sign_symbols = ascii_set("-0+")
 const letter_symbols = ascii_set("T01")
+const decimal_digits = ascii_set("0123456789")
 
 // A text has to keep to one notation. Otherwise "-10" would be read as -6, though its writer
 // probably meant minus three.
@@ -37,6 +38,16 @@ internal fn skip_trits(text: Str, from: Size, notation: Notation) -> Size fails 
     :signs => skip_some(text, from, sign_symbols)
     :letters => skip_some(text, from, letter_symbols)
   }
+}
+
+// The same, for decimal digits.
+internal fn skip_digits(text: Str, from: Size) -> Size fails ParseError {
+  skip_some(text, from, decimal_digits)
+}
+
+// Returns whether there's a minus sign at `at`, and where the sign ends, if there's one at all.
+internal fn read_sign(text: Str, at: Size) -> (Bool, Size) {
+  (text.get(at) == '-', if text.get(at) is some('-' | '+') { at + 1 } else { at })
 }
 
 fn skip_some(text: Str, from: Size, symbols: AsciiSet) -> Size fails ParseError {
