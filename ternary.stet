@@ -11,3 +11,5 @@ pub type Block = block.Block
 pub type Integer = integer.Integer
 pub type Notation = notation.Notation
 pub type ParseError = notation.ParseError
+pub type Division = integer.Division
+pub type DivisionByZero = integer.DivisionByZero

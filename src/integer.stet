@@ -1,9 +1,10 @@
 // Integers of any length, as lists of blocks.
 
-part integer_text
+part integer_division, integer_text
 
 import ./block { Block, Carry, Trit, add_blocks, block_size, straddle }
 import ./limbs { Limb, join_block, split_block, split_column, ternary_base }
+import ./long_division
 import ./product
 import ./notation {
   Notation, ParseError, expect_end, notation_of, read_sign, skip_digits, skip_trits,

@@ -111,3 +111,58 @@ expect Integer.parse_decimal("") fails :missing_digit(0)
 expect Integer.parse_decimal("-") fails :missing_digit(1)
 expect Integer.parse_decimal("--1") fails :unexpected_character(1)
 expect Integer.parse_decimal("12 ") fails :unexpected_character(2)
+
+fn expect_nearest_division(a: Integer, b: Integer) {
+  Division { quotient, remainder } = a.divide(b)
+  expect to_big(quotient) == nearest(to_big(a), to_big(b))
+  expect to_big(quotient).mul(to_big(b)).add(to_big(remainder)) == to_big(a)
+  expect to_big(remainder).abs().mul_int(2).compare(to_big(b).abs()) <= 0
+
+  // `settle` would hide a poor estimate, and only be slow.
+  expect estimate_quotient(a, b).subtract(quotient).trit_count() <= 1
+}
+
+test "division leaves the smallest remainder" (x: Sample, y: Sample) {
+  if y.size == 0 {
+    expect x.integer().divide(y.integer()) fails DivisionByZero {}
+  } else {
+    expect_nearest_division(x.integer(), y.integer())
+  }
+}
+
+test "a tie goes toward zero, and a near tie to the nearest" (x: Sample, y: Sample) {
+  if y.size == 0 { return }
+
+  half = y.integer()
+  divisor = half.add(half)
+  tie = x.integer().multiply(divisor).add(half)
+  for offset in -1..=1 {
+    expect_nearest_division(tie.add(Integer.from_int(offset)), divisor)
+  }
+}
+
+test "seven divided by two, with every choice of signs" {
+  (a, b, quotient, remainder) = each((7, 2, 3, 1), (-7, 2, -3, -1), (7, -2, -3, 1), (-7, -2, 3, -1))
+  division = Integer.from_int(a).divide(Integer.from_int(b))
+  expect division.quotient.to_int() == quotient and division.remainder.to_int() == remainder
+}
+
+expect Integer.from_int(8).divide(Integer.from_int(3)).remainder.to_int() == -1
+
+test "Newton's method is within one of the quotient" (x: Sample, y: Sample) {
+  (a, b) = (x.integer().shift_left(y.size), y.integer())
+  if x.size == 0 or y.size < guard_trits { return }
+
+  error = a.subtract(estimate_by_reciprocal(a, b, x.size).multiply(b))
+  expect error.abs().compare(b.abs()) < 0
+}
+
+test "long divisions find the quotient that was multiplied in" {
+  longest = long_division.max_limbs * limbs.limb_size
+  divisor = patterned(each(longest, longest + 1), each(Pattern.mixed, Pattern.ones), 2)
+  quotient = patterned(each(100, 2 * longest + 50), :ones, 3)
+  remainder = patterned(longest - 2, :mixed, 5)
+  dividend = quotient.multiply(divisor).add(remainder)
+  expect estimate_quotient(dividend, divisor).subtract(quotient).trit_count() <= 1
+  expect dividend.divide(divisor) == Division { quotient, remainder }
+}
