@@ -13,3 +13,5 @@ pub type Notation = notation.Notation
 pub type ParseError = notation.ParseError
 pub type Division = integer.Division
 pub type DivisionByZero = integer.DivisionByZero
+pub type SquareRoot = integer.SquareRoot
+pub type NegativeRoot = integer.NegativeRoot

@@ -1,6 +1,6 @@
 // Integers of any length, as lists of blocks.
 
-part integer_division, integer_text
+part integer_division, integer_root, integer_text
 
 import ./block { Block, Carry, Trit, add_blocks, block_size, straddle }
 import ./limbs { Limb, join_block, split_block, split_column, ternary_base }

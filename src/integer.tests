@@ -166,3 +166,30 @@ test "long divisions find the quotient that was multiplied in" {
   expect estimate_quotient(dividend, divisor).subtract(quotient).trit_count() <= 1
   expect dividend.divide(divisor) == Division { quotient, remainder }
 }
+
+fn expect_roots(n: Integer) {
+  floor = to_big(n).magnitude.sqrt().to_integer()
+  expect to_big(n.sqrt_floor().root) == floor
+  expect to_big(n.sqrt_floor().remainder) == to_big(n).sub(floor.mul(floor))
+
+  // The nearest integer to √n is (√4n + 1) / 2, rounded down.
+  rounded = to_big(n).mul_int(4).magnitude.sqrt().to_integer().add_int(1).shr(1)
+  expect to_big(n.sqrt_nearest().root) == rounded
+  expect to_big(n.sqrt_nearest().remainder) == to_big(n).sub(rounded.mul(rounded))
+  expect estimate_root(n).root.subtract(n.sqrt_nearest().root).trit_count() <= 1
+}
+
+test "square roots round down or to nearest" (x: Sample) { expect_roots(x.integer().abs()) }
+
+test "roots are right on both sides of where they change" (x: Sample) {
+  if x.size == 0 { return }
+
+  root = x.integer().abs()
+  square = root.multiply(root)
+  for edge in [square, square.add(root)] {
+    for offset in -1..=1 { expect_roots(edge.add(Integer.from_int(offset))) }
+  }
+}
+
+expect Integer.from_int(-1).sqrt_nearest() fails NegativeRoot {}
+expect Integer.from_int(-1).sqrt_floor() fails NegativeRoot {}
