@@ -5,6 +5,7 @@ pub module
 import ./src/block
 import ./src/integer
 import ./src/notation
+import ./src/trace
 
 pub type Trit = block.Trit
 pub type Block = block.Block
@@ -15,3 +16,4 @@ pub type Division = integer.Division
 pub type DivisionByZero = integer.DivisionByZero
 pub type SquareRoot = integer.SquareRoot
 pub type NegativeRoot = integer.NegativeRoot
+pub type Trace = trace.Trace

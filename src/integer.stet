@@ -66,7 +66,7 @@ pub fn Integer.trit(self, place: Size) -> Trit {
 }
 
 // A number has endless zeros on either side of its blocks.
-fn Integer.block_at(self, index: Int) -> Block { @blocks.get(index) else Block.zero() }
+internal fn Integer.block_at(self, index: Int) -> Block { @blocks.get(index) else Block.zero() }
 
 // Returns how many trits there are without leading zeros, which is 0 for zero.
 pub fn Integer.trit_count(self) -> Size {
