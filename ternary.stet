@@ -3,6 +3,7 @@
 pub module
 
 import ./src/block
+import ./src/float
 import ./src/integer
 import ./src/notation
 import ./src/trace
@@ -17,3 +18,6 @@ pub type DivisionByZero = integer.DivisionByZero
 pub type SquareRoot = integer.SquareRoot
 pub type NegativeRoot = integer.NegativeRoot
 pub type Trace = trace.Trace
+pub type Float = float.Float
+pub type Precision = float.Precision
+pub type ExponentOutOfRange = float.ExponentOutOfRange

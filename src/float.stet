@@ -1,0 +1,88 @@
+// Floats of any precision. Each operation finds the exact answer's leading trits and drops the
+// rest. That rounds to nearest, since the dropped trits are worth less than half of the last one
+// kept.
+
+import ./block { Trit }
+import ./integer { Integer }
+
+// The limit on the place of a float's leading trit. It's the largest number of 39 trits, which is
+// the widest that leaves room to add two places in an Int.
+pub const max_place = 2_026_277_576_509_488_133
+
+// How many trits an operation keeps, counting from the leading one.
+pub type Precision = Size where it >= 1
+
+// The value is mantissa × 3^exponent. The mantissa never ends in 0, and zero's exponent is 0, so
+// `==` compares values.
+pub type Float { pub readonly mantissa: Integer, pub readonly exponent: Int }
+
+pub Float is Equal
+
+// There are no infinities, and a result that's too small doesn't become zero.
+pub data ExponentOutOfRange {}
+
+pub ExponentOutOfRange is Shown {
+  fn text(self) -> Text { "the exponent doesn't fit in 39 trits" }
+}
+
+// Returns exactly mantissa × 3^exponent.
+pub fn Float.new(take mantissa: Integer, exponent: Int) -> Float fails ExponentOutOfRange {
+  if mantissa.is_zero() { return Float.zero() }
+  if (i128(exponent) + mantissa.trit_count() - 1).abs() > max_place { fail ExponentOutOfRange {} }
+  normalized(mantissa, exponent)
+}
+
+fn normalized(take mantissa: Integer, exponent: Int) -> Float {
+  zeros = mantissa.trailing_zeros() else return Float.zero()
+  if zeros == 0 { return Float { mantissa, exponent } }
+  Float { mantissa: mantissa.shift_right(zeros), exponent: exponent + zeros }
+}
+
+pub fn Float.zero() -> Float { Float { mantissa: Integer.zero(), exponent: 0 } }
+
+pub fn Float.from_integer(take n: Integer) -> Float { normalized(n, 0) }
+
+pub fn Float.from_int(n: Int) -> Float { Float.from_integer(Integer.from_int(n)) }
+
+// Drops the fraction, which gives the nearest integer. Returns none if that has more than `width`
+// trits, since a short float can stand for an integer that no memory would hold.
+pub fn Float.to_integer(self, width: Size) -> Integer? {
+  if @is_zero() or @leading_place() < 0 { return Integer.zero() }
+  if @leading_place() >= width { return none }
+  if @exponent >= 0 { @mantissa.shift_left(@exponent) } else { @mantissa.shift_right(-@exponent) }
+}
+
+// Keeps the leading trits, and drops the rest.
+pub fn Float.round(take self, precision: Precision) -> Float {
+  excess = @mantissa.trit_count() - precision
+  if excess > 0 {
+    normalized(@mantissa.shift_right(excess), @exponent + excess)
+  } else {
+    self
+  }
+}
+
+pub fn Float.is_zero(self) -> Bool { @mantissa.is_zero() }
+
+pub fn Float.sign(self) -> Trit { @mantissa.sign() }
+
+pub fn Float.negate(self) -> Float { Float { mantissa: @mantissa.negate(), exponent: @exponent } }
+
+pub fn Float.abs(self) -> Float { Float { mantissa: @mantissa.abs(), exponent: @exponent } }
+
+// Returns -1, 0 or 1 as this number is less than the other, equal to it or greater.
+pub fn Float.compare(self, other: Float) -> Trit {
+  if @sign() != other.sign() { return (@sign() - other.sign()).sign() }
+
+  lead = @leading_place() - other.leading_place()
+  if lead != 0 { return @sign() * lead.sign() }
+
+  exponent = min(@exponent, other.exponent)
+  @mantissa_at(exponent).compare(other.mantissa_at(exponent))
+}
+
+// The leading trit is worth 3 to this power.
+fn Float.leading_place(self) -> Int { @exponent + @mantissa.trit_count() - 1 }
+
+// Returns the mantissa that gives the same value with a lower exponent.
+fn Float.mantissa_at(self, exponent: Int) -> Integer { @mantissa.shift_left(@exponent - exponent) }

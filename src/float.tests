@@ -1,0 +1,73 @@
+import big
+import ./reference { Sample, nearest, power, to_big }
+
+data FloatSample { mantissa: Sample, exponent: i8 }
+
+fn FloatSample.float(self) -> Float { Float(@mantissa.integer(), @exponent) }
+
+type TestPrecision = Int where 1 <= it <= 150
+
+// An exact value. The denominator is positive.
+data Fraction { numerator: big.Integer, denominator: big.Integer }
+
+fn fraction_of(x: Float) -> Fraction {
+  Fraction { numerator: to_big(x.mantissa), denominator: power(3, 0) }.scaled(3, x.exponent)
+}
+
+fn Fraction.scaled(self, base: Int, exponent: Int) -> Fraction {
+  Fraction {
+    numerator: @numerator.mul(power(base, max(exponent, 0))),
+    denominator: @denominator.mul(power(base, max(-exponent, 0))),
+  }
+}
+
+fn Fraction.compare(self, other: Fraction) -> Int {
+  @numerator.mul(other.denominator).compare(other.numerator.mul(@denominator))
+}
+
+fn Fraction.nearest(self) -> big.Integer { nearest(@numerator, @denominator) }
+
+// Checks that x is the nearest multiple of a power of three to the exact value, and that the power
+// is the least at which that multiple fits in `precision` trits.
+fn expect_rounded(x: Float, exact: Fraction, precision: Precision) {
+  expect x.is_zero() == exact.numerator.is_zero()
+  if x.is_zero() { return }
+
+  last_place = x.leading_place() - precision + 1
+  expect x.mantissa.trit(0) != 0 and x.exponent >= last_place
+  expect to_big(x.mantissa_at(last_place)) == exact.scaled(3, -last_place).nearest()
+  expect exact.scaled(3, 1 - last_place).nearest().abs().mul_int(2).compare(power(3, precision)) > 0
+}
+
+test "dropping digits rounds to nearest" (x: FloatSample, precision: TestPrecision, more: u8) {
+  value = x.float()
+  expect_rounded(value.round(precision), fraction_of(value), precision)
+  expect value.round(precision + more).round(precision) == value.round(precision)
+}
+
+test "a value has only one form" (x: FloatSample, zeros: u8) {
+  expect Float(x.mantissa.integer().shift_left(zeros), Int(x.exponent) - zeros) == x.float()
+}
+
+test "floats are ordered by their values" (x: FloatSample, y: FloatSample, kept: TestPrecision) {
+  (a, b) = (x.float(), each(y.float(), x.float().round(kept), x.float().negate(), x.float().abs()))
+  expect a.compare(b) == fraction_of(a).compare(fraction_of(b))
+}
+
+test "a float gives the nearest integer, if that fits" (x: FloatSample, width: u8) {
+  rounded = fraction_of(x.float()).nearest()
+  fits = rounded.abs().mul_int(2).compare(power(3, width)) < 0
+  expect x.float().to_integer(width).map(n => to_big(n)) == if fits { some(rounded) } else { none }
+}
+
+fn power_of_three(exponent: Int) -> Float { Float(Integer.from_int(1), exponent) }
+
+expect Float.from_int(5).round(1) == Float.from_int(9)
+expect power_of_three(max_place).compare(power_of_three(-max_place)) == 1
+expect power_of_three(max_place).to_integer(1 << 56) is none
+expect power_of_three(-max_place).to_integer(9) == Integer.zero()
+expect power_of_three(max_place + 1) fails ExponentOutOfRange {}
+expect power_of_three(-max_place - 1) fails ExponentOutOfRange {}
+expect Float(Integer.from_int(2), max_place) fails ExponentOutOfRange {}
+expect Float(Integer.from_int(2), Int.max_value()) fails ExponentOutOfRange {}
+expect Float(Integer.zero(), Int.min_value()) == Float.zero()
