@@ -3,7 +3,7 @@
 // kept.
 
 import ./block { Trit }
-import ./integer { Integer }
+import ./integer { DivisionByZero, Integer, NegativeRoot }
 
 // The limit on the place of a float's leading trit. It's the largest number of 39 trits, which is
 // the widest that leaves room to add two places in an Int.
@@ -86,3 +86,43 @@ fn Float.leading_place(self) -> Int { @exponent + @mantissa.trit_count() - 1 }
 
 // Returns the mantissa that gives the same value with a lower exponent.
 fn Float.mantissa_at(self, exponent: Int) -> Integer { @mantissa.shift_left(@exponent - exponent) }
+
+pub fn Float.add(self, other: Float, precision: Precision) -> Float fails ExponentOutOfRange {
+  if other.is_zero() or other.is_lost_beside(self, precision) { return @round(precision) }
+  if @is_zero() or @is_lost_beside(other, precision) { return other.round(precision) }
+
+  exponent = min(@exponent, other.exponent)
+  Float(@mantissa_at(exponent).add(other.mantissa_at(exponent)), exponent).round(precision)
+}
+
+// Says whether all of this number's trits lie below both the other's and those that will be kept.
+// Then adding them makes no carry, and they'd all be dropped again, so a huge gap costs nothing.
+fn Float.is_lost_beside(self, other: Float, precision: Precision) -> Bool {
+  last_kept = other.leading_place() - precision + 1
+  not other.is_zero() and @leading_place() < min(other.exponent, last_kept)
+}
+
+pub fn Float.subtract(self, other: Float, precision: Precision) -> Float fails ExponentOutOfRange {
+  @add(other.negate(), precision)
+}
+
+pub fn Float.multiply(self, other: Float, precision: Precision) -> Float fails ExponentOutOfRange {
+  Float(@mantissa.multiply(other.mantissa), @exponent + other.exponent).round(precision)
+}
+
+// A quotient such as 1/2 is exactly halfway between two floats, and goes to the one nearer zero.
+pub fn Float.divide(self, divisor: Float, precision: Precision) -> Float
+    fails DivisionByZero | ExponentOutOfRange {
+  // This gives the integer quotient at least `precision` trits. Rounding it again does no harm,
+  // since in balanced ternary two roundings give the same as one.
+  shift = max(0, precision + divisor.mantissa.trit_count() - @mantissa.trit_count())
+  quotient = @mantissa.shift_left(shift).divide(divisor.mantissa).quotient
+  Float(quotient, @exponent - shift - divisor.exponent).round(precision)
+}
+
+pub fn Float.sqrt(self, precision: Precision) -> Float fails NegativeRoot {
+  // This gives the integer root at least `precision` trits, and leaves an even exponent.
+  wanted = @exponent - max(0, 2 * precision - @mantissa.trit_count())
+  exponent = wanted.floor_div(2)
+  normalized(@mantissa_at(2 * exponent).sqrt_nearest().root, exponent).round(precision)
+}

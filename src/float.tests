@@ -71,3 +71,77 @@ expect power_of_three(-max_place - 1) fails ExponentOutOfRange {}
 expect Float(Integer.from_int(2), max_place) fails ExponentOutOfRange {}
 expect Float(Integer.from_int(2), Int.max_value()) fails ExponentOutOfRange {}
 expect Float(Integer.zero(), Int.min_value()) == Float.zero()
+
+fn Fraction.add(self, other: Fraction) -> Fraction {
+  Fraction {
+    numerator: @numerator.mul(other.denominator).add(other.numerator.mul(@denominator)),
+    denominator: @denominator.mul(other.denominator),
+  }
+}
+
+fn Fraction.multiply(self, other: Fraction) -> Fraction {
+  Fraction {
+    numerator: @numerator.mul(other.numerator),
+    denominator: @denominator.mul(other.denominator),
+  }
+}
+
+fn Fraction.inverse(self) -> Fraction {
+  Fraction { numerator: @denominator.mul_int(@numerator.sign()), denominator: @numerator.abs() }
+}
+
+fn expect_arithmetic(a: Float, b: Float, precision: Precision) {
+  (x, y) = (fraction_of(a), fraction_of(b))
+  expect_rounded(a.add(b, precision), x.add(y), precision)
+  expect_rounded(a.subtract(b, precision), x.add(fraction_of(b.negate())), precision)
+  expect_rounded(a.multiply(b, precision), x.multiply(y), precision)
+  if b.is_zero() {
+    expect a.divide(b, precision) fails DivisionByZero {}
+  } else {
+    expect_rounded(a.divide(b, precision), x.multiply(y.inverse()), precision)
+  }
+}
+
+test "results are the exact ones, rounded" (x: FloatSample, y: FloatSample, kept: TestPrecision) {
+  expect_arithmetic(x.float(), y.float(), kept)
+}
+
+test "ties and cancellation are rounded rightly" (x: FloatSample, kept: TestPrecision) {
+  expect_arithmetic(x.float(), Float.from_int(2), kept)
+  expect_arithmetic(x.float(), x.float().round(kept), kept)
+}
+
+test "every pair of tiny floats is rounded rightly" {
+  for a in -13..=13 {
+    for b in -5..=5 {
+      for exponent in -4..=1 {
+        for precision in 1..=3 {
+          expect_arithmetic(Float.from_int(a), Float(Integer.from_int(b), exponent), precision)
+        }
+      }
+    }
+  }
+}
+
+test "a square root is the exact one, rounded" (x: FloatSample, precision: TestPrecision) {
+  // The integer nearest to √n is (√4n + 1) / 2, rounded down. This has trits to spare.
+  exact = fraction_of(x.float().abs()).scaled(9, 300)
+  root = exact.nearest().mul_int(4).magnitude.sqrt().to_integer().add_int(1).shr(1)
+  close = Fraction { numerator: root, denominator: power(3, 300) }
+  expect_rounded(x.float().abs().sqrt(precision), close, precision)
+}
+
+test "the ends of the exponent's range" {
+  (huge, tiny) = (power_of_three(max_place), power_of_three(-max_place))
+  expect huge.add(tiny, 27) == huge and tiny.subtract(huge, 27) == huge.negate()
+  expect Float.zero().add(tiny, 27) == tiny and tiny.add(Float.zero(), 27) == tiny
+  expect huge.multiply(tiny, 27) == Float.from_int(1)
+  expect huge.multiply(power_of_three(-1), 1).sqrt(9) == power_of_three(max_place / 2)
+  expect huge.add(huge, 27) fails ExponentOutOfRange {}
+  expect tiny.multiply(tiny, 27) fails ExponentOutOfRange {}
+  expect huge.divide(tiny, 27) fails ExponentOutOfRange {}
+}
+
+expect Float.from_int(1).divide(Float.from_int(2), 4).mantissa.ternary() == "++++"
+expect Float.from_int(-1).divide(Float.from_int(2), 4).mantissa.ternary() == "----"
+expect Float.from_int(-4).sqrt(9) fails NegativeRoot {}
