@@ -2,8 +2,11 @@
 // rest. That rounds to nearest, since the dropped trits are worth less than half of the last one
 // kept.
 
+part float_text
+
 import ./block { Trit }
 import ./integer { DivisionByZero, Integer, NegativeRoot }
+import ./notation { Notation, ParseError, read_float, trit_symbols_of, write_float }
 
 // The limit on the place of a float's leading trit. It's the largest number of 39 trits, which is
 // the widest that leaves room to add two places in an Int.

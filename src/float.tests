@@ -145,3 +145,34 @@ test "the ends of the exponent's range" {
 expect Float.from_int(1).divide(Float.from_int(2), 4).mantissa.ternary() == "++++"
 expect Float.from_int(-1).divide(Float.from_int(2), 4).mantissa.ternary() == "----"
 expect Float.from_int(-4).sqrt(9) fails NegativeRoot {}
+
+test "ternary text reads back exactly" (x: FloatSample, notation: Notation, far: i32) {
+  value = each(x.float(), Float(x.mantissa.integer(), far))
+  expect Float.parse_ternary(value.ternary(notation)) == value
+}
+
+test "the point goes where the exponent says" {
+  (exponent, text) = each(
+    (-12, "+.0-*3^-10"),
+    (-11, "0.00000000+0-"),
+    (-3, "0.+0-"),
+    (-1, "+0.-"),
+    (0, "+0-"),
+    (9, "+0-000000000"),
+    (10, "+.0-*3^12"),
+  )
+
+  expect "{Float(Integer.from_int(8), exponent)}" == text
+  expect Float.parse_ternary(text) == Float(Integer.from_int(8), exponent)
+}
+
+expect Float.parse_ternary(".1") == power_of_three(-1)
+expect Float.parse_ternary("T.*3^+02") == Float.from_int(-9)
+expect Float.parse_ternary("+*3^{-max_place}").ternary(:letters) == "1*3^{-max_place}"
+expect Float.parse_ternary("0.0*3^99999999999999999999") == Float.zero()
+expect Float.parse_ternary("+*3^99999999999999999999") fails ExponentOutOfRange {}
+expect Float.parse_ternary("+.+*3^{Int.min_value()}") fails ExponentOutOfRange {}
+expect Float.parse_ternary(".") fails ParseError.missing_digit(1)
+expect Float.parse_ternary("+*3^-") fails ParseError.missing_digit(5)
+expect Float.parse_ternary("+.0.-") fails ParseError.unexpected_character(3)
+expect Float.parse_ternary("-1.1") fails ParseError.unexpected_character(0)

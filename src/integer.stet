@@ -7,7 +7,7 @@ import ./limbs { Limb, join_block, split_block, split_column, ternary_base }
 import ./long_division
 import ./product
 import ./notation {
-  Notation, ParseError, expect_end, notation_of, read_sign, skip_digits, skip_trits,
+  Notation, ParseError, decimal_digits, expect_digits, read_sign, trit_symbols_of,
 }
 import ./radix
 

@@ -4,7 +4,7 @@ part of integer
 
 // Reads trits in either notation, with the highest first.
 pub fn Integer.parse_ternary(text: Str) -> Integer fails ParseError {
-  expect_end(text, skip_trits(text, 0, notation_of(text)))
+  expect_digits(text, 0, trit_symbols_of(text))
   Integer.from_symbols(text)
 }
 
@@ -54,7 +54,7 @@ internal simd fn Integer.padded_ternary(self, width: Size, notation: Notation) -
 // Reads an optional sign, and then any number of decimal digits.
 pub fn Integer.parse_decimal(text: Str) -> Integer fails ParseError {
   (is_negative, start) = read_sign(text, 0)
-  expect_end(text, skip_digits(text, start))
+  expect_digits(text, start, decimal_digits)
   Integer.from_digits(text[start..], is_negative)
 }
 

@@ -24,25 +24,12 @@ pub ParseError is Shown {
 
 const sign_symbols = ascii_set("-0+")
 const letter_symbols = ascii_set("T01")
-const decimal_digits = ascii_set("0123456789")
+internal const decimal_digits = ascii_set("0123456789")
 
 // A text has to keep to one notation. Otherwise "-10" would be read as -6, though its writer
 // probably meant minus three.
-internal fn notation_of(text: Str) -> Notation {
-  if text.has('1') or text.has('T') { :letters } else { :signs }
-}
-
-// Returns where the run of trits that starts at `from` ends. There has to be at least one.
-internal fn skip_trits(text: Str, from: Size, notation: Notation) -> Size fails ParseError {
-  match notation {
-    :signs => skip_some(text, from, sign_symbols)
-    :letters => skip_some(text, from, letter_symbols)
-  }
-}
-
-// The same, for decimal digits.
-internal fn skip_digits(text: Str, from: Size) -> Size fails ParseError {
-  skip_some(text, from, decimal_digits)
+internal fn trit_symbols_of(text: Str) -> AsciiSet {
+  if text.has('1') or text.has('T') { letter_symbols } else { sign_symbols }
 }
 
 // Returns whether there's a minus sign at `at`, and where the sign ends, if there's one at all.
@@ -50,13 +37,51 @@ internal fn read_sign(text: Str, at: Size) -> (Bool, Size) {
   (text.get(at) == '-', if text.get(at) is some('-' | '+') { at + 1 } else { at })
 }
 
-fn skip_some(text: Str, from: Size, symbols: AsciiSet) -> Size fails ParseError {
-  end = text.skip(from, symbols)
-  if end > from { return end }
-  expect_end(text, from)
-  fail :missing_digit(from)
+// Checks that the rest of the text is one digit or more.
+internal fn expect_digits(text: Str, from: Size, symbols: AsciiSet) fails ParseError {
+  expect_end(text, text.skip(from, symbols))
+  if from == text.size { fail :missing_digit(from) }
 }
 
-internal fn expect_end(text: Str, at: Size) fails ParseError {
+fn expect_end(text: Str, at: Size) fails ParseError {
   if at < text.size { fail :unexpected_character(at) }
+}
+
+// A float as it was written. Its value is the digits times the radix to the power of the exponent,
+// which is none if it doesn't fit in an Int.
+internal data Written { digits: Text, exponent: Int? }
+
+// Reads digits with an optional point, and then optionally `marker` and a decimal exponent.
+internal fn read_float(text: Str, from: Size, symbols: AsciiSet, marker: Str) -> Written
+    fails ParseError {
+  point = text.skip(from, symbols)
+  fraction = if text.get(point) == '.' { point + 1 } else { point }
+  end = text.skip(fraction, symbols)
+  has_exponent = text[end..].lower_ascii().starts_with(marker)
+  if not has_exponent { expect_end(text, end) }
+
+  digits = text[from..point] + text[fraction..end]
+  if digits.is_empty() { fail :missing_digit(end) }
+  if not has_exponent { return Written { digits, exponent: fraction - end } }
+
+  start = end + marker.size
+  expect_digits(text, read_sign(text, start).1, decimal_digits)
+  Written { digits, exponent: text[start..].to_int()?.checked_sub(end - fraction) }
+}
+
+// A float is written with an exponent if it would otherwise be padded by more zeros than this.
+const max_padding = 9
+
+// Puts a point in some digits, the first of which isn't 0 and is at the given place.
+internal fn write_float(all_digits: Str, place: Int, marker: Str) -> Text {
+  digits = all_digits.trim_chars("0")
+  if place < -max_padding or place >= digits.size + max_padding {
+    "{write_float(digits, 0, marker)}{marker}{place}"
+  } else if place < 0 {
+    "0." + "0".repeat(-place - 1) + digits
+  } else if place + 1 < digits.size {
+    "{digits[..place + 1]}.{digits[place + 1..]}"
+  } else {
+    digits.pad_end(place + 1, '0')
+  }
 }
