@@ -6,13 +6,16 @@ part float_text
 
 import ./block { Trit }
 import ./integer { DivisionByZero, Integer, NegativeRoot }
-import ./notation { Notation, ParseError, read_float, trit_symbols_of, write_float }
+import ./notation {
+  Notation, ParseError, decimal_digits, read_float, read_sign, trit_symbols_of, write_float,
+}
+import ./scaling
 
 // The limit on the place of a float's leading trit. It's the largest number of 39 trits, which is
 // the widest that leaves room to add two places in an Int.
 pub const max_place = 2_026_277_576_509_488_133
 
-// How many trits an operation keeps, counting from the leading one.
+// How many digits an operation keeps, counting from the leading one.
 pub type Precision = Size where it >= 1
 
 // The value is mantissa × 3^exponent. The mantissa never ends in 0, and zero's exponent is 0, so

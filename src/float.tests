@@ -176,3 +176,56 @@ expect Float.parse_ternary(".") fails ParseError.missing_digit(1)
 expect Float.parse_ternary("+*3^-") fails ParseError.missing_digit(5)
 expect Float.parse_ternary("+.0.-") fails ParseError.unexpected_character(3)
 expect Float.parse_ternary("-1.1") fails ParseError.unexpected_character(0)
+
+test "decimal text is read as its exact value, rounded" (x: Sample, tens: i8, kept: TestPrecision) {
+  exact = Fraction { numerator: to_big(x.integer()), denominator: power(3, 0) }.scaled(10, tens)
+  expect_rounded(Float.parse_decimal("{to_big(x.integer())}e{tens}", kept), exact, kept)
+}
+
+fn fraction_of_decimal(text: Str) -> Fraction {
+  (number, exponent) = text.cut('e')
+  (whole, fraction) = number.cut('.')
+  numerator = big.Integer.parse_decimal(whole + (fraction else "")) else panic("not digits")
+  tens = (exponent else "0").to_int() else panic("not an exponent")
+  Fraction { numerator, denominator: power(10, (fraction else "").size) }.scaled(10, tens)
+}
+
+test "decimal text is the nearest with that many digits" (x: FloatSample, digits: TestPrecision) {
+  if x.mantissa.size == 0 { return }
+
+  exact = fraction_of(x.float())
+  whole = exact.scaled(10, 70).numerator.div_rounded(exact.denominator, :down) else panic("zero")
+  tens = digits + 70 - whole.abs().decimal().size
+  rounded = Fraction { numerator: exact.scaled(10, tens).nearest(), denominator: power(3, 0) }
+  expect fraction_of_decimal(x.float().decimal(digits)).compare(rounded.scaled(10, -tens)) == 0
+}
+
+test "a float reads back from enough decimal digits" (x: Sample, exponent: Int) {
+  value = Float(x.integer(), exponent % (max_place - 320))
+  precision = max(1, x.size)
+  expect Float.parse_decimal(value.decimal(precision / 2 + 3), precision) == value
+}
+
+test "digits far down decide a near tie" {
+  (text, trits) =
+    each(("0.5", "0.++"), ("0.4" + "9".repeat(400), "0.++"), ("0.5" + "0".repeat(400) + "1", "+.-"))
+
+  expect Float.parse_decimal(text, 2).ternary() == trits
+}
+
+expect Float.from_int(25).decimal(1) == "20" and Float.from_int(-35).decimal(1) == "-30"
+expect Float.from_int(996).decimal(2) == "1000" and Float.from_int(1000).decimal(9) == "1000"
+expect Float.from_int(2).sqrt(81).decimal(30) == "1.41421356237309504880168872421"
+expect Float.parse_decimal("-.125", 40).decimal(15) == "-0.125"
+expect Float.parse_decimal("+6.02E23", 40).decimal(15) == "6.02e23"
+
+// These two come from 80-digit logarithms.
+expect power_of_three(max_place).decimal(20) == "1.8287712695372974944e966780099714523780"
+expect power_of_three(-max_place).decimal(20) == "5.4681523964066472976e-966780099714523781"
+
+expect Float.parse_decimal("-0e99999999999999999999", 9) == Float.zero()
+expect Float.parse_decimal("1e{max_place}", 9) fails ExponentOutOfRange {}
+expect Float.parse_decimal("1e{Int.min_value()}", 9) fails ExponentOutOfRange {}
+expect Float.parse_decimal("-", 9) fails ParseError.missing_digit(1)
+expect Float.parse_decimal("1e", 9) fails ParseError.missing_digit(2)
+expect Float.parse_decimal("1,5", 9) fails ParseError.unexpected_character(1)

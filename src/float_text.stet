@@ -4,6 +4,7 @@ part of float
 
 // An exponent is written in decimal, as in `+.0-*3^-40`.
 const ternary_marker = "*3^"
+const decimal_marker = "e"
 
 // Reads trits in either notation, with an optional point and exponent. Every trit is kept.
 pub fn Float.parse_ternary(text: Str) -> Float fails ParseError | ExponentOutOfRange {
@@ -17,6 +18,46 @@ pub fn Float.parse_ternary(text: Str) -> Float fails ParseError | ExponentOutOfR
 pub fn Float.ternary(self, notation: Notation = :signs) -> Text {
   if @is_zero() { return "0" }
   write_float(@mantissa.ternary(notation), @leading_place(), ternary_marker)
+}
+
+// Reads text such as "-1.25" or "6.02e23", and rounds it as the arithmetic does.
+pub fn Float.parse_decimal(text: Str, precision: Precision) -> Float
+    fails ParseError | ExponentOutOfRange {
+  (is_negative, start) = read_sign(text, 0)
+  written = read_float(text, start, decimal_digits, decimal_marker)
+  whole = Integer.from_digits(written.digits, is_negative)
+  if whole.is_zero() { return Float.zero() }
+
+  tens = written.exponent else fail ExponentOutOfRange {}
+  if not (-max_place <= tens <= max_place) { fail ExponentOutOfRange {} }
+
+  // The extra trits cover the error in `trits_for`.
+  threes = precision + 3 - whole.trit_count() - scaling.trits_for(tens)
+  Float(scaling.nearest(whole, threes, tens), -threes).round(precision)
+}
+
+// Writes the nearest number with that many significant digits, and leaves off trailing zeros after
+// the point. A tie goes toward zero. With `precision / 2 + 3` digits, a float reads back unchanged.
+pub fn Float.decimal(self, digits: Precision) -> Text {
+  if @is_zero() { return "0" }
+
+  magnitude = @mantissa.abs()
+  var place = @least_decimal_place()
+  loop {
+    rounded = scaling.nearest(magnitude, @exponent, digits - 1 - place).decimal()
+    if rounded.size <= digits {
+      return (if @sign() < 0 { "-" } else { "" }) + write_float(rounded, place, decimal_marker)
+    }
+
+    place += 1
+  }
+}
+
+// Returns the place of the leading decimal digit, or sometimes the one below it.
+fn Float.least_decimal_place(self) -> Int {
+  below = scaling.digits_for(@leading_place()) - 6
+  head = scaling.nearest(@mantissa, @exponent, -below).to_int() else panic("it has under 10 digits")
+  below + u64(head.abs() - 1).ilog10()
 }
 
 pub Float is Shown {
