@@ -1,6 +1,8 @@
 // A block of 64 trits in two bit masks, and the adder that resolves all of a block's carries at
 // once.
 
+part proofs/block
+
 pub const block_size = 64
 
 // A digit of balanced ternary.
@@ -33,6 +35,18 @@ internal fn Block.from_signs(nonzero: u64, negative: u64) -> Block {
 
 pub fn Block.trit(self, column: Column) -> Trit {
   Int((@plus >> column) & 1) - Int((@minus >> column) & 1)
+}
+
+internal spec fn power_of_three(n: Int) -> Int {
+  if n <= 0 { 1 } else { 3 * power_of_three(n - 1) }
+}
+
+// The number that a block stands for.
+pub spec fn Block.value(self) -> Int { @value_below(block_size) }
+
+spec fn Block.value_below(self, column: Int) -> Int {
+  if column <= 0 or column > block_size { return 0 }
+  @value_below(column - 1) + @trit(column - 1) * power_of_three(column - 1)
 }
 
 pub fn Block.is_zero(self) -> Bool { (@plus | @minus) == 0 }
@@ -76,6 +90,8 @@ internal data Carry { up: Bit = 0, down: Bit = 0 }
 
 internal fn Carry.trit(self) -> Trit { Int(@up) - Int(@down) }
 
+internal fn Carry.block(self) -> Block { Block.from_signs(@up ^ @down, @down) }
+
 // Trit i of `carries` is the carry into column i.
 internal data BlockSum { sum: Block, carries: Block, carry_out: Carry }
 
@@ -108,14 +124,4 @@ internal inline fn add_blocks(a: Block, b: Block, carry: Carry) -> BlockSum {
 inline fn add_without_carries(a: Block, b: Block) -> Block {
   differ = (a.plus | b.minus) ^ (a.minus | b.plus)
   Block { plus: (a.minus | b.minus) ^ differ, minus: (a.plus | b.plus) ^ differ }
-}
-
-// The adder follows the schoolbook rule in every column.
-internal proof fn column_adds_up(a: Block, b: Block, carry: Carry, column: Column) {
-  spec added = add_blocks(a, b, carry)
-  spec sent = if column == 63 { added.carry_out.trit() } else { added.carries.trit(column + 1) }
-
-  claim added.carries.trit(0) == carry.trit()
-  claim a.trit(column) + b.trit(column) + added.carries.trit(column)
-    == added.sum.trit(column) + 3 * sent by bits
 }

@@ -1,6 +1,6 @@
 // Integers of any length, as lists of blocks.
 
-part integer_division, integer_root, integer_text
+part integer_division, integer_root, integer_text, proofs/integer
 
 import ./block { Block, Carry, Trit, add_blocks, block_size, straddle }
 import ./limbs { Limb, join_block, split_block, split_column, ternary_base }
@@ -17,11 +17,36 @@ pub type Integer { pub readonly blocks: List<Block> }
 
 pub Integer is Equal
 
+// The number that the blocks stand for.
+pub spec fn Integer.value(self) -> Int { value_below(@blocks, @blocks.size) }
+
+internal spec fn value_below(blocks: [Block], count: Int) -> Int {
+  if count <= 0 { return 0 }
+  top = if count <= blocks.size { blocks[count - 1].value() } else { 0 }
+  value_below(blocks, count - 1) + top * weight(count - 1)
+}
+
+internal spec fn weight(index: Int) -> Int {
+  if index <= 0 { 1 } else { block.power_of_three(block_size) * weight(index - 1) }
+}
+
 pub fn Integer.zero() -> Integer { Integer { blocks: [] } }
 
 // The lowest block comes first.
 pub fn Integer.from_blocks(take blocks: List<Block>) -> Integer {
-  while blocks.last() is some(top) and top.is_zero() { _ = blocks.pop() }
+  claim result.value() == value_below(old blocks, (old blocks).size)
+
+  spec given = blocks
+  while blocks.last() is some(top) and top.is_zero() {
+    invariant value_below(blocks, blocks.size) == value_below(given, given.size)
+
+    proof block.zero_has_no_value()
+    prove top == Block.zero()
+    spec before = blocks
+    _ = blocks.pop()
+    proof same_blocks_same_value(blocks, before, blocks.size)
+  }
+
   Integer { blocks }
 }
 
@@ -90,33 +115,50 @@ pub fn Integer.compare(self, other: Integer) -> Trit {
 }
 
 pub fn Integer.negate(self) -> Integer {
+  claim result.value() == -@value()
   claim result.blocks.size == @blocks.size
   claim every i in 0..@blocks.size {
     result.blocks[i].plus == @blocks[i].minus and result.blocks[i].minus == @blocks[i].plus
   }
 
-  Integer { blocks: @blocks.map(each => each.negate()) }
+  blocks = @blocks.map(each => each.negate())
+  proof negated_blocks_negate(@blocks, blocks, blocks.size)
+  Integer { blocks }
 }
 
 pub fn Integer.abs(self) -> Integer {
   if @sign() < 0 { @negate() } else { self }
 }
 
-pub fn Integer.add(self, other: Integer) -> Integer { add_or_subtract(self, other, false) }
+pub fn Integer.add(self, other: Integer) -> Integer {
+  claim result.value() == @value() + other.value()
 
-pub fn Integer.subtract(self, other: Integer) -> Integer { add_or_subtract(self, other, true) }
+  add_or_subtract(self, other, false)
+}
+
+pub fn Integer.subtract(self, other: Integer) -> Integer {
+  claim result.value() == @value() - other.value()
+
+  add_or_subtract(self, other, true)
+}
 
 inline fn add_or_subtract(a: Integer, b: Integer, subtracts: Bool) -> Integer {
+  claim result.value() == if subtracts { a.value() - b.value() } else { a.value() + b.value() }
+
   size = max(a.blocks.size, b.blocks.size)
   var blocks = List.filled(size + 1, Block.zero()), carry = Carry {}
   for i in 0..size {
+    invariant adds_up_below(a.blocks, b.blocks, subtracts, blocks, carry.trit(), i)
+
     addend = if subtracts { b.block_at(i).negate() } else { b.block_at(i) }
     added = add_blocks(a.block_at(i), addend, carry)
+    proof next_block_adds_up(a, b, subtracts, blocks, carry, i)
     blocks[i] = added.sum
     carry = added.carry_out
   }
 
-  blocks[size] = Block.from_signs(carry.up ^ carry.down, carry.down)
+  proof carry_completes_sum(a, b, subtracts, blocks, carry)
+  blocks[size] = carry.block()
   Integer.from_blocks(blocks)
 }
 
