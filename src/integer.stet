@@ -36,15 +36,10 @@ pub fn Integer.zero() -> Integer { Integer { blocks: [] } }
 pub fn Integer.from_blocks(take blocks: List<Block>) -> Integer {
   claim result.value() == value_below(old blocks, (old blocks).size)
 
-  spec given = blocks
   while blocks.last() is some(top) and top.is_zero() {
-    invariant value_below(blocks, blocks.size) == value_below(given, given.size)
-
     proof block.zero_has_no_value()
     prove top == Block.zero()
-    spec before = blocks
     _ = blocks.pop()
-    proof same_blocks_same_value(blocks, before, blocks.size)
   }
 
   Integer { blocks }
@@ -148,6 +143,7 @@ inline fn add_or_subtract(a: Integer, b: Integer, subtracts: Bool) -> Integer {
   size = max(a.blocks.size, b.blocks.size)
   var blocks = List.filled(size + 1, Block.zero()), carry = Carry {}
   for i in 0..size {
+    // The blocks so far and the carry are worth as much as the operands' blocks that were read.
     invariant adds_up_below(a.blocks, b.blocks, subtracts, blocks, carry.trit(), i)
 
     addend = if subtracts { b.block_at(i).negate() } else { b.block_at(i) }

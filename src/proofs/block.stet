@@ -49,13 +49,6 @@ internal proof fn carry_has_its_value(carry: Carry) {
   spec block = carry.block()
 
   claim block.value() == carry.trit()
-
-  prove every i in 1..block_size { block.trit(i) == 0 }
-  prove every count in 1..=block_size { block.value_below(count) == carry.trit() }
 }
 
-internal proof fn zero_has_no_value() {
-  claim Block.zero().value() == 0
-
-  prove every count in 0..=block_size { Block.zero().value_below(count) == 0 }
-}
+internal proof fn zero_has_no_value() { claim Block.zero().value() == 0 }

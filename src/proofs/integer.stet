@@ -80,6 +80,8 @@ proof fn carry_completes_sum(a: Integer, b: Integer, subtracts: Bool, sum: [Bloc
 
   block.carry_has_its_value(carry)
   same_blocks_same_value(sum, whole, size)
+
+  // Either operand may be the shorter one.
   nothing_above_the_top(a.blocks, size)
   nothing_above_the_top(b.blocks, size)
 }
