@@ -59,7 +59,7 @@ pub fn Float.to_integer(self, width: Size) -> Integer? {
 }
 
 // Keeps the leading trits, and drops the rest.
-pub fn Float.round(take self, precision: Precision) -> Float {
+pub fn Float.round(self, precision: Precision) -> Float {
   excess = @mantissa.trit_count() - precision
   if excess > 0 {
     normalized(@mantissa.shift_right(excess), @exponent + excess)

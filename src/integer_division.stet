@@ -60,6 +60,7 @@ fn estimate_quotient(dividend: Integer, divisor: Integer) -> Integer {
   // The low trits of a divisor that's longer than the quotient hardly affect it.
   excess = divisor.trit_count() - size - guard_trits
   if excess > 0 {
+    // allow(may-not-terminate): each call shortens the divisor or about halves the quotient.
     estimate_quotient(dividend.shift_right(excess), divisor.shift_right(excess))
   } else if divisor.trit_count() <= long_division.max_limbs * limbs.limb_size {
     estimate_by_limbs(dividend, divisor)

@@ -26,8 +26,10 @@ pub fn Integer.sqrt_floor(self) -> SquareRoot fails NegativeRoot {
 fn nearest_root(n: Integer) -> SquareRoot {
   if n.is_zero() { return SquareRoot { root: n, remainder: n } }
 
-  // A root r is the nearest if (r - ½)² < n < (r + ½)², which is to say -r < remainder <= r.
+  // allow(may-not-terminate): the estimate comes from a number that's half as long.
   var guess = estimate_root(n)
+
+  // A root r is the nearest if (r - ½)² < n < (r + ½)², which is to say -r < remainder <= r.
   while guess.remainder.compare(guess.root) > 0 { guess = guess.step(1) }
   while guess.remainder.add(guess.root).sign() <= 0 { guess = guess.step(-1) }
   guess

@@ -76,7 +76,8 @@ const max_padding = 9
 internal fn write_float(all_digits: Str, place: Int, marker: Str) -> Text {
   digits = all_digits.trim_chars("0")
   if place < -max_padding or place >= digits.size + max_padding {
-    "{write_float(digits, 0, marker)}{marker}{place}"
+    point = if digits.size > 1 { "." } else { "" }
+    "{digits[..1]}{point}{digits[1..]}{marker}{place}"
   } else if place < 0 {
     "0." + "0".repeat(-place - 1) + digits
   } else if place + 1 < digits.size {

@@ -22,6 +22,7 @@ internal fn add_product(edit total: [Limb], a: [Limb], b: [Limb], base: Base) {
   if short.size <= max_schoolbook {
     add_columns(edit total, count, base, column => column_of_product(short, long, column))
   } else if cut_for(short.size, long.size) is some(cut) {
+    // allow(may-not-terminate): both pieces are shorter, and most cuts are in the middle.
     add_product(edit total, short, long[..cut], base)
     add_product(edit total[cut..], short, long[cut..], base)
   } else {

@@ -99,6 +99,7 @@ fn Field.forward(self, edit xs: [u64], twiddles: [u64], span: Size) {
 
   if n == 1 { return }
   for k in 0..4 {
+    // allow(may-not-terminate): each span is a quarter of the one before.
     @forward(edit xs[k * n..(k + 1) * n], twiddles, 4 * span + k)
   }
 }
@@ -114,6 +115,7 @@ fn Field.backward(self, edit xs: [u64], twiddles: [u64], span: Size) {
   n = xs.size / 4
   if n > 1 {
     for k in 0..4 {
+      // allow(may-not-terminate): each span is a quarter of the one before.
       @backward(edit xs[k * n..(k + 1) * n], twiddles, 4 * span + k)
     }
   }
