@@ -1,0 +1,70 @@
+// Runs the built package on numbers of two million trits, or of the length on the command line.
+// Nothing else here can hold those, so results are checked by their remainders modulo a prime.
+
+import random
+import ternary { Block, Float, Integer }
+
+const prime = 2_305_843_009_213_693_951  // 2^61 - 1
+
+data Mismatch { operation: Text }
+
+fn check(operation: Str, is_right: Bool) {
+  if not is_right { fail Mismatch { operation } }
+  Console.print("{operation}: ok")
+}
+
+fn residue(n: Integer) -> i128 {
+  var value: i128 = 0
+  for place in reverse 0..n.trit_count() { value = (3 * value + n.trit(place)).floor_mod(prime) }
+  value
+}
+
+fn residue_of_digits(digits: Str) -> i128 {
+  var value: i128 = 0
+  for digit in digits.bytes { value = (10 * value + (digit - '0')) % prime }
+  value
+}
+
+fn random_integer(size: Size, seed: Int) -> Integer {
+  var rng = random.new(seed)
+  blocks = List.filled_by(size.ceil_div(64), _ => {
+    plus = rng.next() & rng.next()
+    Block.from_masks(plus, rng.next() & ~plus) else panic("the masks are apart")
+  })
+
+  Integer.from_blocks(blocks).wrap(size).abs()
+}
+
+fn main() {
+  size = (Env.args().first()?.to_int()) else 2_000_000
+  (a, b) = (random_integer(size, 1), random_integer(size, 2))
+  (x, y) = (residue(a), residue(b))
+
+  // All ones give the largest columns that a product of this length can have.
+  ones = Integer.parse_ternary("+".repeat(size))
+  z = residue(ones)
+  check("add", residue(a.add(ones)) == (x + z) % prime)
+  check("square", residue(ones.multiply(ones)) == z * z % prime)
+
+  product = a.multiply(b)
+  check("multiply", residue(product) == x * y % prime)
+
+  small = b.shift_right(2).negate()
+  division = product.add(small).divide(b)
+  check("divide", division.quotient == a and division.remainder == small)
+
+  root = b.multiply(b).add(small).sqrt_nearest()
+  check("sqrt", root.root == b and root.remainder == small)
+
+  digits = a.decimal()
+  check("decimal", residue_of_digits(digits) == x and Integer.parse_decimal(digits) == a)
+  check("ternary", Integer.parse_ternary(a.ternary()) == a)
+
+  // These take many products each, so they get a shorter number.
+  precision = size / 10
+  root_of_two = Float.from_int(2).sqrt(precision)
+  check("float", root_of_two.multiply(root_of_two, precision - 3) == Float.from_int(2))
+
+  text = root_of_two.decimal(precision / 2 + 3)
+  check("float decimal", Float.parse_decimal(text, precision) == root_of_two)
+}
