@@ -13,3 +13,12 @@
 5. An integer comes back unchanged from its decimal text, and from its ternary text.
 6. A float result is the exact answer with its extra digits dropped, so it's never off by more than half of its last place.
 7. A trace shows the carries that the addition really made.
+
+## Other rules
+- Text can't have spaces or separators in it or around it. A `ParseError` gives the offset of the byte at fault.
+- A ternary text has to keep to one notation, so `-10` is refused. Ternary text has no sign in front, since its leading trit is the sign.
+- A float's text needs a digit on only one side of its point, and `E` is read like `e`.
+- A float is written with an exponent if it would otherwise need more than nine zeros of padding. Zeros at the end of a fraction are left off.
+- Decimal output breaks a tie toward zero, so 25 to one digit is `20`.
+- There's one zero, and no infinity or NaN. A float that's too small fails like one that's too large, and doesn't become zero.
+- A trace of a difference shows the addition of the negated right operand.

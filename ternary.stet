@@ -1,4 +1,5 @@
-// Balanced ternary arithmetic, whose digits (trits) are -1, 0 and 1.
+// Balanced ternary arithmetic, whose digits (trits) are -1, 0 and 1. It has integers of any length
+// and floats of any precision, which read and write both decimal and ternary text.
 
 pub module
 
@@ -8,16 +9,23 @@ import ./src/integer
 import ./src/notation
 import ./src/trace
 
+// Numbers.
 pub type Trit = block.Trit
 pub type Block = block.Block
 pub type Integer = integer.Integer
-pub type Notation = notation.Notation
-pub type ParseError = notation.ParseError
-pub type Division = integer.Division
-pub type DivisionByZero = integer.DivisionByZero
-pub type SquareRoot = integer.SquareRoot
-pub type NegativeRoot = integer.NegativeRoot
-pub type Trace = trace.Trace
 pub type Float = float.Float
 pub type Precision = float.Precision
+
+// Results.
+pub type Division = integer.Division
+pub type SquareRoot = integer.SquareRoot
+pub type Trace = trace.Trace
+
+// The symbols that trits are written in.
+pub type Notation = notation.Notation
+
+// Failures.
+pub type DivisionByZero = integer.DivisionByZero
+pub type NegativeRoot = integer.NegativeRoot
 pub type ExponentOutOfRange = float.ExponentOutOfRange
+pub type ParseError = notation.ParseError
