@@ -1,5 +1,5 @@
 import big
-import ./reference { Sample, nearest, power, to_big }
+import ./reference { Pattern, Sample, nearest, patterned, power, to_big }
 
 data FloatSample { mantissa: Sample, exponent: i8 }
 
@@ -71,6 +71,16 @@ expect power_of_three(-max_place - 1) fails ExponentOutOfRange {}
 expect Float(Integer.from_int(2), max_place) fails ExponentOutOfRange {}
 expect Float(Integer.from_int(2), Int.max_value()) fails ExponentOutOfRange {}
 expect Float(Integer.zero(), Int.min_value()) == Float.zero()
+
+test "it's the leading trit that has to be in range, however long the mantissa is" {
+  mantissa = patterned(each(1, 2, 64, 200), each(Pattern.ones, Pattern.power_of_three), each(0, 1))
+  (edge, outward) = each((max_place, 1), (-max_place, -1))
+  exponent = edge - (mantissa.trit_count() - 1)
+  expect Float(mantissa, exponent).leading_place() == edge
+  expect Float(mantissa, exponent + outward) fails ExponentOutOfRange {}
+}
+
+expect Float(Integer.from_int(4), -max_place - 1).ternary() == "+.+*3^{-max_place}"
 
 fn Fraction.add(self, other: Fraction) -> Fraction {
   Fraction {
@@ -212,6 +222,22 @@ test "digits far down decide a near tie" {
 
   expect Float.parse_decimal(text, 2).ternary() == trits
 }
+
+// The power of ten is too long to be exact here, so its bounds have to show that it can't decide.
+test "the decimals on either side of a tie are read rightly" (x: Sample, threes: i16, more: u8) {
+  (mantissa, exponent) = (x.integer().abs(), Int(threes) / 32)
+  twice = to_big(mantissa).mul_int(2).add_int(1)
+  tie = Fraction { numerator: twice, denominator: power(2, 1) }.scaled(3, exponent)
+  tens = scaling.digits_for(exponent) - 25 - more / 8
+  for offset in -1..=1 {
+    digits = tie.scaled(10, -tens).nearest().add_int(offset)
+    exact = Fraction { numerator: digits, denominator: power(3, 0) }.scaled(10, tens)
+    expect_rounded(Float.parse_decimal("{digits}e{tens}", max(1, x.size)), exact, max(1, x.size))
+  }
+}
+
+expect Float.parse_decimal("4.297522278585713566019358158e63", 1) == power_of_three(134)
+expect Float.parse_decimal("4.297522278585713566019358157e63", 1) == power_of_three(133)
 
 expect Float.from_int(25).decimal(1) == "20" and Float.from_int(-35).decimal(1) == "-30"
 expect Float.from_int(996).decimal(2) == "1000" and Float.from_int(1000).decimal(9) == "1000"

@@ -20,3 +20,17 @@ test "the layout lines up its columns" {
     == "carry ..\nleft  11\nright TT\nsum    0"
   expect "{Trace.of_sum(zero, zero)}" == "carry .\nleft  0\nright 0\nsum   0"
 }
+
+test "each row of a layout ends at the same column" (x: Sample, y: Sample, notation: Notation) {
+  (a, b) = (each(x.integer(), Integer.zero()), each(y.integer(), Integer.zero()))
+  traced = Trace.of_sum(a, b)
+  layout = traced.layout(notation)
+  rows = layout.lines().map(line => line["carry ".size..])
+  expect rows.size == 4 and rows.all(row => row.size == rows[0].size)
+  for i, number in [traced.carries, a, b, traced.sum] {
+    expect Integer.parse_ternary(rows[i].trim().replace(".", "0")) == number
+  }
+}
+
+expect "{Trace.of_sum(Integer.zero(), Integer.from_int(8))}"
+  == "carry ...\nleft    0\nright +0-\nsum   +0-"
