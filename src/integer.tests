@@ -167,6 +167,39 @@ test "long divisions find the quotient that was multiplied in" {
   expect dividend.divide(divisor) == Division { quotient, remainder }
 }
 
+// Newton's method is only used if the quotient is nearly as long as such a divisor, or longer.
+test "long ties go toward zero, by long division and by Newton's method" {
+  longest = long_division.max_limbs * limbs.limb_size
+  size = each(longest - 1, longest + 1)
+  half = patterned(size, each(Pattern.mixed, Pattern.ones), 2)
+  divisor = half.add(half)
+  quotient = patterned(size + 50, each(Pattern.mixed, Pattern.ones), 4)
+  tie = quotient.multiply(divisor).add(half)
+  one = Integer.from_int(1)
+  (dividend, rounded, rest) = each(
+    (tie.subtract(one), quotient, half.subtract(one)),
+    (tie, quotient, half),
+    (tie.add(one), quotient.add(one), one.subtract(half)),
+  )
+
+  expect dividend.divide(divisor) == Division { quotient: rounded, remainder: rest }
+  expect dividend.negate().divide(divisor)
+    == Division { quotient: rounded.negate(), remainder: rest.negate() }
+  expect dividend.divide(divisor.negate())
+    == Division { quotient: rounded.negate(), remainder: rest }
+  expect estimate_quotient(dividend, divisor).subtract(rounded).trit_count() <= 1
+}
+
+test "any estimate settles on the same quotient" (x: Sample, y: Sample, error: i8) {
+  if y.size == 0 { return }
+
+  divisor = y.integer().add(y.integer())
+  dividend = x.integer().multiply(divisor).add(y.integer()).add(Integer.from_int(each(-1, 0, 1)))
+  guess = x.integer().add(Integer.from_int(error / 16))
+  settled = settle(guess, dividend.subtract(guess.multiply(divisor)), divisor)
+  expect to_big(settled.quotient) == nearest(to_big(dividend), to_big(divisor))
+}
+
 fn expect_roots(n: Integer) {
   floor = to_big(n).magnitude.sqrt().to_integer()
   expect to_big(n.sqrt_floor().root) == floor
@@ -189,6 +222,18 @@ test "roots are right on both sides of where they change" (x: Sample) {
   for edge in [square, square.add(root)] {
     for offset in -1..=1 { expect_roots(edge.add(Integer.from_int(offset))) }
   }
+}
+
+// The longer root needs a division by Newton's method.
+test "long roots are right on both sides of where they change" {
+  size = each(3_000, 2 * long_division.max_limbs * limbs.limb_size + 100)
+  root = patterned(size, each(Pattern.mixed, Pattern.ones, Pattern.power_of_three), 2)
+  (square, one) = (root.multiply(root), Integer.from_int(1))
+  expect square.sqrt_floor() == SquareRoot { root, remainder: Integer.zero() }
+  expect square.subtract(one).sqrt_floor().root == root.subtract(one)
+  expect square.add(root).sqrt_nearest() == SquareRoot { root, remainder: root }
+  expect square.add(root).add(one).sqrt_nearest()
+    == SquareRoot { root: root.add(one), remainder: root.negate() }
 }
 
 expect Integer.from_int(-1).sqrt_nearest() fails NegativeRoot {}

@@ -2,7 +2,7 @@
 // Nothing else here can hold those, so results are checked by their remainders modulo a prime.
 
 import random
-import ternary { Block, Float, Integer }
+import ternary { Block, Division, Float, Integer }
 
 const prime = 2_305_843_009_213_693_951  // 2^61 - 1
 
@@ -53,8 +53,18 @@ fn main() {
   division = product.add(small).divide(b)
   check("divide", division.quotient == a and division.remainder == small)
 
-  root = b.multiply(b).add(small).sqrt_nearest()
+  // This is a + 1/2 times the divisor.
+  (one, divisor, tie) = (Integer.from_int(1), b.add(b), product.add(product).add(b))
+  check("tie", tie.divide(divisor) == Division { quotient: a, remainder: b })
+  check("negative tie", tie.negate().divide(divisor).quotient == a.negate())
+  check("near tie", tie.add(one).divide(divisor).quotient == a.add(one))
+
+  square = b.multiply(b)
+  root = square.add(small).sqrt_nearest()
   check("sqrt", root.root == b and root.remainder == small)
+  check("sqrt below a square", square.subtract(one).sqrt_floor().root == b.subtract(one))
+  check("sqrt below a half", square.add(b).sqrt_nearest().root == b)
+  check("sqrt above a half", square.add(b).add(one).sqrt_nearest().root == b.add(one))
 
   digits = a.decimal()
   check("decimal", residue_of_digits(digits) == x and Integer.parse_decimal(digits) == a)
