@@ -3,6 +3,8 @@
 
 part proofs/block
 
+import ./meaning { fits_in, power_of_three, sign_of }
+
 pub const block_size = 64
 
 // A digit of balanced ternary.
@@ -37,14 +39,10 @@ pub fn Block.trit(self, column: Column) -> Trit {
   Int((@plus >> column) & 1) - Int((@minus >> column) & 1)
 }
 
-internal spec fn power_of_three(n: Int) -> Int {
-  if n <= 0 { 1 } else { 3 * power_of_three(n - 1) }
-}
-
 // The number that a block stands for.
 pub spec fn Block.value(self) -> Int { @value_below(block_size) }
 
-spec fn Block.value_below(self, column: Int) -> Int {
+internal spec fn Block.value_below(self, column: Int) -> Int {
   if column <= 0 or column > block_size { return 0 }
   @value_below(column - 1) + @trit(column - 1) * power_of_three(column - 1)
 }
@@ -63,6 +61,9 @@ pub fn Block.trit_count(self) -> Int { (@plus | @minus).bit_width() }
 // Returns -1, 0 or 1 as this block is less than the other, equal to it or greater. The highest trit
 // in which they differ decides, and it's the highest bit of either `greater` or `less`.
 pub fn Block.compare(self, other: Block) -> Trit {
+  claim result == sign_of(@value() - other.value())
+
+  proof masks_give_order(self, other)
   greater = (@plus & ~other.plus) | (other.minus & ~@minus)
   less = (other.plus & ~@plus) | (@minus & ~other.minus)
   Int(greater > less) - Int(greater < less)

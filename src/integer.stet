@@ -1,10 +1,11 @@
 // Integers of any length, as lists of blocks.
 
-part integer_division, integer_root, integer_text, proofs/integer
+part integer_division, integer_root, integer_text, proofs/integer, proofs/trits
 
 import ./block { Block, Carry, Trit, add_blocks, block_size, straddle }
 import ./limbs { Limb, join_block, split_block, split_column, ternary_base }
 import ./long_division
+import ./meaning { fits_in, has_length, magnitude, power_of_three, sign_of }
 import ./product
 import ./notation {
   Notation, ParseError, decimal_digits, expect_digits, read_sign, trit_symbols_of,
@@ -27,7 +28,7 @@ internal spec fn value_below(blocks: [Block], count: Int) -> Int {
 }
 
 internal spec fn weight(index: Int) -> Int {
-  if index <= 0 { 1 } else { block.power_of_three(block_size) * weight(index - 1) }
+  if index <= 0 { 1 } else { power_of_three(block_size) * weight(index - 1) }
 }
 
 pub fn Integer.zero() -> Integer { Integer { blocks: [] } }
@@ -90,18 +91,41 @@ internal fn Integer.block_at(self, index: Int) -> Block { @blocks.get(index) els
 
 // Returns how many trits there are without leading zeros, which is 0 for zero.
 pub fn Integer.trit_count(self) -> Size {
+  claim has_length(@value(), result)
+  claim result == @length()
+
+  proof top_block_decides(self)
   top = @blocks.last() else return 0
   (@blocks.size - 1) * block_size + top.trit_count()
 }
 
-pub fn Integer.is_zero(self) -> Bool { @blocks.is_empty() }
+pub fn Integer.is_zero(self) -> Bool {
+  claim result == (@value() == 0)
+
+  proof top_block_decides(self)
+  @blocks.is_empty()
+}
 
 // Returns the leading trit, which is the number's sign.
-pub fn Integer.sign(self) -> Trit { @block_at(@blocks.size - 1).compare(Block.zero()) }
+pub fn Integer.sign(self) -> Trit {
+  claim result == sign_of(@value())
+
+  proof top_block_decides(self)
+  proof block.zero_has_no_value()
+  @block_at(@blocks.size - 1).compare(Block.zero())
+}
 
 // Returns -1, 0 or 1 as this number is less than the other, equal to it or greater.
 pub fn Integer.compare(self, other: Integer) -> Trit {
-  for i in reverse 0..max(@blocks.size, other.blocks.size) {
+  claim result == sign_of(@value() - other.value())
+
+  size = max(@blocks.size, other.blocks.size)
+  proof nothing_above_the_top(@blocks, size)
+  proof nothing_above_the_top(other.blocks, size)
+  for i in reverse 0..size {
+    invariant @value() - other.value() == value_below(@blocks, i) - value_below(other.blocks, i)
+
+    proof block_outweighs_the_rest(@blocks, other.blocks, i)
     order = @block_at(i).compare(other.block_at(i))
     if order != 0 { return order }
   }
@@ -122,6 +146,8 @@ pub fn Integer.negate(self) -> Integer {
 }
 
 pub fn Integer.abs(self) -> Integer {
+  claim result.value() == magnitude(@value())
+
   if @sign() < 0 { @negate() } else { self }
 }
 

@@ -60,8 +60,8 @@ pub fn Integer.parse_decimal(text: Str) -> Integer fails ParseError {
 
 // The caller has checked that each byte is a decimal digit.
 internal fn Integer.from_digits(digits: [u8], is_negative: Bool) -> Integer {
-  magnitude = Integer.from_limbs(radix.from_decimal(digits))
-  if is_negative { magnitude.negate() } else { magnitude }
+  unsigned = Integer.from_limbs(radix.from_decimal(digits))
+  if is_negative { unsigned.negate() } else { unsigned }
 }
 
 pub fn Integer.decimal(self) -> Text { radix.to_decimal(@to_limbs()) }

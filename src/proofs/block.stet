@@ -52,3 +52,57 @@ internal proof fn carry_has_its_value(carry: Carry) {
 }
 
 internal proof fn zero_has_no_value() { claim Block.zero().value() == 0 }
+
+// What `Block.compare` works out, for the lowest columns alone.
+spec fn order_below(a: Block, b: Block, count: Int) -> Int {
+  require 0 <= count <= block_size
+
+  kept = if count == 0 { u64(0) } else { u64.max_value() >> (block_size - count) }
+  greater = ((a.plus & ~b.plus) | (b.minus & ~a.minus)) & kept
+  less = ((b.plus & ~a.plus) | (a.minus & ~b.minus)) & kept
+  Int(greater > less) - Int(greater < less)
+}
+
+proof fn top_column_decides(a: Block, b: Block, column: Column) {
+  claim order_below(a, b, column + 1)
+    == if a.trit(column) == b.trit(column) {
+      order_below(a, b, column)
+    } else {
+      sign_of(a.trit(column) - b.trit(column))
+    } by bits
+}
+
+proof fn low_columns_give_order(a: Block, b: Block, count: Int) {
+  require 0 <= count <= block_size
+  claim order_below(a, b, count) == sign_of(a.value_below(count) - b.value_below(count))
+
+  if count > 0 {
+    low_columns_give_order(a, b, count - 1)
+    top_column_decides(a, b, count - 1)
+    low_columns_fit(a, count - 1)
+    low_columns_fit(b, count - 1)
+  }
+}
+
+internal proof fn low_columns_fit(block: Block, count: Int) {
+  require 0 <= count <= block_size
+  claim fits_in(block.value_below(count), count)
+
+  if count > 0 {
+    low_columns_fit(block, count - 1)
+    cases block.trit(count - 1)
+  }
+}
+
+internal proof fn masks_give_order(a: Block, b: Block) {
+  claim order_below(a, b, block_size) == sign_of(a.value() - b.value())
+  claim (a == b) == (a.value() == b.value())
+
+  low_columns_give_order(a, b, block_size)
+  prove (order_below(a, b, block_size) == 0) == (a.plus == b.plus and a.minus == b.minus) by bits
+}
+
+internal proof fn count_finds_leading_trit(block: Block, column: Column) {
+  claim if column >= block.trit_count() { block.trit(column) == 0 } by bits
+  claim if column == block.trit_count() - 1 { block.trit(column) != 0 } by bits
+}

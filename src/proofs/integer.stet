@@ -66,7 +66,7 @@ proof fn next_block_adds_up(
   next_value(a, i)
   next_value(b, i)
   prove value_below(longer, i + 1) == value_below(sum, i) + added.sum.value() * weight(i)
-  prove weight(i + 1) == block.power_of_three(block_size) * weight(i)
+  prove weight(i + 1) == power_of_three(block_size) * weight(i)
 }
 
 proof fn carry_completes_sum(a: Integer, b: Integer, subtracts: Bool, sum: [Block], carry: Carry) {

@@ -1,0 +1,190 @@
+// Reads an integer as a row of trits, whatever blocks they're in.
+
+part of integer
+
+// The trit that's worth 3^place.
+internal spec fn trit_at(blocks: [Block], place: Int) -> Int {
+  claim -1 <= result <= 1
+
+  if place < 0 or place >= block_size * blocks.size { return 0 }
+  blocks[place / block_size].trit(place % block_size)
+}
+
+// The number that `count` trits make, if the one at `from` is worth 1.
+internal spec fn run_value(blocks: [Block], from: Int, count: Int) -> Int {
+  if count <= 0 { return 0 }
+  run_value(blocks, from, count - 1) + trit_at(blocks, from + count - 1) * power_of_three(count - 1)
+}
+
+internal proof fn run_fits(blocks: [Block], from: Int, count: Int) {
+  claim fits_in(run_value(blocks, from, count), count)
+
+  if count > 0 {
+    run_fits(blocks, from, count - 1)
+    cases trit_at(blocks, from + count - 1)
+  }
+}
+
+internal proof fn runs_join(blocks: [Block], from: Int, low: Int, high: Int) {
+  require low >= 0, high >= 0
+  claim run_value(blocks, from, low + high)
+    == run_value(blocks, from, low) + run_value(blocks, from + low, high) * power_of_three(low)
+
+  if high > 0 {
+    runs_join(blocks, from, low, high - 1)
+    meaning.powers_multiply(low, high - 1)
+  }
+}
+
+internal proof fn zeros_have_no_value(blocks: [Block], from: Int, count: Int) {
+  require every place in from..from + count { trit_at(blocks, place) == 0 }
+  claim run_value(blocks, from, count) == 0
+
+  if count > 0 { zeros_have_no_value(blocks, from, count - 1) }
+}
+
+proof fn block_is_a_run(blocks: [Block], index: Int, count: Int) {
+  require 0 <= index < blocks.size, 0 <= count <= block_size
+  claim blocks[index].value_below(count) == run_value(blocks, block_size * index, count)
+
+  if count > 0 { block_is_a_run(blocks, index, count - 1) }
+}
+
+internal proof fn weight_is_a_power(index: Int) {
+  require index >= 0
+  claim weight(index) == power_of_three(block_size * index)
+
+  if index > 0 {
+    weight_is_a_power(index - 1)
+    meaning.powers_multiply(block_size, block_size * (index - 1))
+  }
+}
+
+proof fn blocks_are_a_run(blocks: [Block], count: Int) {
+  require 0 <= count <= blocks.size
+  claim value_below(blocks, count) == run_value(blocks, 0, block_size * count)
+
+  if count > 0 {
+    blocks_are_a_run(blocks, count - 1)
+    block_is_a_run(blocks, count - 1, block_size)
+    weight_is_a_power(count - 1)
+    runs_join(blocks, 0, block_size * (count - 1), block_size)
+  }
+}
+
+// Any run from place 0 that takes in all the trits that aren't 0 has the whole value.
+internal proof fn value_is_a_run(blocks: [Block], count: Int) {
+  spec all = block_size * blocks.size
+
+  require count >= 0, every place in count..all { trit_at(blocks, place) == 0 }
+
+  claim value_below(blocks, blocks.size) == run_value(blocks, 0, count)
+
+  blocks_are_a_run(blocks, blocks.size)
+  runs_join(blocks, 0, min(count, all), magnitude(count - all))
+  zeros_have_no_value(blocks, min(count, all), magnitude(count - all))
+}
+
+// Says whether the leading trit is the last of that many.
+internal spec fn ends_at(blocks: [Block], count: Int) -> Bool {
+  count >= 0
+    and (count == 0 or trit_at(blocks, count - 1) != 0)
+    and every place in count..block_size * blocks.size { trit_at(blocks, place) == 0 }
+}
+
+proof fn leading_trit_decides(blocks: [Block], count: Int) {
+  require ends_at(blocks, count)
+
+  spec value = value_below(blocks, blocks.size)
+  claim has_length(value, count) and sign_of(value) == trit_at(blocks, count - 1)
+
+  value_is_a_run(blocks, count)
+  run_fits(blocks, 0, count)
+  run_fits(blocks, 0, count - 1)
+  cases trit_at(blocks, count - 1)
+}
+
+// Where an integer's trits end, going by its top block.
+spec fn Integer.length(self) -> Int {
+  top = @blocks.last() else return 0
+  (@blocks.size - 1) * block_size + top.trit_count()
+}
+
+proof fn top_block_decides(n: Integer) {
+  claim ends_at(n.blocks, n.length()) and has_length(n.value(), n.length())
+  claim sign_of(n.value()) == sign_of(n.block_at(n.blocks.size - 1).value())
+  claim (n.value() == 0) == n.blocks.is_empty()
+
+  if n.blocks.last() is some(top) {
+    prove every column in 0..block_size {
+      if column >= top.trit_count() { top.trit(column) == 0 }
+    } by {
+      block.count_finds_leading_trit(top, column)
+    }
+
+    block.count_finds_leading_trit(top, top.trit_count() - 1)
+    prove ends_at(n.blocks, n.length())
+    leading_trit_decides(n.blocks, n.length())
+    block_outweighs_the_rest(n.blocks, [], n.blocks.size - 1)
+    nothing_above_the_top([], n.blocks.size)
+    block.masks_give_order(top, Block.zero())
+    prove top.value() != 0
+  }
+
+  block.zero_has_no_value()
+}
+
+// Two numbers' blocks up to an index are ordered as those at that index are, if those differ.
+proof fn block_outweighs_the_rest(a: [Block], b: [Block], index: Int) {
+  require 0 <= index
+
+  spec gap = (a.get(index) else Block.zero()).value() - (b.get(index) else Block.zero()).value()
+  spec below = value_below(a, index) - value_below(b, index)
+  spec whole = value_below(a, index + 1) - value_below(b, index + 1)
+  claim if gap == 0 { whole == below } else { sign_of(whole) == sign_of(gap) }
+
+  block.zero_has_no_value()
+  low_blocks_fit(a, index)
+  low_blocks_fit(b, index)
+  prove whole == below + gap * weight(index)
+}
+
+proof fn low_blocks_fit(blocks: [Block], count: Int) {
+  require count >= 0
+  claim 2 * magnitude(value_below(blocks, count)) < weight(count)
+
+  spec size = min(count, blocks.size)
+  if count > size { nothing_above_the_top(blocks, count) }
+  blocks_are_a_run(blocks, size)
+  run_fits(blocks, 0, block_size * size)
+  weight_is_a_power(count)
+  meaning.powers_grow(block_size * size, block_size * count)
+}
+
+// Two integers with the same value have the same blocks.
+internal proof fn integer_has_one_form(a: Integer, b: Integer) {
+  claim (a == b) == (a.value() == b.value())
+
+  spec size = max(a.blocks.size, b.blocks.size)
+  if a.value() == b.value() {
+    nothing_above_the_top(a.blocks, size)
+    nothing_above_the_top(b.blocks, size)
+    same_value_same_blocks(a, b, size)
+    prove a.block_at(size - 1) == b.block_at(size - 1)
+    prove a.blocks.size == b.blocks.size
+    prove every i in 0..size { a.blocks[i] == b.blocks[i] } by {
+      prove a.block_at(i) == b.block_at(i)
+    }
+  }
+}
+
+proof fn same_value_same_blocks(a: Integer, b: Integer, count: Size) {
+  require value_below(a.blocks, count) == value_below(b.blocks, count)
+  claim every i in 0..count { a.block_at(i) == b.block_at(i) }
+
+  if count > 0 {
+    block_outweighs_the_rest(a.blocks, b.blocks, count - 1)
+    block.masks_give_order(a.block_at(count - 1), b.block_at(count - 1))
+    same_value_same_blocks(a, b, count - 1)
+  }
+}
