@@ -1,6 +1,6 @@
 // Integers of any length, as lists of blocks.
 
-part integer_division, integer_root, integer_text, proofs/integer, proofs/trits
+part integer_division, integer_root, integer_text, proofs/integer, proofs/shifts, proofs/trits
 
 import ./block { Block, Carry, Trit, add_blocks, block_size, straddle }
 import ./limbs { Limb, join_block, split_block, split_column, ternary_base }
@@ -83,6 +83,8 @@ fn Integer.to_limbs(self) -> List<Limb> { limbs.from_blocks(@blocks) }
 
 // Returns the trit that's worth 3^place.
 pub fn Integer.trit(self, place: Size) -> Trit {
+  claim result == trit_at(@blocks, place)
+
   @block_at(place / block_size).trit(place % block_size)
 }
 
@@ -190,17 +192,35 @@ pub fn Integer.multiply(self, other: Integer) -> Integer {
 
 // Multiplies by 3^places.
 pub fn Integer.shift_left(self, places: Size) -> Integer {
+  claim result.value() == @value() * power_of_three(places)
+
+  proof zeros_in_front_multiply(self, places)
   if @is_zero() { self } else { @trits_between(-places, @trit_count()) }
 }
 
 // Drops the lowest trits, which divides by 3^places and rounds to nearest. There can't be a tie.
-pub fn Integer.shift_right(self, places: Size) -> Integer { @trits_between(places, @trit_count()) }
+pub fn Integer.shift_right(self, places: Size) -> Integer {
+  // What's lost is less than half of the last place that's kept.
+  claim fits_in(@value() - result.value() * power_of_three(places), places)
+  claim @value() == result.value() * power_of_three(places) + run_value(@blocks, 0, places)
+
+  proof value_splits_at(self, places)
+  @trits_between(places, @trit_count())
+}
 
 // Keeps the lowest trits, as a register of that width would when it overflows.
-pub fn Integer.wrap(self, width: Size) -> Integer { @trits_between(0, min(width, @trit_count())) }
+pub fn Integer.wrap(self, width: Size) -> Integer {
+  claim fits_in(result.value(), width) and (@value() - result.value()) % power_of_three(width) == 0
+  claim result.value() == run_value(@blocks, 0, width)
+
+  proof value_splits_at(self, width)
+  @trits_between(0, min(width, @trit_count()))
+}
 
 // Returns the trits at the places `from..to`, moved so that the first is worth 1.
 fn Integer.trits_between(self, from: Int, to: Int) -> Integer {
+  claim result.value() == run_value(@blocks, from, to - from)
+
   if to <= from { return Integer.zero() }
 
   (first, column) = (from.floor_div(block_size), from.floor_mod(block_size))
@@ -208,6 +228,7 @@ fn Integer.trits_between(self, from: Int, to: Int) -> Integer {
     straddle(@block_at(first + i), @block_at(first + i + 1), column)
   })
 
+  proof straddles_make_a_run(self, first, column, blocks, to - from)
   edit top = blocks[blocks.size - 1]
   top = top.up_to((to - from - 1) % block_size)
   Integer.from_blocks(blocks)
@@ -215,6 +236,13 @@ fn Integer.trits_between(self, from: Int, to: Int) -> Integer {
 
 // Returns the place of the lowest trit that isn't 0, or none for zero.
 pub fn Integer.trailing_zeros(self) -> Size? {
+  claim (result is none) == (@value() == 0)
+  claim if result is some(zeros) {
+    trit_at(@blocks, zeros) != 0 and every place in 0..zeros { trit_at(@blocks, place) == 0 }
+  }
+
+  proof top_block_decides(self)
   index = try @blocks.find_where(each => not each.is_zero())
+  proof first_block_has_first_trit(@blocks, index)
   index * block_size + @blocks[index].trailing_zeros()
 }

@@ -106,3 +106,20 @@ internal proof fn count_finds_leading_trit(block: Block, column: Column) {
   claim if column >= block.trit_count() { block.trit(column) == 0 } by bits
   claim if column == block.trit_count() - 1 { block.trit(column) != 0 } by bits
 }
+
+internal proof fn straddle_moves_trits(low: Block, high: Block, column: Column, at: Column) {
+  spec moved = straddle(low, high, column).trit(at)
+
+  claim if column + at < block_size { moved == low.trit(column + at) } by bits
+  claim if column + at >= block_size { moved == high.trit(column + at - block_size) } by bits
+}
+
+internal proof fn up_to_clears_trits(block: Block, top: Column, at: Column) {
+  claim block.up_to(top).trit(at) == if at <= top { block.trit(at) } else { 0 } by bits
+}
+
+internal proof fn zeros_end_at_a_trit(block: Block, column: Column) {
+  claim if column < block.trailing_zeros() { block.trit(column) == 0 } by bits
+  claim if column == block.trailing_zeros() { block.trit(column) != 0 } by bits
+  claim block.is_zero() == (block.trailing_zeros() == block_size)
+}
