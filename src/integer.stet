@@ -36,6 +36,8 @@ pub fn Integer.zero() -> Integer { Integer { blocks: [] } }
 // The lowest block comes first.
 pub fn Integer.from_blocks(take blocks: List<Block>) -> Integer {
   claim result.value() == value_below(old blocks, (old blocks).size)
+  claim result.blocks.is_prefix_of(old blocks)
+  claim every i in result.blocks.size..(old blocks).size { (old blocks)[i] == Block.zero() }
 
   while blocks.last() is some(top) and top.is_zero() {
     proof block.zero_has_no_value()

@@ -9,7 +9,7 @@ proof fn same_trits_same_value(a: [Block], from: Int, b: [Block], count: Int) {
   if count > 0 { same_trits_same_value(a, from, b, count - 1) }
 }
 
-proof fn trit_is_in_its_block(n: Integer, index: Int, column: Int) {
+internal proof fn trit_is_in_its_block(n: Integer, index: Int, column: Int) {
   require 0 <= column < block_size
   claim trit_at(n.blocks, block_size * index + column) == n.block_at(index).trit(column)
 }

@@ -162,7 +162,7 @@ proof fn low_blocks_fit(blocks: [Block], count: Int) {
 }
 
 // Two integers with the same value have the same blocks.
-internal proof fn integer_has_one_form(a: Integer, b: Integer) {
+pub proof fn integer_has_one_form(a: Integer, b: Integer) {
   claim (a == b) == (a.value() == b.value())
 
   spec size = max(a.blocks.size, b.blocks.size)
