@@ -61,27 +61,49 @@ pub fn Integer.from_trits(trits: [Trit]) -> Integer {
   }))
 }
 
-pub fn Integer.from_int(n: Int) -> Integer { Integer.from_small(n) }
+pub fn Integer.from_int(n: Int) -> Integer {
+  claim result.value() == n
+
+  Integer.from_small(n)
+}
 
 // The number has to fit in one block.
 fn Integer.from_small(n: i128) -> Integer {
+  claim result.value() == n
+
   (low, high) = split_column(n, ternary_base)
   Integer.from_blocks([join_block(low, Int(high))])
 }
 
 // Returns none if the number doesn't fit in an Int.
-pub fn Integer.to_int(self) -> Int? { Int.of(try @to_small()) }
+pub fn Integer.to_int(self) -> Int? {
+  claim (result is none) == not (Int.min_value() <= @value() <= Int.max_value())
+  claim if result is some(n) { n == @value() }
+
+  Int.of(try @to_small())
+}
 
 // Returns none if the number has more than one block.
 fn Integer.to_small(self) -> i128? {
+  claim if result is some(n) { n == @value() } else { magnitude(@value()) > 1 << 64 }
+
+  proof second_block_is_large(self)
   if @blocks.size > 1 { return none }
   halves = split_block(@block_at(0))
   i128(halves[1]) * ternary_base + halves[0]
 }
 
-fn Integer.from_limbs(parts: [Limb]) -> Integer { Integer.from_blocks(limbs.to_blocks(parts)) }
+fn Integer.from_limbs(parts: [Limb]) -> Integer {
+  claim result.value() == limbs.value_of(parts, ternary_base)
 
-fn Integer.to_limbs(self) -> List<Limb> { limbs.from_blocks(@blocks) }
+  Integer.from_blocks(limbs.to_blocks(parts))
+}
+
+fn Integer.to_limbs(self) -> List<Limb> {
+  claim limbs.value_of(result, ternary_base) == @value()
+
+  limbs.from_blocks(@blocks)
+}
 
 // Returns the trit that's worth 3^place.
 pub fn Integer.trit(self, place: Size) -> Trit {

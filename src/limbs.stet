@@ -2,7 +2,11 @@
 // signed number, so the processor's multiplier does the work of 1,024 products of trits at once.
 // Lists of limbs have the lowest first.
 
+part proofs/limbs, proofs/tables
+
 import ./block { Block }
+import ./integer
+import ./meaning { magnitude, power_of_three, sign_of }
 
 internal const limb_size = 32
 internal const ternary_base = 1_853_020_188_851_841  // 3^32
@@ -12,6 +16,16 @@ internal type Limb = Int where -max_limb <= it <= max_limb
 
 // What each limb is worth in terms of the one below it.
 internal type Base = Int where 3 <= it <= ternary_base
+
+// The number that some limbs stand for. It's also the value of a polynomial at `base`.
+internal spec fn value_of(limbs: [Int], base: Int) -> Int { value_below(limbs, base, limbs.size) }
+
+internal spec fn value_below(limbs: [Int], base: Int, count: Int) -> Int {
+  if count <= 0 { return 0 }
+  value_below(limbs, base, count - 1) + limb_at(limbs, count - 1) * base.power(count - 1)
+}
+
+internal spec fn limb_at(limbs: [Int], index: Int) -> Int { limbs.get(index) else 0 }
 
 // Limbs are converted eight trits at a time, by these two tables.
 const group_base: u64 = 6561  // 3^8
@@ -45,8 +59,11 @@ fn group_sign_table() -> [u64; 6561] {
 
 // Returns the value of the trits in the low halves of two masks.
 inline fn limb_of(plus: u64, minus: u64) -> Limb {
+  claim result == half_value(plus, minus)
+
   var value = 0
   for group in reverse 0..4 {
+    proof byte_table_is_right(u8.wrap(plus >> (8 * group)), u8.wrap(minus >> (8 * group)))
     value *= Int(group_base)
     value += Int(byte_values[u8.wrap(plus >> (8 * group))])
     value -= Int(byte_values[u8.wrap(minus >> (8 * group))])
@@ -57,8 +74,16 @@ inline fn limb_of(plus: u64, minus: u64) -> Limb {
 
 // Returns a limb's trits, laid out like an entry of `group_signs`.
 inline fn signs_of(limb: Limb) -> u64 {
+  claim signs_value(result) == limb
+
   digits = u64(limb + max_limb)
   (low, high) = (digits % (group_base * group_base), digits / (group_base * group_base))
+  proof four_groups_make_a_limb(
+    low % group_base,
+    low / group_base,
+    high % group_base,
+    high / group_base,
+  )
   group_signs[Int(low % group_base)]
     | (group_signs[Int(low / group_base)] <<% 8)
     | (group_signs[Int(high % group_base)] <<% 16)
@@ -66,35 +91,64 @@ inline fn signs_of(limb: Limb) -> u64 {
 }
 
 internal inline fn split_block(block: Block) -> [Limb; 2] {
+  claim result[0] + result[1] * ternary_base == block.value()
+
+  proof halves_make_a_block(block)
   [limb_of(block.plus, block.minus), limb_of(block.plus >> 32, block.minus >> 32)]
 }
 
 internal inline fn join_block(low: Limb, high: Limb) -> Block {
+  claim result.value() == low + high * ternary_base
+
   (below, above) = (signs_of(low), signs_of(high))
-  Block.from_signs(
+  block = Block.from_signs(
     (below & 0xffff_ffff) | (above <<% 32),
     (below >> 32) | (above & 0xffff_ffff_0000_0000),
   )
+
+  proof signs_make_a_block(below, above, block)
+  block
 }
 
 internal fn from_blocks(blocks: [Block]) -> List<Limb> {
+  claim value_of(result, ternary_base) == integer.value_below(blocks, blocks.size)
+
   var limbs = List.filled(2 * blocks.size, Limb(0))
-  for i, block in blocks { limbs[2 * i..2 * i + 2].copy_from(split_block(block)) }
+  for i, block in blocks {
+    invariant every k in 0..i { is_pair_of(limbs, blocks, k) }
+
+    limbs[2 * i..2 * i + 2].copy_from(split_block(block))
+  }
+
+  proof pairs_make_blocks(limbs, blocks, blocks.size)
+  spec untrimmed = limbs
   trim(edit limbs)
+  proof trimming_keeps_value(limbs, untrimmed, ternary_base)
   limbs
 }
 
 internal fn to_blocks(limbs: [Limb]) -> List<Block> {
-  List.filled_by(limbs.size.ceil_div(2), i => join_block(limbs[2 * i], limbs.get(2 * i + 1) else 0))
+  claim integer.value_below(result, result.size) == value_of(limbs, ternary_base)
+
+  blocks = List.filled_by(limbs.size.ceil_div(2), i => {
+    join_block(limbs[2 * i], limbs.get(2 * i + 1) else 0)
+  })
+
+  proof pairs_make_blocks(limbs, blocks, blocks.size)
+  blocks
 }
 
 // Removes leading zeros.
 internal fn trim(edit limbs: List<Limb>) {
+  claim is_trimmed_from(limbs, old limbs)
+
   while limbs.last() == 0 { _ = limbs.pop() }
 }
 
 // Splits a column's total into the limb that stays there, and the carry to the next column.
 internal inline fn split_column(total: i128, base: Base) -> (Limb, i128) {
+  claim result.0 + result.1 * base == total and 2 * magnitude(result.0) <= base
+
   carry = (total + base / 2).floor_div(base)
   (Int(total - carry * base), carry)
 }

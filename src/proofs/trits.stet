@@ -188,3 +188,18 @@ proof fn same_value_same_blocks(a: Integer, b: Integer, count: Size) {
     same_value_same_blocks(a, b, count - 1)
   }
 }
+
+proof fn second_block_is_large(n: Integer) {
+  claim if n.blocks.size > 1 {
+    magnitude(n.value()) > 1 << 64
+  } else {
+    n.value() == n.block_at(0).value()
+  }
+
+  top_block_decides(n)
+  block.zero_has_no_value()
+  if n.blocks.size > 1 {
+    meaning.powers_grow(block_size, n.length() - 1)
+    unfold power_of_three(block_size) 65
+  }
+}
