@@ -1,6 +1,8 @@
 // Finds the columns of a long product in n log n time, by number-theoretic transforms. Each column
 // is worked out modulo two primes, and then put together by the Chinese remainder theorem.
 
+part proofs/field
+
 import ./limbs { Limb }
 
 // The primes tell apart the numbers within 2^122.9 of zero, and a product of limbs is within
@@ -20,8 +22,12 @@ type Field {
   scale: u64,        // 2^128, modulo the prime.
   roots: [u64; 33],  // Item k is a factor whose order is 2^k.
 }
+  claim @prime % (1 << 32) == 1 and 1 << 61 < @prime < 1 << 62 and @inverse == 2 -% @prime
+  claim @scale == (1 << 128) % @prime
 
 fn Field.new(prime: u64, non_square: u64) -> Field {
+  require prime % (1 << 32) == 1, 1 << 61 < prime < 1 << 62
+
   (_, one) = u64(1).div_wide(0, prime)
   (_, scale) = one.div_wide(0, prime)
   var field = Field { prime, inverse: 2 -% prime, scale, roots: [0; 33] }
@@ -34,15 +40,35 @@ fn Field.new(prime: u64, non_square: u64) -> Field {
 
 // Returns x × y / 2^64, below twice the prime. It needs x × y to be below the prime × 2^64.
 inline fn Field.times(self, x: u64, y: u64) -> u64 {
+  claim if y < @prime or max(x, y) < 2 * @prime {
+    result < 2 * @prime and @residue(result) == @residue(x * @plain(y))
+  }
+
+  proof low_halves_cancel(self, x, y)
   x.mul_high(y) -% (x *% (y *% @inverse)).mul_high(@prime) +% @prime
 }
 
 // Takes a number that's below twice the limit to one that's below it, without a branch.
-inline fn reduce(x: u64, limit: u64) -> u64 { min(x, x -% limit) }
+inline fn reduce(x: u64, limit: u64) -> u64 {
+  claim result == if x < limit { x } else { x - limit }
 
-inline fn Field.reduced_times(self, x: u64, y: u64) -> u64 { reduce(@times(x, y), @prime) }
+  min(x, x -% limit)
+}
 
-fn Field.factor(self, x: u64) -> u64 { @reduced_times(x, @scale) }
+inline fn Field.reduced_times(self, x: u64, y: u64) -> u64 {
+  claim if y < @prime { result == @residue(x * @plain(y)) }
+
+  product = @times(x, y)
+  proof residue_is(self, product, Int(product >= @prime))
+  reduce(product, @prime)
+}
+
+fn Field.factor(self, x: u64) -> u64 {
+  claim result == @residue(x * (1 << 64)) and @residue(@plain(result)) == @residue(x)
+
+  proof scale_makes_a_factor(self, x)
+  @reduced_times(x, @scale)
+}
 
 // Takes and returns a factor.
 fn Field.power(self, base: u64, exponent: u64) -> u64 {
@@ -71,12 +97,33 @@ fn Field.twiddles(self, size: Size) -> List<u64> {
 
 // Takes and returns residues below four times the prime.
 inline fn Field.split(self, x: u64, y: u64, twiddle: u64) -> (u64, u64) {
+  spec by = @residue(@plain(twiddle))
+
+  claim if x < 4 * @prime and twiddle < @prime {
+    result.0 < 4 * @prime
+      and @residue(result.0) == @fold(@residue(x), @residue(y), by)
+      and result.1 < 4 * @prime
+      and @residue(result.1) == @fold(@residue(x), @residue(y), -by)
+  }
+
   (low, high) = (reduce(x, 2 *% @prime), @times(y, twiddle))
+  proof if twiddle < @prime { split_folds(self, x, y, @plain(twiddle), low, high) }
   (low +% high, low -% high +% 2 *% @prime)
 }
 
 // Takes and returns residues below twice the prime.
 inline fn Field.merge(self, x: u64, y: u64, twiddle: u64) -> (u64, u64) {
+  spec by = @residue(@plain(twiddle))
+
+  claim if x < 2 * @prime and y < 2 * @prime and twiddle < @prime {
+    result.0 < 2 * @prime
+      and @residue(result.0) == @sum(@residue(x), @residue(y))
+      and result.1 < 2 * @prime
+      and @residue(result.1) == @gap(@residue(x), @residue(y), by)
+  }
+
+  proof merge_adds_and_subtracts(self, x, y, @plain(twiddle))
+  prove if max(x, y) < 2 * @prime { x -% y +% 2 *% @prime == x - y + 2 * @prime }
   (reduce(x +% y, 2 *% @prime), @times(x -% y +% 2 *% @prime, twiddle))
 }
 
