@@ -1,9 +1,9 @@
 // Finds the columns of a long product in n log n time, by number-theoretic transforms. Each column
 // is worked out modulo two primes, and then put together by the Chinese remainder theorem.
 
-part proofs/field
+part proofs/field, proofs/forward, proofs/points
 
-import ./limbs { Limb }
+import ./limbs { Limb, limb_at, value_below, value_of }
 
 // The primes tell apart the numbers within 2^122.9 of zero, and a product of limbs is within
 // 2^99.5. So a column can be the sum of this many products.
@@ -84,10 +84,26 @@ fn Field.power(self, base: u64, exponent: u64) -> u64 {
 // Returns the powers of a root of order `size`, in bit-reversed order. That way each span of a
 // transform uses one of them throughout, and span k splits into spans 2k and 2k + 1.
 fn Field.twiddles(self, size: Size) -> List<u64> {
+  spec is_ready = @has_roots() and is_size(size) and size >= 2
+
+  claim if is_ready { 2 * result.size == size and @is_table(result) }
+
+  proof size_is_a_shift(size)
+  proof if is_ready {
+    size_halves(size)
+    unfold @twiddle(0)
+  }
+
   var table = List.filled(size / 2, @factor(1))
   for level in 0..size.trailing_zeros() - 1 {
+    invariant if is_ready { @has_twiddles(table, 1 << level) }
+
     done = 1 << level
+    prove if is_ready { level <= 30 and 2 * done <= table.size }
     for k in 0..done {
+      invariant if is_ready { @has_twiddles(table, done + k) }
+
+      proof if is_ready { next_twiddle(self, table[k], k, level) }
       table[done + k] = @reduced_times(table[k], @roots[level + 2])
     }
   }
@@ -130,24 +146,57 @@ inline fn Field.merge(self, x: u64, y: u64, twiddle: u64) -> (u64, u64) {
 // Transforms a span whose size is a power of two. It does two levels in each pass, and finishes
 // one quarter before it starts the next, so that most passes stay in the cache.
 fn Field.forward(self, edit xs: [u64], twiddles: [u64], span: Size) {
+  spec is_ready = @is_span(twiddles, span, xs.size) and is_below(old xs, 4 * @prime)
+
+  claim if is_ready { @has_values(xs, old xs, span, xs.size) }
+
   if xs.size == 2 {
+    proof if is_ready { pair_gives_values(self, xs, span) }
     (xs[0], xs[1]) = @split(xs[0], xs[1], twiddles[span])
     return
   }
 
   n = xs.size / 4
+  proof if is_ready { quarters_are_spans(self, twiddles, span, xs.size) }
+  @split_quarters(edit xs, twiddles, span)
+  spec quarters = xs
+  if n == 1 {
+    proof if is_ready { single_items_are_values(self, xs, old xs, span) }
+    return
+  }
+
+  for k in 0..4 {
+    invariant if is_ready {
+      @has_values(xs, old xs, span, k * n) and xs[k * n..] == quarters[k * n..]
+    }
+
+    spec before = xs
+
+    // allow(may-not-terminate): each span is a quarter of the one before.
+    @forward(edit xs[k * n..(k + 1) * n], twiddles, 4 * span + k)
+    proof if is_ready {
+      quarter_gives_values(self, old xs, quarters, before, xs, span, k)
+    }
+  }
+}
+
+inline fn Field.split_quarters(self, edit xs: [u64], twiddles: [u64], span: Size) {
+  spec is_ready = @is_table(twiddles) and is_below(old xs, 4 * @prime) and xs.size % 4 == 0
+
+  claim if is_ready { @has_quarters(xs, old xs, span) }
+
+  n = xs.size / 4
   (outer, left, right) = (twiddles[span], twiddles[2 * span], twiddles[2 * span + 1])
   for i in 0..n {
+    invariant is_untouched_from(xs, old xs, i)
+    invariant if is_ready {
+      every j in 0..i { @is_split_at(xs, old xs, span, j) }
+    }
+
     (a, c) = @split(xs[i], xs[2 * n + i], outer)
     (b, d) = @split(xs[n + i], xs[3 * n + i], outer)
     (xs[i], xs[n + i]) = @split(a, b, left)
     (xs[2 * n + i], xs[3 * n + i]) = @split(c, d, right)
-  }
-
-  if n == 1 { return }
-  for k in 0..4 {
-    // allow(may-not-terminate): each span is a quarter of the one before.
-    @forward(edit xs[k * n..(k + 1) * n], twiddles, 4 * span + k)
   }
 }
 

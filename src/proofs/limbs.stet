@@ -48,3 +48,17 @@ proof fn pairs_make_blocks(limbs: [Int], blocks: [Block], count: Int) {
     unfold Int(ternary_base).power(2 * count) 2
   }
 }
+
+internal proof fn value_splits(limbs: [Int], base: Int, at: Int, count: Int) {
+  require 0 <= at <= limbs.size, count >= 0
+  claim value_below(limbs, base, at + count)
+    == value_of(limbs[..at], base) + value_below(limbs[at..], base, count) * base.power(at)
+
+  if count > 0 {
+    value_splits(limbs, base, at, count - 1)
+    power_of_sum(base, at, count - 1)
+    prove limb_at(limbs[at..], count - 1) == limb_at(limbs, at + count - 1)
+  } else {
+    same_limbs_same_value(limbs, limbs[..at], base, at)
+  }
+}
