@@ -1,7 +1,7 @@
 // Finds the columns of a long product in n log n time, by number-theoretic transforms. Each column
 // is worked out modulo two primes, and then put together by the Chinese remainder theorem.
 
-part proofs/field, proofs/forward, proofs/points
+part proofs/backward, proofs/field, proofs/forward, proofs/points
 
 import ./limbs { Limb, limb_at, value_below, value_of }
 
@@ -203,21 +203,56 @@ inline fn Field.split_quarters(self, edit xs: [u64], twiddles: [u64], span: Size
 // Undoes `forward`, except that the items come out multiplied by their count. It uses the same
 // twiddles and not their inverses, which puts item i at -i, modulo that count.
 fn Field.backward(self, edit xs: [u64], twiddles: [u64], span: Size) {
+  spec is_ready = @is_span(twiddles, span, xs.size) and is_below(old xs, 2 * @prime)
+
+  claim if is_ready { @has_moments(xs, old xs, span) }
+
   if xs.size == 2 {
+    proof if is_ready { pair_gives_moments(self, xs, span) }
     (xs[0], xs[1]) = @merge(xs[0], xs[1], twiddles[span])
     return
   }
 
   n = xs.size / 4
+  proof if is_ready { quarters_are_spans(self, twiddles, span, xs.size) }
   if n > 1 {
     for k in 0..4 {
+      invariant if is_ready {
+        @has_quarter_moments(xs, old xs, span, k) and xs[k * n..] == (old xs)[k * n..]
+      }
+
+      spec before = xs
+
       // allow(may-not-terminate): each span is a quarter of the one before.
       @backward(edit xs[k * n..(k + 1) * n], twiddles, 4 * span + k)
+      proof if is_ready { quarter_gives_moments(self, old xs, before, xs, span, k) }
     }
   }
 
+  proof if is_ready and n == 1 { single_items_are_moments(self, xs, span) }
+  spec quarters = xs
+  @merge_quarters(edit xs, twiddles, span)
+  proof if is_ready {
+    merged_quarters_are_moments(self, old xs, quarters, xs, span)
+  }
+}
+
+inline fn Field.merge_quarters(self, edit xs: [u64], twiddles: [u64], span: Size) {
+  spec is_ready = @is_table(twiddles) and is_below(old xs, 2 * @prime) and xs.size % 4 == 0
+
+  claim if is_ready {
+    is_below(xs, 2 * @prime) and every i in 0..xs.size / 4 { @is_merged_at(xs, old xs, span, i) }
+  }
+
+  n = xs.size / 4
   (outer, left, right) = (twiddles[span], twiddles[2 * span], twiddles[2 * span + 1])
   for i in 0..n {
+    invariant is_untouched_from(xs, old xs, i)
+    invariant if is_ready { is_below(xs, 2 * @prime) }
+    invariant if is_ready {
+      every j in 0..i { @is_merged_at(xs, old xs, span, j) }
+    }
+
     (a, b) = @merge(xs[i], xs[n + i], left)
     (c, d) = @merge(xs[2 * n + i], xs[3 * n + i], right)
     (xs[i], xs[2 * n + i]) = @merge(a, c, outer)
