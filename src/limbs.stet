@@ -2,7 +2,7 @@
 // signed number, so the processor's multiplier does the work of 1,024 products of trits at once.
 // Lists of limbs have the lowest first.
 
-part proofs/limbs, proofs/tables
+part proofs/columns, proofs/limbs, proofs/tables
 
 import ./block { Block }
 import ./integer
@@ -26,6 +26,16 @@ internal spec fn value_below(limbs: [Int], base: Int, count: Int) -> Int {
 }
 
 internal spec fn limb_at(limbs: [Int], index: Int) -> Int { limbs.get(index) else 0 }
+
+// The sum of a[i] × b[j] for which i + j is `column`.
+internal spec fn column_of(a: [Int], b: [Int], column: Int) -> Int {
+  column_below(a, b, column, a.size)
+}
+
+internal spec fn column_below(a: [Int], b: [Int], column: Int, rows: Int) -> Int {
+  if rows <= 0 { return 0 }
+  column_below(a, b, column, rows - 1) + limb_at(a, rows - 1) * limb_at(b, column - rows + 1)
+}
 
 // Limbs are converted eight trits at a time, by these two tables.
 const group_base: u64 = 6561  // 3^8

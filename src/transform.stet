@@ -1,9 +1,9 @@
 // Finds the columns of a long product in n log n time, by number-theoretic transforms. Each column
 // is worked out modulo two primes, and then put together by the Chinese remainder theorem.
 
-part proofs/backward, proofs/field, proofs/forward, proofs/points
+part proofs/backward, proofs/field, proofs/forward, proofs/inversion, proofs/points
 
-import ./limbs { Limb, limb_at, value_below, value_of }
+import ./limbs { Limb, column_of, columns_of, limb_at, value_below, value_of }
 
 // The primes tell apart the numbers within 2^122.9 of zero, and a product of limbs is within
 // 2^99.5. So a column can be the sum of this many products.
@@ -261,29 +261,75 @@ inline fn Field.merge_quarters(self, edit xs: [u64], twiddles: [u64], span: Size
 }
 
 fn Field.spectrum(self, limbs: [Limb], twiddles: [u64]) -> List<u64> {
+  spec is_ready = @is_span(twiddles, 0, 2 * twiddles.size)
+
+  claim result.size == 2 * twiddles.size
+  claim if is_ready { @is_spectrum(result, limbs) }
+
   var xs = List.filled(2 * twiddles.size, u64(0))
-  for i, limb in limbs { xs[i] = u64.wrap(limb) +% @prime }
+  for i, limb in limbs {
+    invariant i <= xs.size and every k in 0..xs.size {
+      xs[k] == if k < i { limbs[k] + @prime } else { 0 }
+    }
+
+    xs[i] = u64.wrap(limb) +% @prime
+  }
+
+  spec terms = xs
   @forward(edit xs, twiddles, 0)
+  proof if is_ready { transform_is_a_spectrum(self, limbs, terms, xs) }
   xs
+}
+
+// Multiplies two items of spectra.
+inline fn Field.item_product(self, x: u64, y: u64) -> u64 {
+  claim if max(x, y) < 4 * @prime {
+    result < 2 * @prime and @residue(result) == @residue(x * @plain(y))
+  }
+
+  (left, right) = (reduce(x, 2 *% @prime), reduce(y, 2 *% @prime))
+  proof reducing_keeps_product(self, x, y, left, right)
+  @times(left, right)
 }
 
 // Returns each column of a × b modulo the prime, followed by zeros up to `size`.
 fn Field.columns(self, a: [Limb], b: [Limb], size: Size) -> List<u64> {
+  spec is_ready = @has_roots() and is_size(size) and size >= max(2, a.size + b.size - 1)
+
+  claim if is_ready {
+    result.size == size and every i in 0..size { result[i] == @residue(column_of(a, b, i)) }
+  }
+
   twiddles = @twiddles(size)
   var xs = @spectrum(a, twiddles)
+  spec left = xs
   if a == b {
-    for edit x in xs { x = @times(reduce(x, 2 *% @prime), reduce(x, 2 *% @prime)) }
+    for i, edit x in xs {
+      invariant xs[i..] == left[i..] and if is_ready { @has_products(xs, a, b, i) }
+
+      proof if is_ready { values_multiply(self, a, b, size, i, x, x) }
+      x = @item_product(x, x)
+    }
   } else {
     for i, y in @spectrum(b, twiddles) {
-      xs[i] = @times(reduce(xs[i], 2 *% @prime), reduce(y, 2 *% @prime))
+      invariant xs[i..] == left[i..] and if is_ready { @has_products(xs, a, b, i) }
+
+      proof if is_ready { values_multiply(self, a, b, size, i, xs[i], y) }
+      xs[i] = @item_product(xs[i], y)
     }
   }
 
+  spec values = xs
   @backward(edit xs, twiddles, 0)
+  spec moments = xs
   xs[1..].reverse()
 
   // This divides by `size`, and puts back the 2^64 that the products above lost.
   correction = @factor(@factor(@prime - (@prime - 1) / u64(size)))
+  proof if is_ready {
+    moments_are_columns(self, a, b, values, moments, xs, correction)
+  }
+
   for edit x in xs { x = @reduced_times(x, correction) }
   xs
 }
