@@ -211,6 +211,8 @@ inline fn add_or_subtract(a: Integer, b: Integer, subtracts: Bool) -> Integer {
 }
 
 pub fn Integer.multiply(self, other: Integer) -> Integer {
+  claim result.value() == @value() * other.value()
+
   Integer.from_limbs(product.multiply(@to_limbs(), other.to_limbs(), ternary_base))
 }
 

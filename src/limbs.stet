@@ -27,6 +27,11 @@ internal spec fn value_below(limbs: [Int], base: Int, count: Int) -> Int {
 
 internal spec fn limb_at(limbs: [Int], index: Int) -> Int { limbs.get(index) else 0 }
 
+// Says whether no limb is more than half of the base, which is what `split_column` leaves.
+internal spec fn is_balanced(limbs: [Int], base: Int) -> Bool {
+  every i in 0..limbs.size { 2 * magnitude(limbs[i]) <= base }
+}
+
 // The sum of a[i] × b[j] for which i + j is `column`.
 internal spec fn column_of(a: [Int], b: [Int], column: Int) -> Int {
   column_below(a, b, column, a.size)

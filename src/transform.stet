@@ -1,9 +1,10 @@
 // Finds the columns of a long product in n log n time, by number-theoretic transforms. Each column
 // is worked out modulo two primes, and then put together by the Chinese remainder theorem.
 
-part proofs/backward, proofs/field, proofs/forward, proofs/inversion, proofs/points
+part proofs/backward, proofs/field, proofs/forward, proofs/inversion, proofs/points, proofs/primes
 
-import ./limbs { Limb, column_of, columns_of, limb_at, value_below, value_of }
+import ./limbs { Limb, column_of, columns_of, limb_at, ternary_base, value_below, value_of }
+import ./meaning { magnitude }
 
 // The primes tell apart the numbers within 2^122.9 of zero, and a product of limbs is within
 // 2^99.5. So a column can be the sum of this many products.
@@ -337,19 +338,37 @@ fn Field.columns(self, a: [Limb], b: [Limb], size: Size) -> List<u64> {
 // The columns of a product, before any carries.
 internal type Columns { by_first: List<u64>, by_second: List<u64> }
 
+// The one number within 2^122.9 of zero that has a column's two residues.
+internal spec fn Columns.value_at(self, column: Int) -> Int {
+  opaque
+  combined(limb_at(@by_first, column), limb_at(@by_second, column))
+}
+
 // Returns how many columns the transforms for such a product have room for.
-internal fn size_for(count: Size) -> Size { 1 << max(1, count - 1).bit_width() }
+internal fn size_for(count: Size) -> Size {
+  claim if count <= 1 << 32 { is_size(result) and result >= max(2, count) }
+
+  proof rounding_up_gives_a_size(count)
+  1 << max(1, count - 1).bit_width()
+}
 
 internal fn Columns.new(a: [Limb], b: [Limb]) -> Columns {
   require 1 <= min(a.size, b.size) <= max_terms, a.size + b.size <= 1 << 32
+  claim every i in 0..a.size + b.size - 1 { result.value_at(i) == column_of(a, b, i) }
 
   size = size_for(a.size + b.size - 1)
-  Columns { by_first: first.columns(a, b, size), by_second: second.columns(a, b, size) }
+  proof both_fields_have_roots()
+  columns = Columns { by_first: first.columns(a, b, size), by_second: second.columns(a, b, size) }
+  proof residues_give_columns(columns, a, b, size)
+  columns
 }
 
 internal inline fn Columns.at(self, column: Size) -> i128 {
+  claim result == @value_at(column)
+
   low = @by_first[column]
   steps = second.reduced_times(@by_second[column] + 2 * second.prime - low, inverse_of_first)
   signed_steps = Int(steps) - if steps > second.prime / 2 { Int(second.prime) } else { 0 }
+  proof unfold @value_at(column)
   i128(signed_steps) * Int(first.prime) + low
 }

@@ -1,5 +1,3 @@
-import ./limbs { ternary_base }
-
 // No test could afford a transform that's long enough to have such a column.
 test "the largest column that there can be is put together exactly" {
   column = i128(ternary_base / 2) * (ternary_base / 2) * max_terms * each(1, -1)

@@ -62,3 +62,11 @@ internal proof fn value_splits(limbs: [Int], base: Int, at: Int, count: Int) {
     same_limbs_same_value(limbs, limbs[..at], base, at)
   }
 }
+
+internal proof fn same_top_same_difference(a: [Int], b: [Int], base: Int, from: Int, to: Int) {
+  require 0 <= from <= to, every i in from..to { limb_at(a, i) == limb_at(b, i) }
+  claim value_below(a, base, to) - value_below(b, base, to)
+    == value_below(a, base, from) - value_below(b, base, from)
+
+  if from < to { same_top_same_difference(a, b, base, from, to - 1) }
+}
