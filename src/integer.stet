@@ -5,7 +5,7 @@ part integer_division, integer_root, integer_text, proofs/integer, proofs/shifts
 import ./block { Block, Carry, Trit, add_blocks, block_size, straddle }
 import ./limbs { Limb, join_block, split_block, split_column, ternary_base }
 import ./long_division
-import ./meaning { fits_in, has_length, magnitude, power_of_three, sign_of }
+import ./meaning { fits_in, has_length, is_nearest, magnitude, power_of_three, sign_of }
 import ./product
 import ./notation {
   Notation, ParseError, decimal_digits, expect_digits, read_sign, trit_symbols_of,

@@ -7,6 +7,12 @@ const guard_trits = 8
 
 pub data Division { quotient: Integer, remainder: Integer }
 
+// The quotient is the nearest, with a tie going toward zero, and the remainder is what it leaves.
+pub spec fn Division.is_of(self, dividend: Int, divisor: Int) -> Bool {
+  @quotient.value() * divisor + @remainder.value() == dividend
+    and is_nearest(@quotient.value(), dividend, divisor)
+}
+
 pub data DivisionByZero {}
 
 pub DivisionByZero is Shown {
@@ -16,20 +22,27 @@ pub DivisionByZero is Shown {
 // Returns the nearest quotient, and so the remainder of smallest magnitude. If two quotients are
 // equally near, it's the one that's closer to zero.
 pub fn Integer.divide(self, divisor: Integer) -> Division fails DivisionByZero {
+  claim fails == (divisor.value() == 0)
+  claim if succeeds { result.is_of(@value(), divisor.value()) }
+
   if divisor.is_zero() { fail DivisionByZero {} }
   @divide_by_nonzero(divisor)
 }
 
 internal fn Integer.divide_by_nonzero(self, divisor: Integer) -> Division {
   require not divisor.is_zero()
+  claim result.is_of(@value(), divisor.value())
 
   if @to_small() is some(a) and divisor.to_small() is some(b) { return divide_small(a, b) }
 
+  // Nothing is proved about the estimate, since a poor one would only be slow to settle.
   quotient = estimate_quotient(self, divisor)
   settle(quotient, @subtract(quotient.multiply(divisor)), divisor)
 }
 
 fn divide_small(a: i128, b: i128) -> Division {
+  claim result.is_of(a, b)
+
   quotient = a.div_round(b, :half_down) else panic("the divisor isn't zero")
   Division {
     quotient: Integer.from_small(quotient),
@@ -39,7 +52,14 @@ fn divide_small(a: i128, b: i128) -> Division {
 
 // Steps the quotient for as long as that makes the remainder smaller, or breaks a tie toward zero.
 fn settle(take quotient: Integer, take remainder: Integer, divisor: Integer) -> Division {
+  spec dividend = (old quotient).value() * divisor.value() + (old remainder).value()
+
+  claim if divisor.value() != 0 { result.is_of(dividend, divisor.value()) }
+
   while not remainder.is_zero() {
+    invariant quotient.value() * divisor.value() + remainder.value() == dividend
+
+    proof meaning.magnitudes_multiply(quotient.value(), divisor.value())
     step = remainder.sign() * divisor.sign()
     next = if step > 0 { remainder.subtract(divisor) } else { remainder.add(divisor) }
     order = next.abs().compare(remainder.abs())

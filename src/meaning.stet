@@ -20,3 +20,27 @@ internal spec fn fits_in(n: Int, trits: Int) -> Bool { 2 * magnitude(n) < power_
 internal spec fn has_length(n: Int, trits: Int) -> Bool {
   trits >= 0 and fits_in(n, trits) and (trits == 0 or not fits_in(n, trits - 1))
 }
+
+// Says whether the quotient is the whole number that's nearest to n / divisor. Of two that are
+// equally near, it has to be the one toward zero, whose remainder has the sign of n.
+internal spec fn is_nearest(quotient: Int, n: Int, divisor: Int) -> Bool {
+  remainder = n - quotient * divisor
+  2 * magnitude(remainder) < magnitude(divisor)
+    or (2 * magnitude(remainder) == magnitude(divisor)
+      and remainder != 0
+      and sign_of(remainder) == sign_of(n))
+}
+
+// No other quotient leaves a smaller remainder, and one that leaves as small a one is further from
+// zero. So `is_nearest` allows only one answer.
+pub proof fn no_quotient_is_better(quotient: Int, other: Int, n: Int, divisor: Int) {
+  require is_nearest(quotient, n, divisor), other != quotient
+
+  spec (ours, theirs) = (magnitude(n - quotient * divisor), magnitude(n - other * divisor))
+  claim ours < theirs or (ours == theirs and magnitude(quotient) < magnitude(other))
+
+  magnitudes_multiply(other - quotient, divisor)
+  magnitudes_multiply(quotient, divisor)
+  mul_monotonic(2, max(2, magnitude(other - quotient)), magnitude(divisor))
+  cases other == quotient + 1, other == quotient - 1
+}
