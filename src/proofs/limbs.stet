@@ -70,3 +70,18 @@ internal proof fn same_top_same_difference(a: [Int], b: [Int], base: Int, from: 
 
   if from < to { same_top_same_difference(a, b, base, from, to - 1) }
 }
+
+internal proof fn lowest_limb_splits_off(limbs: [Int], base: Int, at: Int) {
+  require 0 <= at < limbs.size
+  claim value_of(limbs[at..], base) == limbs[at] + value_of(limbs[at + 1..], base) * base
+
+  value_splits(limbs[at..], base, 1, limbs.size - at - 1)
+  unfold value_below(limbs[at..][..1], base, 1) 2
+  prove limbs[at..][1..] == limbs[at + 1..]
+}
+
+internal proof fn limb_goes_on_top(limbs: [Int], base: Int, limb: Int) {
+  claim value_of(limbs + [limb], base) == value_of(limbs, base) + limb * base.power(limbs.size)
+
+  same_limbs_same_value(limbs + [limb], limbs, base, limbs.size)
+}
