@@ -53,6 +53,10 @@ internal simd fn Integer.padded_ternary(self, width: Size, notation: Notation) -
 
 // Reads an optional sign, and then any number of decimal digits.
 pub fn Integer.parse_decimal(text: Str) -> Integer fails ParseError {
+  // `parsed_int` and `signed_decimal` are Stet's own definitions of decimal text.
+  claim fails == (parsed_int(text) is none)
+  claim if succeeds { parsed_int(text) == result.value() }
+
   (is_negative, start) = read_sign(text, 0)
   expect_digits(text, start, decimal_digits)
   Integer.from_digits(text[start..], is_negative)
@@ -60,11 +64,35 @@ pub fn Integer.parse_decimal(text: Str) -> Integer fails ParseError {
 
 // The caller has checked that each byte is a decimal digit.
 internal fn Integer.from_digits(digits: [u8], is_negative: Bool) -> Integer {
+  spec size = value_of_digits(digits, 10)
+
+  claim if radix.are_digits(digits) {
+    result.value() == if is_negative { -size } else { size }
+  }
+
   unsigned = Integer.from_limbs(radix.from_decimal(digits))
   if is_negative { unsigned.negate() } else { unsigned }
 }
 
-pub fn Integer.decimal(self) -> Text { radix.to_decimal(@to_limbs()) }
+pub fn Integer.decimal(self) -> Text {
+  claim result == signed_decimal(@value())
+
+  radix.to_decimal(@to_limbs())
+}
+
+// An integer's decimal text is never refused, and gives that integer back.
+pub proof fn decimal_text_reads_back(n: Integer, text: Str) {
+  require text == signed_decimal(n.value())
+  claim parsed_int(text) is not none
+  claim if Integer.parse_decimal(text) returns back { back == n }
+
+  int_reads_back(n.value(), 0)
+  prove every other: Integer {
+    if other.value() == n.value() { other == n }
+  } by {
+    integer_has_one_form(other, n)
+  }
+}
 
 pub Integer is Shown {
   fn text(self) -> Text { @ternary() }

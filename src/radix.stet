@@ -1,11 +1,12 @@
 // Converts between limbs of 32 trits and decimal digits. Fifteen digits make a limb of nearly the
 // same size, so one routine does both directions, by multiplying in the base that it's going to.
 
-part proofs/radix
+part proofs/digits, proofs/radix
 
 import ./limbs {
   Base, Limb, is_balanced, limb_at, split_column, ternary_base, trim, value_below, value_of,
 }
+import ./meaning { magnitude, sign_of }
 import ./product
 
 const digits_per_limb = 15
@@ -16,33 +17,85 @@ const limbs_per_piece = 7
 
 // The caller has checked that each byte is a decimal digit.
 internal fn from_decimal(digits: [u8]) -> List<Limb> {
+  claim if are_digits(digits) {
+    value_of(result, ternary_base) == value_of_digits(digits, 10)
+  }
+
   var groups = List<Limb>(), carry = 0
-  for start in 0..digits.size by digits_per_limb {
-    end = digits.size - start
+  for i in 0..digits.size.ceil_div(digits_per_limb) {
+    invariant groups.size == i and if are_digits(digits) { are_last_groups(groups, carry, digits) }
+
+    end = digits.size - i * digits_per_limb
     group = digits[max(0, end - digits_per_limb)..end].to_int() else panic("these are digits")
     value = group + carry
+    spec carried = carry
     carry = Int(value >= decimal_base / 2)
+    proof if are_digits(digits) { next_group_is_read(groups, carried, digits, group, carry) }
     groups.push(value - carry * decimal_base)
   }
 
+  proof limbs.limb_goes_on_top(groups, decimal_base, carry)
   if carry != 0 { groups.push(carry) }
   convert(groups, decimal_base, ternary_base)
 }
 
+internal spec fn are_digits(text: [u8]) -> Bool {
+  every c in text { '0' <= c <= '9' }
+}
+
 internal fn to_decimal(number: [Limb]) -> Text {
+  claim result == signed_decimal(value_of(number, ternary_base))
+
   signed = convert(number, ternary_base, decimal_base)
-  sign = signed.last()?.sign() else return "0"
+  proof if signed.all(limb => limb == 0) {
+    limbs.zeros_add_nothing(signed, decimal_base, 0, signed.size)
+  }
+
+  leading = signed.find_last_where(limb => limb != 0) else return "0"
+  proof leading_limb_gives_sign(signed, leading)
+  sign = signed[leading].sign()
+  write_groups(unsigned_groups(signed, sign), sign)
+}
+
+// Turns limbs of either sign into the groups of digits of their number's magnitude.
+inline fn unsigned_groups(signed: [Limb], sign: Int) -> List<Int> {
+  proved require is_balanced(signed, decimal_base)
+  proved require sign != 0 and sign == sign_of(value_of(signed, decimal_base))
+  claim are_groups(result)
+  claim value_of(result, decimal_base) == magnitude(value_of(signed, decimal_base))
 
   var groups = List<Int>(), borrow = 0
-  for limb in signed {
+  for at, limb in signed {
+    invariant groups.size == at and are_groups(groups) and 0 <= borrow <= 1
+    invariant value_of(groups, decimal_base) - borrow * Int(decimal_base).power(at)
+      == sign * value_below(signed, decimal_base, at)
+
     value = sign * limb - borrow
     borrow = Int(value < 0)
+    proof limbs.limb_goes_on_top(groups, decimal_base, value + borrow * decimal_base)
     groups.push(value + borrow * decimal_base)
   }
 
+  proof groups_are_bounded(groups, groups.size)
+  groups
+}
+
+inline fn write_groups(groups: [Int], sign: Int) -> Text {
+  proved require are_groups(groups) and magnitude(sign) == 1
+  claim result == signed_decimal(sign * value_of(groups, decimal_base))
+
   top = groups.find_last_where(group => group != 0) else panic("the number isn't zero")
+  proof top_group_starts_the_text(groups, top)
   var text = "{sign * groups[top]}"
-  for group in reverse groups[..top] { text.add(group.zero_pad(digits_per_limb)) }
+  for at, group in reverse groups[..top] {
+    invariant value_of(groups[at..], decimal_base) > 0
+    invariant text == signed_decimal(sign * value_of(groups[at..], decimal_base))
+
+    proof limbs.lowest_limb_splits_off(groups, decimal_base, at)
+    proof next_group_is_written(value_of(groups[at + 1..], decimal_base), group, sign)
+    text.add(group.zero_pad(digits_per_limb))
+  }
+
   text
 }
 
