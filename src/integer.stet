@@ -1,6 +1,12 @@
 // Integers of any length, as lists of blocks.
 
-part integer_division, integer_root, integer_text, proofs/integer, proofs/shifts, proofs/trits
+part integer_division
+part integer_root
+part integer_text
+part proofs/integer
+part proofs/shifts
+part proofs/symbols
+part proofs/trits
 
 import ./block { Block, Carry, Trit, add_blocks, block_size, straddle }
 import ./limbs { Limb, join_block, split_block, split_column, ternary_base }
@@ -8,7 +14,8 @@ import ./long_division
 import ./meaning { fits_in, has_length, is_nearest, magnitude, power_of_three, sign_of }
 import ./product
 import ./notation {
-  Notation, ParseError, decimal_digits, expect_digits, read_sign, trit_symbols_of,
+  Notation, ParseError, decimal_digits, expect_digits, is_ternary, read_sign, ternary_value,
+  trit_of, trit_symbols_of,
 }
 import ./radix
 

@@ -1,6 +1,7 @@
 // How trits are written, and what can be wrong with a number's text.
 
 import ./block { Trit }
+import ./meaning { power_of_three }
 
 // The symbols are those for -1, 0 and 1. Eight is `+0-` in signs, and `10T` in letters.
 pub table Notation | symbols: Str {
@@ -9,6 +10,26 @@ pub table Notation | symbols: Str {
 }
 
 internal fn Notation.symbol(self, trit: Trit) -> u8 { @symbols[trit + 1] }
+
+// Says whether the text is one trit or more, all in the same notation.
+internal spec fn is_ternary(text: [u8]) -> Bool {
+  text.size > 0
+    and ((every c in text { c is '-' | '0' | '+' }) or (every c in text { c is 'T' | '0' | '1' }))
+}
+
+internal spec fn trit_of(symbol: u8) -> Int {
+  match symbol {
+    '-' | 'T' => -1
+    '0' => 0
+    else => 1
+  }
+}
+
+// The number that the last symbols of a text stand for.
+internal spec fn ternary_value(text: [u8], count: Int) -> Int {
+  if count <= 0 or count > text.size { return 0 }
+  ternary_value(text, count - 1) + trit_of(text[text.size - count]) * power_of_three(count - 1)
+}
 
 // Each case holds a byte's offset in the text, counted from 0.
 pub type ParseError = missing_digit(Int) | unexpected_character(Int)
