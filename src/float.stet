@@ -2,10 +2,13 @@
 // rest. That rounds to nearest, since the dropped trits are worth less than half of the last one
 // kept.
 
-part float_text
+part float_text, proofs/float
 
 import ./block { Trit }
 import ./integer { DivisionByZero, Integer, NegativeRoot }
+import ./meaning {
+  fits_in, is_nearest, is_shortened, length_of, magnitude, power_of_three, sign_of,
+}
 import ./notation {
   Notation, ParseError, decimal_digits, read_float, read_sign, trit_symbols_of, write_float,
 }
@@ -21,8 +24,31 @@ pub type Precision = Size where it >= 1
 // The value is mantissa × 3^exponent. The mantissa never ends in 0, and zero's exponent is 0, so
 // `==` compares values.
 pub type Float { pub readonly mantissa: Integer, pub readonly exponent: Int }
+  claim if @mantissa.value() == 0 { @exponent == 0 } else { @mantissa.value() % 3 != 0 }
+  claim is_in_range(@mantissa.value(), @exponent)
 
 pub Float is Equal
+
+// The place of the leading trit of n × 3^exponent.
+spec fn place_of(n: Int, exponent: Int) -> Int { exponent + length_of(n) - 1 }
+
+spec fn is_in_range(n: Int, exponent: Int) -> Bool { n == 0 or fits_in(place_of(n, exponent), 39) }
+
+// How many times 3^place goes into the float, for a place that isn't above its exponent.
+pub spec fn Float.in_units(self, place: Int) -> Int {
+  @mantissa.value() * power_of_three(@exponent - place)
+}
+
+pub spec fn Float.is_exactly(self, n: Int, exponent: Int) -> Bool {
+  (n == 0 or @exponent >= exponent) and @in_units(exponent) == n
+}
+
+// Says whether the float is n × 3^exponent with all but its leading trits dropped. That makes it a
+// multiple of the last place that's kept, and off by less than half of that place.
+pub spec fn Float.is_rounded(self, n: Int, exponent: Int, precision: Int) -> Bool {
+  dropped = max(0, length_of(n) - precision)
+  (n == 0 or @exponent >= exponent + dropped) and fits_in(n - @in_units(exponent), dropped)
+}
 
 // There are no infinities, and a result that's too small doesn't become zero.
 pub data ExponentOutOfRange {}
@@ -33,26 +59,54 @@ pub ExponentOutOfRange is Shown {
 
 // Returns exactly mantissa × 3^exponent.
 pub fn Float.new(take mantissa: Integer, exponent: Int) -> Float fails ExponentOutOfRange {
+  claim fails == not is_in_range(mantissa.value(), exponent)
+  claim if succeeds { result.is_exactly(mantissa.value(), exponent) }
+
   if mantissa.is_zero() { return Float.zero() }
+  proof range_ends_at_max_place()
   if (i128(exponent) + mantissa.trit_count() - 1).abs() > max_place { fail ExponentOutOfRange {} }
   normalized(mantissa, exponent)
 }
 
 fn normalized(take mantissa: Integer, exponent: Int) -> Float {
+  proved require is_in_range(mantissa.value(), exponent)
+  claim result.is_exactly(mantissa.value(), exponent)
+
   zeros = mantissa.trailing_zeros() else return Float.zero()
   if zeros == 0 { return Float { mantissa, exponent } }
-  Float { mantissa: mantissa.shift_right(zeros), exponent: exponent + zeros }
+  shorter = mantissa.shift_right(zeros)
+  proof dropping_zeros_is_exact(shorter.value(), mantissa.value(), zeros)
+  Float { mantissa: shorter, exponent: exponent + zeros }
 }
 
-pub fn Float.zero() -> Float { Float { mantissa: Integer.zero(), exponent: 0 } }
+pub fn Float.zero() -> Float {
+  claim result.mantissa.value() == 0
 
-pub fn Float.from_integer(take n: Integer) -> Float { normalized(n, 0) }
+  Float { mantissa: Integer.zero(), exponent: 0 }
+}
 
-pub fn Float.from_int(n: Int) -> Float { Float.from_integer(Integer.from_int(n)) }
+pub fn Float.from_integer(take n: Integer) -> Float {
+  claim result.is_exactly(n.value(), 0)
+
+  proof integer.length_is_a_size(n)
+  proof range_ends_at_max_place()
+  normalized(n, 0)
+}
+
+pub fn Float.from_int(n: Int) -> Float {
+  claim result.is_exactly(n, 0)
+
+  Float.from_integer(Integer.from_int(n))
+}
 
 // Drops the fraction, which gives the nearest integer. Returns none if that has more than `width`
 // trits, since a short float can stand for an integer that no memory would hold.
 pub fn Float.to_integer(self, width: Size) -> Integer? {
+  claim (result is none)
+    == (@mantissa.value() != 0 and place_of(@mantissa.value(), @exponent) >= width)
+  claim if result is some(n) { is_shortened(n.value(), @in_units(0), max(0, -@exponent)) }
+
+  proof meaning.length_decides_fit(@mantissa.value(), max(0, -@exponent))
   if @is_zero() or @leading_place() < 0 { return Integer.zero() }
   if @leading_place() >= width { return none }
   if @exponent >= 0 { @mantissa.shift_left(@exponent) } else { @mantissa.shift_right(-@exponent) }
@@ -60,24 +114,52 @@ pub fn Float.to_integer(self, width: Size) -> Integer? {
 
 // Keeps the leading trits, and drops the rest.
 pub fn Float.round(self, precision: Precision) -> Float {
+  claim result.is_rounded(@mantissa.value(), @exponent, precision)
+
   excess = @mantissa.trit_count() - precision
-  if excess > 0 {
-    normalized(@mantissa.shift_right(excess), @exponent + excess)
-  } else {
-    self
-  }
+  if excess <= 0 { return self }
+
+  kept = @mantissa.shift_right(excess)
+  proof meaning.dropping_shortens(kept.value(), @mantissa.value(), excess)
+  rounded = normalized(kept, @exponent + excess)
+  proof units_get_smaller(rounded, @exponent + excess, excess)
+  rounded
 }
 
-pub fn Float.is_zero(self) -> Bool { @mantissa.is_zero() }
+pub fn Float.is_zero(self) -> Bool {
+  claim result == (@mantissa.value() == 0)
 
-pub fn Float.sign(self) -> Trit { @mantissa.sign() }
+  @mantissa.is_zero()
+}
 
-pub fn Float.negate(self) -> Float { Float { mantissa: @mantissa.negate(), exponent: @exponent } }
+pub fn Float.sign(self) -> Trit {
+  claim result == sign_of(@mantissa.value())
 
-pub fn Float.abs(self) -> Float { Float { mantissa: @mantissa.abs(), exponent: @exponent } }
+  @mantissa.sign()
+}
+
+pub fn Float.negate(self) -> Float {
+  claim result.exponent == @exponent and result.mantissa.value() == -@mantissa.value()
+  claim result.mantissa.has_swapped_masks(@mantissa)
+
+  proof meaning.negation_keeps_length(@mantissa.value())
+  Float { mantissa: @mantissa.negate(), exponent: @exponent }
+}
+
+pub fn Float.abs(self) -> Float {
+  claim result.exponent == @exponent and result.mantissa.value() == magnitude(@mantissa.value())
+
+  proof meaning.negation_keeps_length(@mantissa.value())
+  Float { mantissa: @mantissa.abs(), exponent: @exponent }
+}
 
 // Returns -1, 0 or 1 as this number is less than the other, equal to it or greater.
 pub fn Float.compare(self, other: Float) -> Trit {
+  spec low = min(@exponent, other.exponent)
+
+  claim result == sign_of(@in_units(low) - other.in_units(low))
+
+  proof leading_places_give_order(self, other)
   if @sign() != other.sign() { return (@sign() - other.sign()).sign() }
 
   lead = @leading_place() - other.leading_place()
@@ -87,11 +169,32 @@ pub fn Float.compare(self, other: Float) -> Trit {
   @mantissa_at(exponent).compare(other.mantissa_at(exponent))
 }
 
+// Two floats with the same value are equal.
+pub proof fn float_has_one_form(a: Float, b: Float) {
+  spec low = min(a.exponent, b.exponent)
+
+  claim (a == b) == (a.in_units(low) == b.in_units(low))
+
+  integer.integer_has_one_form(a.mantissa, b.mantissa)
+  units_keep_sign(a, low)
+  units_keep_sign(b, low)
+  prove a.exponent == low or a.in_units(low) == 3 * a.in_units(low + 1)
+  prove b.exponent == low or b.in_units(low) == 3 * b.in_units(low + 1)
+}
+
 // The leading trit is worth 3 to this power.
-fn Float.leading_place(self) -> Int { @exponent + @mantissa.trit_count() - 1 }
+fn Float.leading_place(self) -> Int {
+  claim result == place_of(@mantissa.value(), @exponent)
+
+  @exponent + @mantissa.trit_count() - 1
+}
 
 // Returns the mantissa that gives the same value with a lower exponent.
-fn Float.mantissa_at(self, exponent: Int) -> Integer { @mantissa.shift_left(@exponent - exponent) }
+fn Float.mantissa_at(self, exponent: Int) -> Integer {
+  claim result.value() == @in_units(exponent)
+
+  @mantissa.shift_left(@exponent - exponent)
+}
 
 pub fn Float.add(self, other: Float, precision: Precision) -> Float fails ExponentOutOfRange {
   if other.is_zero() or other.is_lost_beside(self, precision) { return @round(precision) }
@@ -130,5 +233,7 @@ pub fn Float.sqrt(self, precision: Precision) -> Float fails NegativeRoot {
   // This gives the integer root at least `precision` trits, and leaves an even exponent.
   wanted = @exponent - max(0, 2 * precision - @mantissa.trit_count())
   exponent = wanted.floor_div(2)
-  normalized(@mantissa_at(2 * exponent).sqrt_nearest().root, exponent).round(precision)
+  root = @mantissa_at(2 * exponent).sqrt_nearest().root
+  proof root_is_in_range(self, exponent, root.value())
+  normalized(root, exponent).round(precision)
 }

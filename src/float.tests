@@ -60,14 +60,14 @@ test "a float gives the nearest integer, if that fits" (x: FloatSample, width: u
   expect x.float().to_integer(width).map(n => to_big(n)) == if fits { some(rounded) } else { none }
 }
 
-fn power_of_three(exponent: Int) -> Float { Float(Integer.from_int(1), exponent) }
+fn three_to(exponent: Int) -> Float { Float(Integer.from_int(1), exponent) }
 
 expect Float.from_int(5).round(1) == Float.from_int(9)
-expect power_of_three(max_place).compare(power_of_three(-max_place)) == 1
-expect power_of_three(max_place).to_integer(1 << 56) is none
-expect power_of_three(-max_place).to_integer(9) == Integer.zero()
-expect power_of_three(max_place + 1) fails ExponentOutOfRange {}
-expect power_of_three(-max_place - 1) fails ExponentOutOfRange {}
+expect three_to(max_place).compare(three_to(-max_place)) == 1
+expect three_to(max_place).to_integer(1 << 56) is none
+expect three_to(-max_place).to_integer(9) == Integer.zero()
+expect three_to(max_place + 1) fails ExponentOutOfRange {}
+expect three_to(-max_place - 1) fails ExponentOutOfRange {}
 expect Float(Integer.from_int(2), max_place) fails ExponentOutOfRange {}
 expect Float(Integer.from_int(2), Int.max_value()) fails ExponentOutOfRange {}
 expect Float(Integer.zero(), Int.min_value()) == Float.zero()
@@ -142,11 +142,11 @@ test "a square root is the exact one, rounded" (x: FloatSample, precision: TestP
 }
 
 test "the ends of the exponent's range" {
-  (huge, tiny) = (power_of_three(max_place), power_of_three(-max_place))
+  (huge, tiny) = (three_to(max_place), three_to(-max_place))
   expect huge.add(tiny, 27) == huge and tiny.subtract(huge, 27) == huge.negate()
   expect Float.zero().add(tiny, 27) == tiny and tiny.add(Float.zero(), 27) == tiny
   expect huge.multiply(tiny, 27) == Float.from_int(1)
-  expect huge.multiply(power_of_three(-1), 1).sqrt(9) == power_of_three(max_place / 2)
+  expect huge.multiply(three_to(-1), 1).sqrt(9) == three_to(max_place / 2)
   expect huge.add(huge, 27) fails ExponentOutOfRange {}
   expect tiny.multiply(tiny, 27) fails ExponentOutOfRange {}
   expect huge.divide(tiny, 27) fails ExponentOutOfRange {}
@@ -176,7 +176,7 @@ test "the point goes where the exponent says" {
   expect Float.parse_ternary(text) == Float(Integer.from_int(8), exponent)
 }
 
-expect Float.parse_ternary(".1") == power_of_three(-1)
+expect Float.parse_ternary(".1") == three_to(-1)
 expect Float.parse_ternary("T.*3^+02") == Float.from_int(-9)
 expect Float.parse_ternary("+*3^{-max_place}").ternary(:letters) == "1*3^{-max_place}"
 expect Float.parse_ternary("0.0*3^99999999999999999999") == Float.zero()
@@ -236,8 +236,8 @@ test "the decimals on either side of a tie are read rightly" (x: Sample, threes:
   }
 }
 
-expect Float.parse_decimal("4.297522278585713566019358158e63", 1) == power_of_three(134)
-expect Float.parse_decimal("4.297522278585713566019358157e63", 1) == power_of_three(133)
+expect Float.parse_decimal("4.297522278585713566019358158e63", 1) == three_to(134)
+expect Float.parse_decimal("4.297522278585713566019358157e63", 1) == three_to(133)
 
 expect Float.from_int(25).decimal(1) == "20" and Float.from_int(-35).decimal(1) == "-30"
 expect Float.from_int(996).decimal(2) == "1000" and Float.from_int(1000).decimal(9) == "1000"
@@ -246,8 +246,8 @@ expect Float.parse_decimal("-.125", 40).decimal(15) == "-0.125"
 expect Float.parse_decimal("+6.02E23", 40).decimal(15) == "6.02e23"
 
 // These two come from 80-digit logarithms.
-expect power_of_three(max_place).decimal(20) == "1.8287712695372974944e966780099714523780"
-expect power_of_three(-max_place).decimal(20) == "5.4681523964066472976e-966780099714523781"
+expect three_to(max_place).decimal(20) == "1.8287712695372974944e966780099714523780"
+expect three_to(-max_place).decimal(20) == "5.4681523964066472976e-966780099714523781"
 
 expect Float.parse_decimal("-0e99999999999999999999", 9) == Float.zero()
 expect Float.parse_decimal("1e{max_place}", 9) fails ExponentOutOfRange {}

@@ -41,10 +41,10 @@ pub fn Float.parse_decimal(text: Str, precision: Precision) -> Float
 pub fn Float.decimal(self, digits: Precision) -> Text {
   if @is_zero() { return "0" }
 
-  magnitude = @mantissa.abs()
+  unsigned = @mantissa.abs()
   var place = @least_decimal_place()
   loop {
-    rounded = scaling.nearest(magnitude, @exponent, digits - 1 - place).decimal()
+    rounded = scaling.nearest(unsigned, @exponent, digits - 1 - place).decimal()
     if rounded.size <= digits {
       return (if @sign() < 0 { "-" } else { "" }) + write_float(rounded, place, decimal_marker)
     }

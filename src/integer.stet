@@ -11,7 +11,9 @@ part proofs/trits
 import ./block { Block, Carry, Trit, add_blocks, block_size, straddle }
 import ./limbs { Limb, join_block, split_block, split_column, ternary_base }
 import ./long_division
-import ./meaning { fits_in, has_length, is_nearest, magnitude, power_of_three, sign_of }
+import ./meaning {
+  fits_in, has_length, is_nearest, is_shortened, length_of, magnitude, power_of_three, sign_of,
+}
 import ./product
 import ./notation {
   Notation, ParseError, decimal_digits, expect_digits, is_ternary, read_sign, ternary_value,
@@ -38,7 +40,11 @@ internal spec fn weight(index: Int) -> Int {
   if index <= 0 { 1 } else { power_of_three(block_size) * weight(index - 1) }
 }
 
-pub fn Integer.zero() -> Integer { Integer { blocks: [] } }
+pub fn Integer.zero() -> Integer {
+  claim result.value() == 0
+
+  Integer { blocks: [] }
+}
 
 // The lowest block comes first.
 pub fn Integer.from_blocks(take blocks: List<Block>) -> Integer {
@@ -124,10 +130,10 @@ internal fn Integer.block_at(self, index: Int) -> Block { @blocks.get(index) els
 
 // Returns how many trits there are without leading zeros, which is 0 for zero.
 pub fn Integer.trit_count(self) -> Size {
-  claim has_length(@value(), result)
-  claim result == @length()
+  claim result == length_of(@value()) and result == @length()
 
   proof top_block_decides(self)
+  proof meaning.length_is_unique(@value(), @length())
   top = @blocks.last() else return 0
   (@blocks.size - 1) * block_size + top.trit_count()
 }
@@ -166,12 +172,14 @@ pub fn Integer.compare(self, other: Integer) -> Trit {
   0
 }
 
-pub fn Integer.negate(self) -> Integer {
-  claim result.value() == -@value()
-  claim result.blocks.size == @blocks.size
-  claim every i in 0..@blocks.size {
-    result.blocks[i].plus == @blocks[i].minus and result.blocks[i].minus == @blocks[i].plus
+pub spec fn Integer.has_swapped_masks(self, other: Integer) -> Bool {
+  @blocks.size == other.blocks.size and every i in 0..@blocks.size {
+    @blocks[i].plus == other.blocks[i].minus and @blocks[i].minus == other.blocks[i].plus
   }
+}
+
+pub fn Integer.negate(self) -> Integer {
+  claim result.value() == -@value() and result.has_swapped_masks(self)
 
   blocks = @blocks.map(each => each.negate())
   proof negated_blocks_negate(@blocks, blocks, blocks.size)
@@ -233,8 +241,7 @@ pub fn Integer.shift_left(self, places: Size) -> Integer {
 
 // Drops the lowest trits, which divides by 3^places and rounds to nearest. There can't be a tie.
 pub fn Integer.shift_right(self, places: Size) -> Integer {
-  // What's lost is less than half of the last place that's kept.
-  claim fits_in(@value() - result.value() * power_of_three(places), places)
+  claim is_shortened(result.value(), @value(), places)
   claim @value() == result.value() * power_of_three(places) + run_value(@blocks, 0, places)
 
   proof value_splits_at(self, places)
@@ -267,15 +274,18 @@ fn Integer.trits_between(self, from: Int, to: Int) -> Integer {
   Integer.from_blocks(blocks)
 }
 
+// Says whether a number is a multiple of 3^zeros, and of no higher power.
+internal spec fn ends_in_zeros(n: Int, zeros: Int) -> Bool {
+  n % power_of_three(zeros) == 0 and n / power_of_three(zeros) % 3 != 0
+}
+
 // Returns the place of the lowest trit that isn't 0, or none for zero.
 pub fn Integer.trailing_zeros(self) -> Size? {
   claim (result is none) == (@value() == 0)
-  claim if result is some(zeros) {
-    trit_at(@blocks, zeros) != 0 and every place in 0..zeros { trit_at(@blocks, place) == 0 }
-  }
+  claim if result is some(zeros) { ends_in_zeros(@value(), zeros) }
 
   proof top_block_decides(self)
   index = try @blocks.find_where(each => not each.is_zero())
-  proof first_block_has_first_trit(@blocks, index)
+  proof first_block_has_first_trit(self, index)
   index * block_size + @blocks[index].trailing_zeros()
 }

@@ -21,6 +21,25 @@ internal spec fn has_length(n: Int, trits: Int) -> Bool {
   trits >= 0 and fits_in(n, trits) and (trits == 0 or not fits_in(n, trits - 1))
 }
 
+// How many trits the number needs.
+internal spec fn length_of(n: Int) -> Int {
+  opaque
+
+  decreases magnitude(n)
+  claim has_length(n, result) and (result == 0) == (n == 0) by {
+    powers_are_odd(result - 1)
+    powers_are_odd(result - 2)
+  }
+
+  if n == 0 { 0 } else { 1 + length_of((magnitude(n) + 1) / 3) }
+}
+
+// Says whether `kept` is what's left of n without its lowest trits. That's so if it differs from n
+// by less than half of its own last place.
+internal spec fn is_shortened(kept: Int, n: Int, dropped: Int) -> Bool {
+  fits_in(n - kept * power_of_three(dropped), dropped)
+}
+
 // Says whether the quotient is the whole number that's nearest to n / divisor. Of two that are
 // equally near, it has to be the one toward zero, whose remainder has the sign of n.
 internal spec fn is_nearest(quotient: Int, n: Int, divisor: Int) -> Bool {

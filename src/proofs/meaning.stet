@@ -27,3 +27,73 @@ internal proof fn magnitudes_multiply(a: Int, b: Int) {
 
   cases a < 0, b < 0, a == 0, b == 0
 }
+
+internal proof fn length_decides_fit(n: Int, trits: Int) {
+  require trits >= 0
+  claim fits_in(n, trits) == (length_of(n) <= trits)
+
+  if length_of(n) <= trits {
+    powers_grow(length_of(n), trits)
+  } else {
+    powers_grow(trits, length_of(n) - 1)
+  }
+}
+
+internal proof fn length_is_unique(n: Int, trits: Int) {
+  require has_length(n, trits)
+  claim length_of(n) == trits
+
+  length_decides_fit(n, trits)
+  length_decides_fit(n, max(0, trits - 1))
+}
+
+internal proof fn negation_keeps_length(n: Int) {
+  claim length_of(-n) == length_of(n)
+
+  length_is_unique(-n, length_of(n))
+}
+
+proof fn shortened_fits(kept: Int, n: Int, dropped: Int, trits: Int) {
+  require dropped >= 0, trits >= 0, is_shortened(kept, n, dropped)
+  claim fits_in(kept, trits) == fits_in(n, trits + dropped)
+
+  (unit, limit) = (power_of_three(dropped), power_of_three(trits))
+  powers_multiply(trits, dropped)
+  powers_are_odd(trits)
+  magnitudes_multiply(kept, unit)
+  if fits_in(kept, trits) {
+    mul_monotonic(2 * magnitude(kept) + 1, limit, unit)
+  } else {
+    mul_monotonic(limit + 1, 2 * magnitude(kept), unit)
+  }
+}
+
+internal proof fn dropping_shortens(kept: Int, n: Int, dropped: Int) {
+  require dropped >= 0, is_shortened(kept, n, dropped)
+  claim length_of(kept) == max(0, length_of(n) - dropped)
+  claim kept == 0 or sign_of(kept) == sign_of(n)
+
+  shortened_fits(kept, n, dropped, length_of(kept))
+  length_decides_fit(n, length_of(kept) + dropped)
+  magnitudes_multiply(kept, power_of_three(dropped))
+  if kept != 0 {
+    shortened_fits(kept, n, dropped, length_of(kept) - 1)
+    length_decides_fit(n, length_of(kept) - 1 + dropped)
+  }
+}
+
+// Dropping trits twice is the same as dropping them all at once.
+internal proof fn dropping_adds_up(kept: Int, between: Int, n: Int, earlier: Int, later: Int) {
+  require earlier >= 0,
+    later >= 0,
+    is_shortened(between, n, earlier),
+    is_shortened(kept, between, later)
+  claim is_shortened(kept, n, earlier + later)
+
+  rest = between - kept * power_of_three(later)
+  powers_multiply(later, earlier)
+  magnitudes_multiply(rest, power_of_three(earlier))
+  mul_monotonic(2 * magnitude(rest) + 1, power_of_three(later), power_of_three(earlier))
+  prove n - kept * power_of_three(earlier + later)
+    == n - between * power_of_three(earlier) + rest * power_of_three(earlier)
+}

@@ -73,15 +73,33 @@ proof fn value_splits_at(n: Integer, place: Size) {
   }
 }
 
-proof fn first_block_has_first_trit(blocks: [Block], index: Int) {
+proof fn first_block_has_first_trit(n: Integer, index: Int) {
+  spec blocks = n.blocks
+
   require 0 <= index < blocks.size, not blocks[index].is_zero()
   require every i in 0..index { blocks[i].is_zero() }
 
   spec zeros = index * block_size + blocks[index].trailing_zeros()
-  claim trit_at(blocks, zeros) != 0 and every place in 0..zeros { trit_at(blocks, place) == 0 }
+  claim ends_in_zeros(n.value(), zeros)
 
   block.zeros_end_at_a_trit(blocks[index], blocks[index].trailing_zeros() % block_size)
   prove every place in 0..zeros { trit_at(blocks, place) == 0 } by {
     block.zeros_end_at_a_trit(blocks[place / block_size], place % block_size)
   }
+
+  first_trit_ends_the_zeros(n, zeros)
+}
+
+proof fn first_trit_ends_the_zeros(n: Integer, zeros: Size) {
+  require trit_at(n.blocks, zeros) != 0, every place in 0..zeros { trit_at(n.blocks, place) == 0 }
+  claim ends_in_zeros(n.value(), zeros)
+
+  rest = run_value(n.blocks, zeros, n.length() - zeros)
+  top_block_decides(n)
+  value_splits_at(n, zeros)
+  zeros_have_no_value(n.blocks, 0, zeros)
+  runs_join(n.blocks, zeros, 1, n.length() - zeros - 1)
+  unfold run_value(n.blocks, zeros, 1) 2
+  prove rest % 3 != 0
+  prove n.value() / power_of_three(zeros) == rest
 }

@@ -203,3 +203,10 @@ proof fn second_block_is_large(n: Integer) {
     unfold power_of_three(block_size) 65
   }
 }
+
+internal proof fn length_is_a_size(n: Integer) {
+  claim length_of(n.value()) <= 1 << 56
+
+  top_block_decides(n)
+  meaning.length_is_unique(n.value(), n.length())
+}
