@@ -2,7 +2,7 @@
 // rest. That rounds to nearest, since the dropped trits are worth less than half of the last one
 // kept.
 
-part float_text, proofs/float
+part float_text, proofs/float, proofs/rounding
 
 import ./block { Trit }
 import ./integer { DivisionByZero, Integer, NegativeRoot }
@@ -48,6 +48,39 @@ pub spec fn Float.is_exactly(self, n: Int, exponent: Int) -> Bool {
 pub spec fn Float.is_rounded(self, n: Int, exponent: Int, precision: Int) -> Bool {
   dropped = max(0, length_of(n) - precision)
   (n == 0 or @exponent >= exponent + dropped) and fits_in(n - @in_units(exponent), dropped)
+}
+
+// The place of the last trit that's kept, for a float that isn't zero.
+spec fn Float.last_place(self, precision: Int) -> Int {
+  place_of(@mantissa.value(), @exponent) - precision + 1
+}
+
+// Says whether the float has no more than that many trits, and is the multiple of its last place
+// that's nearest to a / b × 3^exponent. A power of three counts as 1 if its exponent is negative.
+pub spec fn Float.is_quotient(self, a: Int, b: Int, exponent: Int, precision: Int) -> Bool {
+  if a == 0 { return @mantissa.value() == 0 }
+
+  last = @last_place(precision)
+  @mantissa.value() != 0
+    and last <= @exponent
+    and is_nearest(
+      @in_units(last),
+      a * power_of_three(exponent - last),
+      b * power_of_three(last - exponent),
+    )
+}
+
+// The same for the square root of n × 3^exponent. If the float is k of its last place, that number
+// lies between the squares of k - ½ and k + ½.
+pub spec fn Float.is_root_of(self, n: Int, exponent: Int, precision: Int) -> Bool {
+  if n == 0 { return @mantissa.value() == 0 }
+
+  last = @last_place(precision)
+  (below, above) = (2 * @in_units(last) - 1, 2 * @in_units(last) + 1)
+  unit = power_of_three(2 * last - exponent)
+  @mantissa.value() > 0
+    and last <= @exponent
+    and below * below * unit < 4 * n * power_of_three(exponent - 2 * last) < above * above * unit
 }
 
 // There are no infinities, and a result that's too small doesn't become zero.
@@ -197,11 +230,38 @@ fn Float.mantissa_at(self, exponent: Int) -> Integer {
 }
 
 pub fn Float.add(self, other: Float, precision: Precision) -> Float fails ExponentOutOfRange {
-  if other.is_zero() or other.is_lost_beside(self, precision) { return @round(precision) }
-  if @is_zero() or @is_lost_beside(other, precision) { return other.round(precision) }
+  spec low = min(@exponent, other.exponent)
+  spec sum = @in_units(low) + other.in_units(low)
+
+  claim fails == not is_in_range(sum, low)
+  claim if succeeds { result.is_rounded(sum, low, precision) }
+
+  if other.is_zero() or other.is_lost_beside(self, precision) {
+    rounded = @round(precision)
+    proof lost_term_changes_nothing(rounded, self, other, precision)
+    return rounded
+  }
+
+  if @is_zero() or @is_lost_beside(other, precision) {
+    rounded = other.round(precision)
+    proof lost_term_changes_nothing(rounded, other, self, precision)
+    return rounded
+  }
 
   exponent = min(@exponent, other.exponent)
-  Float(@mantissa_at(exponent).add(other.mantissa_at(exponent)), exponent).round(precision)
+  Float.rounded(@mantissa_at(exponent).add(other.mantissa_at(exponent)), exponent, precision)
+}
+
+// Returns mantissa × 3^exponent, with only its leading trits.
+inline fn Float.rounded(take mantissa: Integer, exponent: Int, precision: Precision) -> Float
+    fails ExponentOutOfRange {
+  claim fails == not is_in_range(mantissa.value(), exponent)
+  claim if succeeds { result.is_rounded(mantissa.value(), exponent, precision) }
+
+  exact = Float(mantissa, exponent)
+  rounded = exact.round(precision)
+  proof zeros_change_nothing(rounded, exact, exponent, precision)
+  rounded
 }
 
 // Says whether all of this number's trits lie below both the other's and those that will be kept.
@@ -212,28 +272,73 @@ fn Float.is_lost_beside(self, other: Float, precision: Precision) -> Bool {
 }
 
 pub fn Float.subtract(self, other: Float, precision: Precision) -> Float fails ExponentOutOfRange {
+  spec low = min(@exponent, other.exponent)
+  spec difference = @in_units(low) - other.in_units(low)
+
+  claim fails == not is_in_range(difference, low)
+  claim if succeeds { result.is_rounded(difference, low, precision) }
+
   @add(other.negate(), precision)
 }
 
 pub fn Float.multiply(self, other: Float, precision: Precision) -> Float fails ExponentOutOfRange {
-  Float(@mantissa.multiply(other.mantissa), @exponent + other.exponent).round(precision)
+  spec product = @mantissa.value() * other.mantissa.value()
+
+  claim fails == not is_in_range(product, @exponent + other.exponent)
+  claim if succeeds {
+    result.is_rounded(product, @exponent + other.exponent, precision)
+  }
+
+  Float.rounded(@mantissa.multiply(other.mantissa), @exponent + other.exponent, precision)
 }
 
 // A quotient such as 1/2 is exactly halfway between two floats, and goes to the one nearer zero.
 pub fn Float.divide(self, divisor: Float, precision: Precision) -> Float
     fails DivisionByZero | ExponentOutOfRange {
+  spec a = @mantissa.value()
+  spec b = divisor.mantissa.value()
+  spec lead = place_of(a, @exponent) - place_of(b, divisor.exponent)
+
+  claim (fails DivisionByZero) == (b == 0)
+
+  // The quotient's leading place is within one of `lead`.
+  claim if fails ExponentOutOfRange(_) { a != 0 and magnitude(lead) >= max_place }
+  claim if succeeds {
+    result.is_quotient(a, b, @exponent - divisor.exponent, precision)
+  }
+
   // This gives the integer quotient at least `precision` trits. Rounding it again does no harm,
   // since in balanced ternary two roundings give the same as one.
   shift = max(0, precision + divisor.mantissa.trit_count() - @mantissa.trit_count())
   quotient = @mantissa.shift_left(shift).divide(divisor.mantissa).quotient
-  Float(quotient, @exponent - shift - divisor.exponent).round(precision)
+  proof shifted_quotient_has_length(quotient.value(), a, shift, b)
+  proof range_ends_at_max_place()
+  rounded = Float.rounded(quotient, @exponent - shift - divisor.exponent, precision)
+  proof quotient_rounds_once(
+    rounded,
+    quotient.value(),
+    a,
+    shift,
+    b,
+    @exponent - divisor.exponent,
+    precision,
+  )
+  rounded
 }
 
 pub fn Float.sqrt(self, precision: Precision) -> Float fails NegativeRoot {
+  claim fails == (@mantissa.value() < 0)
+  claim if succeeds { result.is_root_of(@mantissa.value(), @exponent, precision) }
+
   // This gives the integer root at least `precision` trits, and leaves an even exponent.
   wanted = @exponent - max(0, 2 * precision - @mantissa.trit_count())
   exponent = wanted.floor_div(2)
+  proof units_keep_sign(self, 2 * exponent)
   root = @mantissa_at(2 * exponent).sqrt_nearest().root
   proof root_is_in_range(self, exponent, root.value())
-  normalized(root, exponent).round(precision)
+  exact = normalized(root, exponent)
+  rounded = exact.round(precision)
+  proof zeros_change_nothing(rounded, exact, exponent, precision)
+  proof root_rounds_once(rounded, exact.in_units(exponent), exponent, self, precision)
+  rounded
 }

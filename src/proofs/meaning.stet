@@ -97,3 +97,15 @@ internal proof fn dropping_adds_up(kept: Int, between: Int, n: Int, earlier: Int
   prove n - kept * power_of_three(earlier + later)
     == n - between * power_of_three(earlier) + rest * power_of_three(earlier)
 }
+
+internal proof fn scaling_keeps_nearest(quotient: Int, n: Int, divisor: Int, by: Int) {
+  require by >= 1
+  claim is_nearest(quotient, n * by, divisor * by) == is_nearest(quotient, n, divisor)
+
+  remainder = n - quotient * divisor
+  prove n * by - quotient * (divisor * by) == remainder * by
+  magnitudes_multiply(remainder, by)
+  magnitudes_multiply(divisor, by)
+  magnitudes_multiply(n, by)
+  magnitudes_multiply(2 * magnitude(remainder) - magnitude(divisor), by)
+}

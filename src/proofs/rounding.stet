@@ -1,0 +1,217 @@
+// Why a float's arithmetic gives the exact answer rounded once, though it may round on the way.
+
+part of float
+
+// Trits below those of `high` make no difference, if they'd all be dropped.
+proof fn low_trits_change_nothing(
+  x: Float,
+  high: Int,
+  exponent: Int,
+  n: Int,
+  places: Int,
+  precision: Int,
+) {
+  spec dropped = max(0, length_of(high) + places - precision)
+
+  require high != 0, places >= 0, x.is_rounded(high, exponent, precision)
+  require is_shortened(high, n, places), fits_in(n - high * power_of_three(places), dropped)
+
+  claim x.is_rounded(n, exponent - places, precision)
+  claim n != 0 and place_of(n, exponent - places) == place_of(high, exponent)
+
+  meaning.dropping_shortens(high, n, places)
+  units_get_smaller(x, exponent, places)
+  excess = length_of(high) - precision
+  if excess > 0 {
+    units_get_smaller(x, exponent + excess, excess)
+    units_get_smaller(x, exponent + excess, excess + places)
+    meaning.dropping_adds_up(x.in_units(exponent + excess), high, n, places, excess)
+  } else {
+    prove x.in_units(exponent) == high
+  }
+}
+
+proof fn zeros_change_nothing(rounded: Float, x: Float, place: Int, precision: Int) {
+  require rounded.is_rounded(x.mantissa.value(), x.exponent, precision), precision >= 1
+  require x.mantissa.value() == 0 or place <= x.exponent
+  claim rounded.is_rounded(x.in_units(place), place, precision)
+
+  if x.mantissa.value() == 0 {
+    units_keep_sign(rounded, x.exponent)
+  } else {
+    low_trits_change_nothing(
+      rounded,
+      x.mantissa.value(),
+      x.exponent,
+      x.in_units(place),
+      x.exponent - place,
+      precision,
+    )
+  }
+}
+
+proof fn lost_term_changes_nothing(rounded: Float, x: Float, lost: Float, precision: Int) {
+  spec (high, small) = (x.mantissa.value(), lost.mantissa.value())
+  spec low = min(x.exponent, lost.exponent)
+  spec sum = x.in_units(low) + lost.in_units(low)
+
+  require rounded.is_rounded(high, x.exponent, precision), precision >= 1
+  require small == 0
+    or (high != 0 and place_of(small, lost.exponent) < min(x.exponent, x.last_place(precision)))
+
+  claim rounded.is_rounded(sum, low, precision) and is_in_range(sum, low)
+
+  if small == 0 {
+    zeros_change_nothing(rounded, x, low, precision)
+    units_keep_sign(x, low)
+  } else {
+    places = x.exponent - low
+    prove lost.in_units(low) == small
+    meaning.length_decides_fit(small, places)
+    meaning.length_decides_fit(small, length_of(high) + places - precision)
+    low_trits_change_nothing(rounded, high, x.exponent, sum, places, precision)
+  }
+}
+
+// If a number has all the trits that are wanted, rounding it leaves exactly that many.
+proof fn rounding_keeps_leading_place(x: Float, n: Int, exponent: Int, precision: Int) {
+  spec dropped = length_of(n) - precision
+
+  require precision >= 1, dropped >= 0, x.is_rounded(n, exponent, precision)
+
+  claim sign_of(x.mantissa.value()) == sign_of(n) and x.last_place(precision) == exponent + dropped
+  claim is_shortened(x.in_units(exponent + dropped), n, dropped)
+
+  units_get_smaller(x, exponent + dropped, dropped)
+  units_keep_sign(x, exponent + dropped)
+  meaning.dropping_shortens(x.in_units(exponent + dropped), n, dropped)
+}
+
+proof fn quotient_has_length(quotient: Int, n: Int, b: Int) {
+  spec size = length_of(n) - length_of(b)
+
+  require is_nearest(quotient, n, b), size >= 1
+
+  claim size <= length_of(quotient) <= size + 2
+
+  (q, d) = (magnitude(quotient), magnitude(b))
+  meaning.magnitudes_multiply(quotient, b)
+  prove (2 * q - 1) * d <= 2 * magnitude(n) <= (2 * q + 1) * d
+  meaning.length_decides_fit(quotient, size - 1)
+  meaning.length_decides_fit(quotient, size + 2)
+  meaning.powers_multiply(size - 1, length_of(b))
+  meaning.powers_multiply(size + 1, length_of(b) - 1)
+  product_grows(2 * q + 1, 2 * d, power_of_three(size - 1), power_of_three(length_of(b)))
+  product_grows(2 * power_of_three(size + 1), power_of_three(length_of(b) - 1), 2 * q - 1, 2 * d)
+}
+
+proof fn shifted_quotient_has_length(quotient: Int, a: Int, shift: Int, b: Int) {
+  spec size = length_of(a) + shift - length_of(b)
+
+  require shift >= 0, size >= 1, is_nearest(quotient, a * power_of_three(shift), b)
+
+  claim if a == 0 { quotient == 0 } else { size <= length_of(quotient) <= size + 2 }
+
+  if a == 0 {
+    meaning.magnitudes_multiply(quotient, b)
+  } else {
+    meaning.dropping_shortens(a, a * power_of_three(shift), shift)
+    quotient_has_length(quotient, a * power_of_three(shift), b)
+  }
+}
+
+// Dropping trits from a nearest quotient gives the nearest quotient by a larger divisor.
+proof fn shortened_quotient_is_nearest(kept: Int, quotient: Int, n: Int, b: Int, dropped: Int) {
+  require is_nearest(quotient, n, b), is_shortened(kept, quotient, dropped)
+  claim is_nearest(kept, n, b * power_of_three(dropped))
+
+  unit = power_of_three(dropped)
+  rest = quotient - kept * unit
+  prove n - kept * (b * unit) == n - quotient * b + rest * b
+  meaning.magnitudes_multiply(rest, b)
+  meaning.magnitudes_multiply(b, unit)
+  mul_monotonic(2 * magnitude(rest) + 1, unit, magnitude(b))
+}
+
+proof fn quotient_rounds_once(
+  x: Float,
+  quotient: Int,
+  a: Int,
+  shift: Int,
+  b: Int,
+  exponent: Int,
+  precision: Int,
+) {
+  require precision >= 1, shift >= 0, is_nearest(quotient, a * power_of_three(shift), b)
+  require if a == 0 { quotient == 0 } else { length_of(quotient) >= precision }
+  require x.is_rounded(quotient, exponent - shift, precision)
+  claim x.is_quotient(a, b, exponent, precision)
+
+  if a == 0 {
+    units_keep_sign(x, exponent - shift)
+  } else {
+    dropped = length_of(quotient) - precision
+    kept = x.in_units(exponent - shift + dropped)
+    rounding_keeps_leading_place(x, quotient, exponent - shift, precision)
+    shortened_quotient_is_nearest(kept, quotient, a * power_of_three(shift), b, dropped)
+    common = min(shift, dropped)
+    meaning.powers_multiply(shift - common, common)
+    meaning.powers_multiply(dropped - common, common)
+    (up, down) = (power_of_three(shift - dropped), power_of_three(dropped - shift))
+    prove up == power_of_three(shift - common) and down == power_of_three(dropped - common)
+    meaning.scaling_keeps_nearest(kept, a * up, b * down, power_of_three(common))
+  }
+}
+
+// Dropping trits from a nearest root leaves the number between the squares of the halves on either
+// side.
+proof fn shortened_root_is_nearest(kept: Int, root: Int, n: Int, dropped: Int) {
+  require n != 0, is_root(root, n), kept >= 1, dropped >= 0, is_shortened(kept, root, dropped)
+
+  spec (below, above, unit) = (2 * kept - 1, 2 * kept + 1, power_of_three(2 * dropped))
+  claim below * below * unit < 4 * n < above * above * unit
+
+  step = power_of_three(dropped)
+  meaning.powers_multiply(dropped, dropped)
+  prove 0 <= below * step <= 2 * root - 1 and 2 * root + 1 <= above * step
+  product_grows(below * step, below * step, 2 * root - 1, 2 * root - 1)
+  product_grows(2 * root + 1, 2 * root + 1, above * step, above * step)
+}
+
+proof fn root_rounds_once(x: Float, root: Int, exponent: Int, square: Float, precision: Int) {
+  spec (n, shift) = (square.mantissa.value(), square.exponent - 2 * exponent)
+
+  require precision >= 1, shift >= 0, length_of(n) + shift >= 2 * precision
+  require is_root(root, square.in_units(2 * exponent)), x.is_rounded(root, exponent, precision)
+
+  claim x.is_root_of(n, square.exponent, precision)
+
+  units_keep_sign(square, 2 * exponent)
+  if n == 0 {
+    units_keep_sign(x, exponent)
+  } else {
+    root_is_half_as_long(root, square.in_units(2 * exponent))
+    rounding_keeps_leading_place(x, root, exponent, precision)
+    dropped = length_of(root) - precision
+    kept = x.in_units(exponent + dropped)
+    units_keep_sign(x, exponent + dropped)
+    shortened_root_is_nearest(kept, root, square.in_units(2 * exponent), dropped)
+    powers_cancel((2 * kept - 1) * (2 * kept - 1), 2 * dropped, 4 * n, shift)
+    powers_cancel((2 * kept + 1) * (2 * kept + 1), 2 * dropped, 4 * n, shift)
+  }
+}
+
+proof fn powers_cancel(a: Int, i: Int, b: Int, j: Int) {
+  require i >= 0, j >= 0
+  claim sign_of(a * power_of_three(i) - b * power_of_three(j))
+    == sign_of(a * power_of_three(i - j) - b * power_of_three(j - i))
+
+  common = min(i, j)
+  gap = a * power_of_three(i - j) - b * power_of_three(j - i)
+  meaning.powers_multiply(magnitude(i - j), common)
+  prove a * power_of_three(i) - b * power_of_three(j) == gap * power_of_three(common) by {
+    cases i < j
+  }
+
+  meaning.magnitudes_multiply(gap, power_of_three(common))
+}
