@@ -98,7 +98,7 @@ internal proof fn dropping_adds_up(kept: Int, between: Int, n: Int, earlier: Int
     == n - between * power_of_three(earlier) + rest * power_of_three(earlier)
 }
 
-internal proof fn scaling_keeps_nearest(quotient: Int, n: Int, divisor: Int, by: Int) {
+proof fn scaling_keeps_nearest(quotient: Int, n: Int, divisor: Int, by: Int) {
   require by >= 1
   claim is_nearest(quotient, n * by, divisor * by) == is_nearest(quotient, n, divisor)
 
@@ -108,4 +108,15 @@ internal proof fn scaling_keeps_nearest(quotient: Int, n: Int, divisor: Int, by:
   magnitudes_multiply(divisor, by)
   magnitudes_multiply(n, by)
   magnitudes_multiply(2 * magnitude(remainder) - magnitude(divisor), by)
+}
+
+internal proof fn common_power_cancels(quotient: Int, a: Int, i: Int, b: Int, j: Int) {
+  require i >= 0, j >= 0
+  claim is_nearest(quotient, a * power_of_three(i), b * power_of_three(j))
+    == is_nearest(quotient, a * power_of_three(i - j), b * power_of_three(j - i))
+
+  (up, down, common) = (power_of_three(i - j), power_of_three(j - i), power_of_three(min(i, j)))
+  powers_multiply(magnitude(i - j), min(i, j))
+  prove power_of_three(i) == up * common and power_of_three(j) == down * common by { cases i < j }
+  scaling_keeps_nearest(quotient, a * up, b * down, common)
 }

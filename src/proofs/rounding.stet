@@ -154,12 +154,7 @@ proof fn quotient_rounds_once(
     kept = x.in_units(exponent - shift + dropped)
     rounding_keeps_leading_place(x, quotient, exponent - shift, precision)
     shortened_quotient_is_nearest(kept, quotient, a * power_of_three(shift), b, dropped)
-    common = min(shift, dropped)
-    meaning.powers_multiply(shift - common, common)
-    meaning.powers_multiply(dropped - common, common)
-    (up, down) = (power_of_three(shift - dropped), power_of_three(dropped - shift))
-    prove up == power_of_three(shift - common) and down == power_of_three(dropped - common)
-    meaning.scaling_keeps_nearest(kept, a * up, b * down, power_of_three(common))
+    meaning.common_power_cancels(kept, a, shift, b, dropped)
   }
 }
 
