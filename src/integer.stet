@@ -40,6 +40,37 @@ internal spec fn weight(index: Int) -> Int {
   if index <= 0 { 1 } else { power_of_three(block_size) * weight(index - 1) }
 }
 
+// The trit that's worth 3^place.
+internal spec fn trit_at(blocks: [Block], place: Int) -> Int {
+  claim -1 <= result <= 1
+
+  if place < 0 or place >= block_size * blocks.size { return 0 }
+  blocks[place / block_size].trit(place % block_size)
+}
+
+// The number that `count` trits make, if the one at `from` is worth 1.
+internal spec fn run_value(blocks: [Block], from: Int, count: Int) -> Int {
+  if count <= 0 { return 0 }
+  run_value(blocks, from, count - 1) + trit_at(blocks, from + count - 1) * power_of_three(count - 1)
+}
+
+// Two integers with the same value have the same blocks.
+pub proof fn integer_has_one_form(a: Integer, b: Integer) {
+  claim (a == b) == (a.value() == b.value())
+
+  spec size = max(a.blocks.size, b.blocks.size)
+  if a.value() == b.value() {
+    nothing_above_the_top(a.blocks, size)
+    nothing_above_the_top(b.blocks, size)
+    same_value_same_blocks(a, b, size)
+    prove a.block_at(size - 1) == b.block_at(size - 1)
+    prove a.blocks.size == b.blocks.size
+    prove every i in 0..size { a.blocks[i] == b.blocks[i] } by {
+      prove a.block_at(i) == b.block_at(i)
+    }
+  }
+}
+
 pub fn Integer.zero() -> Integer {
   claim result.value() == 0
 
@@ -63,15 +94,32 @@ pub fn Integer.from_blocks(take blocks: List<Block>) -> Integer {
 
 // The lowest trit comes first.
 pub fn Integer.from_trits(trits: [Trit]) -> Integer {
-  Integer.from_blocks(trits.chunks(block_size).map(chunk => {
-    var nonzero: u64 = 0, negative: u64 = 0
-    for column, trit in chunk {
-      nonzero |= u64(trit != 0) << column
-      negative |= u64(trit < 0) << column
+  claim result.value() == limbs.value_of(trits, 3)
+
+  blocks = trits.chunks(block_size).map(chunk => block_of_trits(chunk))
+  proof chunks_make_the_number(trits, blocks)
+  Integer.from_blocks(blocks)
+}
+
+inline fn block_of_trits(trits: [Trit]) -> Block {
+  claim every k in 0..block_size { result.trit(k) == limbs.limb_at(trits, k) }
+
+  var nonzero: u64 = 0, negative: u64 = 0
+  for column, trit in trits {
+    invariant every k in 0..block_size { has_bit(nonzero, k) == (k < column and trits[k] != 0) }
+    invariant every k in 0..block_size { has_bit(negative, k) == (k < column and trits[k] < 0) }
+
+    proof if column < block_size {
+      setting_a_bit(nonzero, column)
+      setting_a_bit(negative, column)
     }
 
-    Block.from_signs(nonzero, negative)
-  }))
+    nonzero |= u64(trit != 0) << column
+    negative |= u64(trit < 0) << column
+  }
+
+  proof signs_give_trits(nonzero, negative)
+  Block.from_signs(nonzero, negative)
 }
 
 pub fn Integer.from_int(n: Int) -> Integer {

@@ -54,7 +54,7 @@ inline fn block_of_row(row: [u8; block_size]) -> Block {
 // Writes the trits with the highest first. Zero is "0".
 pub fn Integer.ternary(self, notation: Notation = :signs) -> Text {
   claim is_ternary(result) and ternary_value(result, result.size) == @value()
-  claim result.size == max(1, @length())
+  claim result.size == max(1, length_of(@value()))
 
   text = @padded_ternary(max(1, @trit_count()), notation)
   proof symbols_spell_the_number(self, text, notation)

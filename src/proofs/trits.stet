@@ -2,20 +2,6 @@
 
 part of integer
 
-// The trit that's worth 3^place.
-internal spec fn trit_at(blocks: [Block], place: Int) -> Int {
-  claim -1 <= result <= 1
-
-  if place < 0 or place >= block_size * blocks.size { return 0 }
-  blocks[place / block_size].trit(place % block_size)
-}
-
-// The number that `count` trits make, if the one at `from` is worth 1.
-internal spec fn run_value(blocks: [Block], from: Int, count: Int) -> Int {
-  if count <= 0 { return 0 }
-  run_value(blocks, from, count - 1) + trit_at(blocks, from + count - 1) * power_of_three(count - 1)
-}
-
 internal proof fn run_fits(blocks: [Block], from: Int, count: Int) {
   claim fits_in(run_value(blocks, from, count), count)
 
@@ -161,23 +147,6 @@ proof fn low_blocks_fit(blocks: [Block], count: Int) {
   meaning.powers_grow(block_size * size, block_size * count)
 }
 
-// Two integers with the same value have the same blocks.
-pub proof fn integer_has_one_form(a: Integer, b: Integer) {
-  claim (a == b) == (a.value() == b.value())
-
-  spec size = max(a.blocks.size, b.blocks.size)
-  if a.value() == b.value() {
-    nothing_above_the_top(a.blocks, size)
-    nothing_above_the_top(b.blocks, size)
-    same_value_same_blocks(a, b, size)
-    prove a.block_at(size - 1) == b.block_at(size - 1)
-    prove a.blocks.size == b.blocks.size
-    prove every i in 0..size { a.blocks[i] == b.blocks[i] } by {
-      prove a.block_at(i) == b.block_at(i)
-    }
-  }
-}
-
 proof fn same_value_same_blocks(a: Integer, b: Integer, count: Size) {
   require value_below(a.blocks, count) == value_below(b.blocks, count)
   claim every i in 0..count { a.block_at(i) == b.block_at(i) }
@@ -209,4 +178,39 @@ internal proof fn length_is_a_size(n: Integer) {
 
   top_block_decides(n)
   meaning.length_is_unique(n.value(), n.length())
+}
+
+proof fn signs_give_trits(nonzero: u64, negative: u64) {
+  claim every k in 0..block_size {
+    Block.from_signs(nonzero, negative).trit(k)
+      == if not has_bit(nonzero, k) { 0 } else if has_bit(negative, k) { -1 } else { 1 }
+  } by {
+    unfold has_bit(nonzero, k)
+    unfold has_bit(negative, k)
+  }
+}
+
+proof fn trits_are_a_run(trits: [Int], blocks: [Block], count: Int) {
+  require every place in 0..count { trit_at(blocks, place) == limbs.limb_at(trits, place) }
+  claim limbs.value_below(trits, 3, count) == run_value(blocks, 0, count)
+  claim Int(3).power(count) == power_of_three(count)
+
+  if count > 0 { trits_are_a_run(trits, blocks, count - 1) }
+}
+
+proof fn chunks_make_the_number(trits: [Int], blocks: [Block]) {
+  require block_size * (blocks.size - 1) < trits.size <= block_size * blocks.size
+  require every i in 0..blocks.size {
+    chunk = trits[block_size * i..min(block_size * i + block_size, trits.size)]
+    every k in 0..block_size { blocks[i].trit(k) == limbs.limb_at(chunk, k) }
+  }
+
+  claim value_below(blocks, blocks.size) == limbs.value_of(trits, 3)
+
+  prove every place in 0..block_size * blocks.size {
+    trit_at(blocks, place) == limbs.limb_at(trits, place)
+  }
+
+  value_is_a_run(blocks, trits.size)
+  trits_are_a_run(trits, blocks, trits.size)
 }
