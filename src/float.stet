@@ -96,7 +96,6 @@ pub fn Float.new(take mantissa: Integer, exponent: Int) -> Float fails ExponentO
   claim if succeeds { result.is_exactly(mantissa.value(), exponent) }
 
   if mantissa.is_zero() { return Float.zero() }
-  proof range_ends_at_max_place()
   if (i128(exponent) + mantissa.trit_count() - 1).abs() > max_place { fail ExponentOutOfRange {} }
   normalized(mantissa, exponent)
 }
@@ -122,7 +121,6 @@ pub fn Float.from_integer(take n: Integer) -> Float {
   claim result.is_exactly(n.value(), 0)
 
   proof integer.length_is_a_size(n)
-  proof range_ends_at_max_place()
   normalized(n, 0)
 }
 
@@ -175,14 +173,12 @@ pub fn Float.negate(self) -> Float {
   claim result.exponent == @exponent and result.mantissa.value() == -@mantissa.value()
   claim result.mantissa.has_swapped_masks(@mantissa)
 
-  proof meaning.negation_keeps_length(@mantissa.value())
   Float { mantissa: @mantissa.negate(), exponent: @exponent }
 }
 
 pub fn Float.abs(self) -> Float {
   claim result.exponent == @exponent and result.mantissa.value() == magnitude(@mantissa.value())
 
-  proof meaning.negation_keeps_length(@mantissa.value())
   Float { mantissa: @mantissa.abs(), exponent: @exponent }
 }
 
@@ -209,10 +205,6 @@ pub proof fn float_has_one_form(a: Float, b: Float) {
   claim (a == b) == (a.in_units(low) == b.in_units(low))
 
   integer.integer_has_one_form(a.mantissa, b.mantissa)
-  units_keep_sign(a, low)
-  units_keep_sign(b, low)
-  prove a.exponent == low or a.in_units(low) == 3 * a.in_units(low + 1)
-  prove b.exponent == low or b.in_units(low) == 3 * b.in_units(low + 1)
 }
 
 // The leading trit is worth 3 to this power.
@@ -312,7 +304,6 @@ pub fn Float.divide(self, divisor: Float, precision: Precision) -> Float
   shift = max(0, precision + divisor.mantissa.trit_count() - @mantissa.trit_count())
   quotient = @mantissa.shift_left(shift).divide(divisor.mantissa).quotient
   proof shifted_quotient_has_length(quotient.value(), a, shift, b)
-  proof range_ends_at_max_place()
   rounded = Float.rounded(quotient, @exponent - shift - divisor.exponent, precision)
   proof quotient_rounds_once(
     rounded,
@@ -333,7 +324,6 @@ pub fn Float.sqrt(self, precision: Precision) -> Float fails NegativeRoot {
   // This gives the integer root at least `precision` trits, and leaves an even exponent.
   wanted = @exponent - max(0, 2 * precision - @mantissa.trit_count())
   exponent = wanted.floor_div(2)
-  proof units_keep_sign(self, 2 * exponent)
   root = @mantissa_at(2 * exponent).sqrt_nearest().root
   proof root_is_in_range(self, exponent, root.value())
   exact = normalized(root, exponent)

@@ -61,13 +61,7 @@ pub proof fn integer_has_one_form(a: Integer, b: Integer) {
   spec size = max(a.blocks.size, b.blocks.size)
   if a.value() == b.value() {
     nothing_above_the_top(a.blocks, size)
-    nothing_above_the_top(b.blocks, size)
     same_value_same_blocks(a, b, size)
-    prove a.block_at(size - 1) == b.block_at(size - 1)
-    prove a.blocks.size == b.blocks.size
-    prove every i in 0..size { a.blocks[i] == b.blocks[i] } by {
-      prove a.block_at(i) == b.block_at(i)
-    }
   }
 }
 
@@ -109,10 +103,7 @@ inline fn block_of_trits(trits: [Trit]) -> Block {
     invariant every k in 0..block_size { has_bit(nonzero, k) == (k < column and trits[k] != 0) }
     invariant every k in 0..block_size { has_bit(negative, k) == (k < column and trits[k] < 0) }
 
-    proof if column < block_size {
-      setting_a_bit(nonzero, column)
-      setting_a_bit(negative, column)
-    }
+    proof if column < block_size { setting_a_bit(negative, column) }
 
     nonzero |= u64(trit != 0) << column
     negative |= u64(trit < 0) << column
@@ -198,7 +189,6 @@ pub fn Integer.sign(self) -> Trit {
   claim result == sign_of(@value())
 
   proof top_block_decides(self)
-  proof block.zero_has_no_value()
   @block_at(@blocks.size - 1).compare(Block.zero())
 }
 
@@ -208,7 +198,6 @@ pub fn Integer.compare(self, other: Integer) -> Trit {
 
   size = max(@blocks.size, other.blocks.size)
   proof nothing_above_the_top(@blocks, size)
-  proof nothing_above_the_top(other.blocks, size)
   for i in reverse 0..size {
     invariant @value() - other.value() == value_below(@blocks, i) - value_below(other.blocks, i)
 
@@ -332,7 +321,6 @@ pub fn Integer.trailing_zeros(self) -> Size? {
   claim (result is none) == (@value() == 0)
   claim if result is some(zeros) { ends_in_zeros(@value(), zeros) }
 
-  proof top_block_decides(self)
   index = try @blocks.find_where(each => not each.is_zero())
   proof first_block_has_first_trit(self, index)
   index * block_size + @blocks[index].trailing_zeros()

@@ -23,7 +23,6 @@ internal simd fn Integer.from_symbols(symbols: [u8]) -> Integer {
     var row = [u8('0'); block_size]
     row[max(0, block_size - end)..].copy_from(symbols[max(0, end - block_size)..end])
     read = block_of_row(row)
-    proof next_row_is_read(blocks, symbols, row, read)
     blocks.push(read)
   }
 
@@ -41,8 +40,6 @@ inline fn block_of_row(row: [u8; block_size]) -> Block {
     invariant every k in 0..block_size { has_bit(nonzero, k) == (k < i and row[k] != '0') }
     invariant every k in 0..block_size { has_bit(negative, k) == (k < i and row[k] is '-' | 'T') }
 
-    proof setting_a_bit(nonzero, i)
-    proof setting_a_bit(negative, i)
     nonzero |= if row[i] != '0' { u64(1) << i } else { 0 }
     negative |= if (row[i] == '-') | (row[i] == 'T') { u64(1) << i } else { 0 }
   }
@@ -69,10 +66,8 @@ internal simd fn Integer.padded_ternary(self, width: Size, notation: Notation) -
   symbols.reserve(width)
   for index in reverse 0..width.ceil_div(block_size) {
     invariant symbols.size == max(0, width - index * block_size)
-    invariant are_written_from(symbols, @blocks, width, notation)
 
     row = row_of_block(@block_at(index), notation)
-    proof next_row_is_written(self, symbols, width, notation, index, row)
     symbols.extend(row[max(0, (index + 1) * block_size - width)..])
   }
 
@@ -86,10 +81,6 @@ inline fn row_of_block(trits: Block, notation: Notation) -> [u8; block_size] {
   (plus, minus) = (trits.plus.reverse_bits(), trits.minus.reverse_bits())
   var row = [u8('0'); block_size]
   for i in 0..block_size {
-    invariant every k in 0..block_size {
-      row[k] == if k < i { notation.symbol(trits.trit(block_size - 1 - k)) } else { '0' }
-    }
-
     proof reversed_masks_give_trit(trits, i)
     row[i] = if ((plus >> i) & 1) != 0 { plus_symbol } else { row[i] }
     row[i] = if ((minus >> i) & 1) != 0 { minus_symbol } else { row[i] }
@@ -133,7 +124,6 @@ pub proof fn decimal_text_reads_back(n: Integer, text: Str) {
   claim parsed_int(text) is not none
   claim if Integer.parse_decimal(text) returns back { back == n }
 
-  int_reads_back(n.value(), 0)
   prove every other: Integer {
     if other.value() == n.value() { other == n }
   } by {

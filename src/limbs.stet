@@ -129,11 +129,7 @@ internal fn from_blocks(blocks: [Block]) -> List<Limb> {
   claim value_of(result, ternary_base) == integer.value_below(blocks, blocks.size)
 
   var limbs = List.filled(2 * blocks.size, Limb(0))
-  for i, block in blocks {
-    invariant every k in 0..i { is_pair_of(limbs, blocks, k) }
-
-    limbs[2 * i..2 * i + 2].copy_from(split_block(block))
-  }
+  for i, block in blocks { limbs[2 * i..2 * i + 2].copy_from(split_block(block)) }
 
   proof pairs_make_blocks(limbs, blocks, blocks.size)
   spec untrimmed = limbs

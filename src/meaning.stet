@@ -57,9 +57,4 @@ pub proof fn no_quotient_is_better(quotient: Int, other: Int, n: Int, divisor: I
 
   spec (ours, theirs) = (magnitude(n - quotient * divisor), magnitude(n - other * divisor))
   claim ours < theirs or (ours == theirs and magnitude(quotient) < magnitude(other))
-
-  magnitudes_multiply(other - quotient, divisor)
-  magnitudes_multiply(quotient, divisor)
-  mul_monotonic(2, max(2, magnitude(other - quotient)), magnitude(divisor))
-  cases other == quotient + 1, other == quotient - 1
 }

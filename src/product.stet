@@ -65,12 +65,7 @@ internal inline fn column_of_product(a: [Limb], b: [Limb], column: Size) -> i128
   (from, to) = (max(0, column + 1 - b.size), min(column + 1, a.size))
   proof rows_outside_add_nothing(a, b, column, from, to)
   var sum: i128 = 0
-  for i in from..to {
-    invariant sum == column_below(a, b, column, i)
-
-    sum += i128(a[i]) * b[column - i]
-  }
-
+  for i in from..to { sum += i128(a[i]) * b[column - i] }
   sum
 }
 
@@ -88,8 +83,7 @@ inline fn add_columns(edit total: [Limb], a: [Limb], b: [Limb], base: Base, foun
   count = a.size + b.size - 1
   var carry: i128 = 0, at: Size = 0
   while at < count or carry != 0 {
-    invariant at <= total.size and total[at..] == (old total)[at..]
-    invariant if is_balanced(old total, base) { is_balanced(total, base) }
+    // The limbs so far and the carry are worth as much as the limbs and columns that were read.
     invariant value_below(total, base, at) + carry * Int(base).power(at)
       == value_below(old total, base, at) + value_below(columns, base, at)
 

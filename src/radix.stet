@@ -34,7 +34,6 @@ internal fn from_decimal(digits: [u8]) -> List<Limb> {
     groups.push(value - carry * decimal_base)
   }
 
-  proof limbs.limb_goes_on_top(groups, decimal_base, carry)
   if carry != 0 { groups.push(carry) }
   convert(groups, decimal_base, ternary_base)
 }
@@ -88,7 +87,6 @@ inline fn write_groups(groups: [Int], sign: Int) -> Text {
   proof top_group_starts_the_text(groups, top)
   var text = "{sign * groups[top]}"
   for at, group in reverse groups[..top] {
-    invariant value_of(groups[at..], decimal_base) > 0
     invariant text == signed_decimal(sign * value_of(groups[at..], decimal_base))
 
     proof limbs.lowest_limb_splits_off(groups, decimal_base, at)
@@ -138,7 +136,6 @@ fn join(low: [Limb], high: [Limb], weight: [Limb], base: Base) -> List<Limb> {
 
   var total = List.filled(max(low.size, high.size + weight.size) + 1, Limb(0))
   total[..low.size].copy_from(low)
-  proof limbs.same_limbs_same_value(total, low, base, low.size)
   proof limbs.zeros_add_nothing(total, base, low.size, total.size)
   product.add_product(edit total, high, weight, base)
   spec untrimmed = total
@@ -153,7 +150,8 @@ fn convert_piece(number: [Limb], from: Base, to: Base) -> List<Limb> {
 
   var total = List<Limb>()
   for at, next in reverse number {
-    invariant value_of(total, to) == value_of(number[at..], from) and is_balanced(total, to)
+    // The total is worth as much as the limbs that have been read.
+    invariant value_of(total, to) == value_of(number[at..], from)
 
     proof limbs.lowest_limb_splits_off(number, from, at)
     multiply_and_add(edit total, from, next, to)
@@ -180,10 +178,8 @@ inline fn multiply_and_add(edit total: List<Limb>, factor: Base, addend: Limb, b
 
   while carry != 0 {
     invariant value_of(total, base) + carry * Int(base).power(total.size) == wanted
-    invariant is_balanced(total, base)
 
     (limb, rest) = split_column(carry, base)
-    proof limbs.limb_goes_on_top(total, base, limb)
     total.push(limb)
     carry = rest
   }

@@ -35,8 +35,6 @@ internal fn nearest(n: Integer, threes: Int, tens: Int) -> Integer {
 
   // This ends at the latest when the power is exact. A tie needs that, but then the power is short.
   loop {
-    invariant precision >= guard_trits
-
     power = power_of_ten(tens.abs(), precision)
     places = if tens >= 0 { threes + power.exponent } else { threes - power.exponent }
     answer = scale(n, places, power.low, tens < 0)

@@ -34,6 +34,7 @@ pub fn Trace.of_sum(left: Integer, right: Integer) -> Trace {
 
   var sum = List<Block>(), carries = List<Block>(), carry = Carry {}
   for i in 0..max(left.blocks.size, right.blocks.size) + 1 {
+    // Every column of the blocks so far adds up.
     invariant sum.size == i and is_trace_so_far(left, right, carries, sum, carry)
 
     added = add_blocks(left.block_at(i), right.block_at(i), carry)

@@ -59,9 +59,7 @@ inline fn reduce(x: u64, limit: u64) -> u64 {
 inline fn Field.reduced_times(self, x: u64, y: u64) -> u64 {
   claim if y < @prime { result == @residue(x * @plain(y)) }
 
-  product = @times(x, y)
-  proof residue_is(self, product, Int(product >= @prime))
-  reduce(product, @prime)
+  reduce(@times(x, y), @prime)
 }
 
 fn Field.factor(self, x: u64) -> u64 {
@@ -90,17 +88,13 @@ fn Field.twiddles(self, size: Size) -> List<u64> {
   claim if is_ready { 2 * result.size == size and @is_table(result) }
 
   proof size_is_a_shift(size)
-  proof if is_ready {
-    size_halves(size)
-    unfold @twiddle(0)
-  }
+  proof if is_ready { size_halves(size) }
 
   var table = List.filled(size / 2, @factor(1))
   for level in 0..size.trailing_zeros() - 1 {
     invariant if is_ready { @has_twiddles(table, 1 << level) }
 
     done = 1 << level
-    prove if is_ready { level <= 30 and 2 * done <= table.size }
     for k in 0..done {
       invariant if is_ready { @has_twiddles(table, done + k) }
 
@@ -167,6 +161,7 @@ fn Field.forward(self, edit xs: [u64], twiddles: [u64], span: Size) {
   }
 
   for k in 0..4 {
+    // The first k quarters hold their values, and the others are waiting.
     invariant if is_ready {
       @has_values(xs, old xs, span, k * n) and xs[k * n..] == quarters[k * n..]
     }
@@ -222,11 +217,8 @@ fn Field.backward(self, edit xs: [u64], twiddles: [u64], span: Size) {
         @has_quarter_moments(xs, old xs, span, k) and xs[k * n..] == (old xs)[k * n..]
       }
 
-      spec before = xs
-
       // allow(may-not-terminate): each span is a quarter of the one before.
       @backward(edit xs[k * n..(k + 1) * n], twiddles, 4 * span + k)
-      proof if is_ready { quarter_gives_moments(self, old xs, before, xs, span, k) }
     }
   }
 
@@ -249,7 +241,6 @@ inline fn Field.merge_quarters(self, edit xs: [u64], twiddles: [u64], span: Size
   (outer, left, right) = (twiddles[span], twiddles[2 * span], twiddles[2 * span + 1])
   for i in 0..n {
     invariant is_untouched_from(xs, old xs, i)
-    invariant if is_ready { is_below(xs, 2 * @prime) }
     invariant if is_ready {
       every j in 0..i { @is_merged_at(xs, old xs, span, j) }
     }
@@ -268,13 +259,7 @@ fn Field.spectrum(self, limbs: [Limb], twiddles: [u64]) -> List<u64> {
   claim if is_ready { @is_spectrum(result, limbs) }
 
   var xs = List.filled(2 * twiddles.size, u64(0))
-  for i, limb in limbs {
-    invariant i <= xs.size and every k in 0..xs.size {
-      xs[k] == if k < i { limbs[k] + @prime } else { 0 }
-    }
-
-    xs[i] = u64.wrap(limb) +% @prime
-  }
+  for i, limb in limbs { xs[i] = u64.wrap(limb) +% @prime }
 
   spec terms = xs
   @forward(edit xs, twiddles, 0)
@@ -348,7 +333,6 @@ internal spec fn Columns.value_at(self, column: Int) -> Int {
 internal fn size_for(count: Size) -> Size {
   claim if count <= 1 << 32 { is_size(result) and result >= max(2, count) }
 
-  proof rounding_up_gives_a_size(count)
   1 << max(1, count - 1).bit_width()
 }
 
@@ -369,6 +353,5 @@ internal inline fn Columns.at(self, column: Size) -> i128 {
   low = @by_first[column]
   steps = second.reduced_times(@by_second[column] + 2 * second.prime - low, inverse_of_first)
   signed_steps = Int(steps) - if steps > second.prime / 2 { Int(second.prime) } else { 0 }
-  proof unfold @value_at(column)
   i128(signed_steps) * Int(first.prime) + low
 }

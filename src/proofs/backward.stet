@@ -57,19 +57,7 @@ proof fn moment_splits(field: Field, xs: [Int], start: Int, e: Int, at: Int, cou
     == field.moment_below(xs[..at], start, e, at)
       + field.moment_below(xs[at..], start + at, e, count)
 
-  if count > 0 {
-    moment_splits(field, xs, start, e, at, count - 1)
-    prove limb_at(xs[at..], count - 1) == limb_at(xs, at + count - 1)
-  } else {
-    same_items_same_moment(field, xs, xs[..at], start, e, at)
-  }
-}
-
-proof fn same_items_same_moment(field: Field, a: [Int], b: [Int], start: Int, e: Int, count: Int) {
-  require every i in 0..count { limb_at(a, i) == limb_at(b, i) }
-  claim field.moment_below(a, start, e, count) == field.moment_below(b, start, e, count)
-
-  if count > 0 { same_items_same_moment(field, a, b, start, e, count - 1) }
+  if count > 0 { moment_splits(field, xs, start, e, at, count - 1) }
 }
 
 // All of a span's points have the same nth power, so that comes out of the sum.
@@ -97,8 +85,6 @@ proof fn later_moments_repeat(field: Field, xs: [Int], span: Int, e: Int, count:
       below * by,
       by * term,
     )
-    prove field.moment_below(xs, span * n, e + n, count)
-      == field.moment_below(xs, span * n, e + n, i) + point.power(n) * term
     prove field.moment_below(xs, span * n, e, count) * by == below * by + by * term
   }
 }
@@ -117,16 +103,12 @@ proof fn halves_merge(field: Field, xs: [Int], span: Int, e: Int) {
   prove span * xs.size == start and (2 * span + 1) * n == start + n
   (low, high) =
     (field.moment_below(xs[..n], start, e, n), field.moment_below(xs[n..], start + n, e, n))
-  prove x == field.residue(low) by { unfold field.moment(xs[..n], 2 * span, e) }
-  prove y == field.residue(high) by { unfold field.moment(xs[n..], 2 * span + 1, e) }
   sums_agree(field, low, high, x, y)
   moment_splits(field, xs, start, e, n, n)
-  unfold field.moment(xs, span, e)
 
   moment_splits(field, xs, start, e + n, n, n)
   later_moments_repeat(field, xs[..n], 2 * span, e, n)
   later_moments_repeat(field, xs[n..], 2 * span + 1, e, n)
-  prove field.point(2 * span) == by and field.point(2 * span + 1) == -by
   sums_agree(
     field,
     field.moment_below(xs[..n], start, e + n, n),
@@ -135,16 +117,11 @@ proof fn halves_merge(field: Field, xs: [Int], span: Int, e: Int) {
     high * -by,
   )
   multiples_agree(field, low - high, x - y, by)
-  unfold field.moment(xs, span, e + n)
-  unfold field.gap(x, y, by)
 }
 
 proof fn item_is_its_moment(field: Field, xs: [Int], span: Int) {
   require xs.size == 1
   claim field.moment(xs, span, 0) == field.residue(xs[0])
-
-  unfold field.moment(xs, span, 0)
-  unfold field.moment_below(xs, span, 0, 1) 2
 }
 
 proof fn pair_gives_moments(field: Field, xs: [u64], span: Int) {
@@ -154,55 +131,13 @@ proof fn pair_gives_moments(field: Field, xs: [u64], span: Int) {
   claim field.moment(xs, span, 0) == field.sum(x, y)
   claim field.moment(xs, span, 1) == field.gap(x, y, field.twiddle(span))
 
-  prove is_size(1) by { unfold is_size(1) }
   halves_merge(field, xs, span, 0)
   item_is_its_moment(field, xs[..1], 2 * span)
-  item_is_its_moment(field, xs[1..], 2 * span + 1)
 }
 
 proof fn single_items_are_moments(field: Field, xs: [u64], span: Int) {
   require xs.size == 4, is_below(xs, 2 * field.prime)
   claim field.has_quarter_moments(xs, xs, span, 4)
-
-  prove every k in 0..4 {
-    field.has_moments(quarter_of(xs, k), quarter_of(xs, k), 4 * span + k)
-  } by {
-    item_is_its_moment(field, quarter_of(xs, k), 4 * span + k)
-  }
-}
-
-proof fn quarter_gives_moments(
-  field: Field,
-  whole: [u64],
-  before: [u64],
-  after: [u64],
-  span: Int,
-  k: Int,
-) {
-  spec n = whole.size / 4
-  spec (from, to) = (k * n, (k + 1) * n)
-
-  require whole.size == 4 * n, before.size == whole.size, after.size == whole.size, 0 <= k < 4
-  require field.has_quarter_moments(before, whole, span, k), before[from..] == whole[from..]
-  require after[..from] == before[..from], after[to..] == before[to..]
-  require field.has_moments(after[from..to], before[from..to], 4 * span + k)
-
-  claim field.has_quarter_moments(after, whole, span, k + 1)
-
-  prove 0 <= from and to == from + n and to <= whole.size by { cases k }
-  prove every i in 0..after.size { after[i] < 2 * field.prime } by {
-    if i < from {
-      prove after[i] == before[i]
-    } else if i < to {
-      prove after[i] == after[from..to][i - from]
-    } else {
-      prove after[i] == before[i]
-    }
-  }
-
-  prove quarter_of(after, k) == after[from..to] by { cases k }
-  prove quarter_of(whole, k) == before[from..to] by { cases k }
-  prove every j in 0..k { quarter_of(after, j) == quarter_of(before, j) } by { cases k, j }
 }
 
 proof fn quarters_merge(field: Field, whole: [u64], quarters: [u64], xs: [u64], span: Int, i: Int) {
@@ -219,27 +154,18 @@ proof fn quarters_merge(field: Field, whole: [u64], quarters: [u64], xs: [u64], 
     and field.residue(limb_at(xs, 3 * n + i)) == field.moment(whole, span, 3 * n + i)
 
   size_halves(4 * n)
-  size_halves(2 * n)
   (low, high) = (whole[..2 * n], whole[2 * n..])
   prove every k in 0..4 {
     field.residue(quarter_of(quarters, k)[i]) == field.moment(quarter_of(whole, k), 4 * span + k, i)
   }
 
-  prove field.residue(quarters[i]) == field.moment(low[..n], 4 * span, i) by {
-    prove low[..n] == quarter_of(whole, 0)
-  }
+  prove field.residue(quarters[i]) == field.moment(low[..n], 4 * span, i)
 
-  prove field.residue(quarters[n + i]) == field.moment(low[n..], 4 * span + 1, i) by {
-    prove low[n..] == quarter_of(whole, 1)
-  }
+  prove field.residue(quarters[n + i]) == field.moment(low[n..], 4 * span + 1, i)
 
-  prove field.residue(quarters[2 * n + i]) == field.moment(high[..n], 4 * span + 2, i) by {
-    prove high[..n] == quarter_of(whole, 2)
-  }
+  prove field.residue(quarters[2 * n + i]) == field.moment(high[..n], 4 * span + 2, i)
 
-  prove field.residue(quarters[3 * n + i]) == field.moment(high[n..], 4 * span + 3, i) by {
-    prove high[n..] == quarter_of(whole, 3)
-  }
+  prove field.residue(quarters[3 * n + i]) == field.moment(high[n..], 4 * span + 3, i)
 
   halves_merge(field, low, 2 * span, i)
   halves_merge(field, high, 2 * span + 1, i)

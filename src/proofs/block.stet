@@ -88,10 +88,7 @@ internal proof fn low_columns_fit(block: Block, count: Int) {
   require 0 <= count <= block_size
   claim fits_in(block.value_below(count), count)
 
-  if count > 0 {
-    low_columns_fit(block, count - 1)
-    cases block.trit(count - 1)
-  }
+  if count > 0 { low_columns_fit(block, count - 1) }
 }
 
 internal proof fn masks_give_order(a: Block, b: Block) {
@@ -99,7 +96,6 @@ internal proof fn masks_give_order(a: Block, b: Block) {
   claim (a == b) == (a.value() == b.value())
 
   low_columns_give_order(a, b, block_size)
-  prove (order_below(a, b, block_size) == 0) == (a.plus == b.plus and a.minus == b.minus) by bits
 }
 
 internal proof fn count_finds_leading_trit(block: Block, column: Column) {

@@ -26,16 +26,7 @@ proof fn row_adds_its_product(a: [Int], b: [Int], base: Int, row: Int, count: In
 
   if count > 0 {
     row_adds_its_product(a, b, base, row, count - 1)
-    item = limb_at(b, count - 1 - row)
-    prove column_below(a, b, count - 1, row + 1)
-      == column_below(a, b, count - 1, row) + limb_at(a, row) * item
-    if count > row {
-      power_of_sum(base, row, count - 1 - row)
-      prove value_below(b, base, count - row)
-        == value_below(b, base, count - 1 - row) + item * base.power(count - 1 - row)
-    } else {
-      prove item == 0
-    }
+    if count > row { power_of_sum(base, row, count - 1 - row) }
   }
 }
 
@@ -80,12 +71,7 @@ internal proof fn column_is_bounded(a: [Limb], b: [Limb], column: Int, rows: Int
   spec terms = max(0, min(rows, column + 1) - max(0, column + 1 - b.size))
   claim magnitude(column_below(a, b, column, rows)) <= terms * (max_limb * max_limb)
 
-  if rows > 0 {
-    column_is_bounded(a, b, column, rows - 1)
-    (x, y) = (limb_at(a, rows - 1), limb_at(b, column - rows + 1))
-    product_grows(magnitude(x), magnitude(y), max_limb, max_limb)
-    prove magnitude(x * y) <= max_limb * max_limb by { cases x < 0, y < 0 }
-  }
+  if rows > 0 { column_is_bounded(a, b, column, rows - 1) }
 }
 
 // Rows that don't reach a column add nothing to it.

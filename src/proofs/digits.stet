@@ -7,10 +7,7 @@ proof fn digits_join(high: [u8], low: [u8]) {
   claim value_of_digits(high + low, 10)
     == value_of_digits(high, 10) * Int(10).power(low.size) + value_of_digits(low, 10)
 
-  if low.size > 0 {
-    digits_join(high, low[..low.size - 1])
-    prove (high + low)[..high.size + low.size - 1] == high + low[..low.size - 1]
-  }
+  if low.size > 0 { digits_join(high, low[..low.size - 1]) }
 }
 
 proof fn base_is_a_power(count: Int) {
@@ -18,7 +15,6 @@ proof fn base_is_a_power(count: Int) {
   claim Int(10).power(digits_per_limb) == decimal_base
   claim Int(10).power(digits_per_limb * count) == Int(decimal_base).power(count)
 
-  unfold Int(10).power(digits_per_limb) 16
   power_of_power(10, digits_per_limb, count)
 }
 
@@ -43,12 +39,8 @@ proof fn next_group_is_read(
 
   claim are_last_groups(groups + [group + carry_in - carry_out * decimal_base], carry_out, digits)
 
-  prove '0' <= digits[start] <= '9'
-  prove group == value_of_digits(digits[start..end], 10)
-  prove digits[start..] == digits[start..end] + digits[end..]
   digits_join(digits[start..end], digits[end..])
   base_is_a_power(groups.size)
-  limbs.limb_goes_on_top(groups, decimal_base, group + carry_in - carry_out * decimal_base)
 }
 
 proof fn low_limbs_are_small(signed: [Int], count: Int) {
@@ -58,7 +50,6 @@ proof fn low_limbs_are_small(signed: [Int], count: Int) {
   if count > 0 {
     low_limbs_are_small(signed, count - 1)
     mul_monotonic(signed[count - 1], decimal_base / 2, Int(decimal_base).power(count - 1))
-    mul_monotonic(-decimal_base / 2, signed[count - 1], Int(decimal_base).power(count - 1))
   }
 }
 
@@ -67,9 +58,7 @@ proof fn leading_limb_gives_sign(signed: [Int], leading: Int) {
   require every i in leading + 1..signed.size { signed[i] == 0 }
   claim sign_of(value_of(signed, decimal_base)) == sign_of(signed[leading])
 
-  limbs.zeros_add_nothing(signed, decimal_base, leading + 1, signed.size)
   low_limbs_are_small(signed, leading)
-  meaning.magnitudes_multiply(signed[leading], Int(decimal_base).power(leading))
 }
 
 spec fn are_groups(groups: [Int]) -> Bool {
@@ -80,18 +69,12 @@ proof fn groups_are_bounded(groups: [Int], count: Int) {
   require are_groups(groups), 0 <= count <= groups.size
   claim value_below(groups, decimal_base, count) < Int(decimal_base).power(count)
 
-  if count > 0 {
-    groups_are_bounded(groups, count - 1)
-    mul_monotonic(groups[count - 1], decimal_base - 1, Int(decimal_base).power(count - 1))
-  }
+  if count > 0 { groups_are_bounded(groups, count - 1) }
 }
 
 proof fn top_group_starts_the_text(groups: [Int], top: Int) {
   require 0 <= top < groups.size, every i in top + 1..groups.size { groups[i] == 0 }
   claim value_of(groups[top..], decimal_base) == groups[top]
-
-  limbs.lowest_limb_splits_off(groups, decimal_base, top)
-  limbs.zeros_add_nothing(groups[top + 1..], decimal_base, 0, groups.size - top - 1)
 }
 
 proof fn digits_are_appended(n: Int, group: Int, width: Int) {
@@ -99,18 +82,7 @@ proof fn digits_are_appended(n: Int, group: Int, width: Int) {
   decreases width
   claim decimal(n * Int(10).power(width) + group) == decimal(n) + zero_padded(group, width)
 
-  whole = n * Int(10).power(width) + group
-  high = n * Int(10).power(width - 1) + group / 10
-  prove high > 0 and whole == 10 * high + group % 10
-  prove decimal(whole) == decimal(high) + decimal(group % 10)
-  if width > 1 {
-    digits_are_appended(n, group / 10, width - 1)
-    prove zero_padded(group, width) == zero_padded(group / 10, width - 1) + decimal(group % 10) by {
-      cases group < 10
-    }
-  } else {
-    prove high == n and group < 10
-  }
+  if width > 1 { digits_are_appended(n, group / 10, width - 1) }
 }
 
 proof fn next_group_is_written(n: Int, group: Int, sign: Int) {
@@ -118,7 +90,5 @@ proof fn next_group_is_written(n: Int, group: Int, sign: Int) {
   claim signed_decimal(sign * (group + n * decimal_base))
     == signed_decimal(sign * n) + zero_padded(group, digits_per_limb)
 
-  base_is_a_power(0)
   digits_are_appended(n, group, digits_per_limb)
-  cases sign == 1
 }

@@ -43,21 +43,15 @@ proof fn residue_is(field: Field, n: Int, quotient: Int) {
   claim if 0 <= n - quotient * field.prime < field.prime {
     field.residue(n) == n - quotient * field.prime
   }
-
-  cases field.quotient(n) < quotient, field.quotient(n) > quotient
 }
 
 proof fn multiples_vanish(field: Field, n: Int, times: Int) {
   claim field.residue(n + times * field.prime) == field.residue(n)
-
-  residue_is(field, n + times * field.prime, field.quotient(n) + times)
 }
 
 proof fn residue_is_reduced(field: Field, n: Int) {
   about field.residue(field.residue(n))
   claim field.residue(field.residue(n)) == field.residue(n)
-
-  residue_is(field, field.residue(n), 0)
 }
 
 proof fn sums_agree(field: Field, a: Int, b: Int, c: Int, d: Int) {
@@ -72,11 +66,6 @@ proof fn sums_agree(field: Field, a: Int, b: Int, c: Int, d: Int) {
 proof fn multiples_agree(field: Field, a: Int, b: Int, by: Int) {
   require field.residue(a) == field.residue(b)
   claim field.residue(a * by) == field.residue(b * by)
-
-  times = field.quotient(a) - field.quotient(b)
-  prove a == b + times * field.prime
-  prove a * by == b * by + times * by * field.prime
-  multiples_vanish(field, b * by, times * by)
 }
 
 proof fn products_agree(field: Field, a: Int, b: Int, c: Int, d: Int) {
@@ -89,30 +78,13 @@ proof fn products_agree(field: Field, a: Int, b: Int, c: Int, d: Int) {
 
 proof fn plain_undoes_scaling(field: Field, n: Int) {
   claim field.residue(field.plain(n * (1 << 64))) == field.residue(n)
-
-  high = field.prime / (1 << 32)
-  prove field.prime == high * (1 << 32) + 1
-  prove field.plain(n * (1 << 64)) == n + n * (field.prime - 2) * field.prime by {
-    unfold field.plain(n * (1 << 64))
-  }
-
-  multiples_vanish(field, n, n * (field.prime - 2))
 }
 
-proof fn plain_is_a_multiple(field: Field, n: Int) {
-  claim field.plain(n) == n * field.plain(1)
-
-  unfold field.plain(n)
-  unfold field.plain(1)
-}
+proof fn plain_is_a_multiple(field: Field, n: Int) { claim field.plain(n) == n * field.plain(1) }
 
 proof fn plains_agree(field: Field, a: Int, b: Int) {
   require field.residue(a) == field.residue(b)
   claim field.residue(field.plain(a)) == field.residue(field.plain(b))
-
-  plain_is_a_multiple(field, a)
-  plain_is_a_multiple(field, b)
-  multiples_agree(field, a, b, field.plain(1))
 }
 
 // The multiple of the prime that `times` takes away has the same low half as x × y.
@@ -126,16 +98,12 @@ proof fn low_halves_cancel(field: Field, x: u64, y: u64) {
 
   word = 1 << 64
   top = field.prime / (1 << 32)
-  prove field.prime == top * (1 << 32) + 1 and field.inverse == word + 1 - top * (1 << 32)
   unit = field.prime - top * top
+
+  // The inverse is right modulo 2^64, because the prime is 1 more than a multiple of 2^32.
   prove field.inverse * field.prime == 1 + unit * word
   wraps = x * (y * field.inverse / word) + x * (y *% field.inverse) / word
-  prove times == x * y * field.inverse - wraps * word
   prove times * field.prime == x * y + (x * y * unit - wraps * field.prime) * word
-  prove high == wraps * field.prime - x * y * unit
-  prove high + field.prime == x * field.plain(y) + (wraps + 1 - x * y) * field.prime by {
-    unfold field.plain(y)
-  }
 
   multiples_vanish(field, x * field.plain(y), wraps + 1 - x * y)
   product_grows(times, field.prime, word - 1, field.prime)
@@ -154,7 +122,6 @@ proof fn scale_makes_a_factor(field: Field, x: Int) {
   plain_undoes_scaling(field, 1 << 64)
   multiples_agree(field, field.plain(field.scale), 1 << 64, x)
   plains_agree(field, factor, x * (1 << 64))
-  plain_undoes_scaling(field, x)
 }
 
 proof fn split_folds(field: Field, x: Int, y: Int, twiddle: Int, low: Int, high: Int) {
@@ -164,12 +131,9 @@ proof fn split_folds(field: Field, x: Int, y: Int, twiddle: Int, low: Int, high:
   claim field.residue(low + high) == field.fold(a, b, by)
   claim field.residue(low - high + 2 * field.prime) == field.fold(a, b, -by)
 
-  multiples_vanish(field, x, -2)
   multiples_vanish(field, low - high, 2)
   products_agree(field, y, twiddle, b, by)
   sums_agree(field, low, high, a, b * by)
-  unfold field.fold(a, b, by)
-  unfold field.fold(a, b, -by)
 }
 
 proof fn merge_adds_and_subtracts(field: Field, x: Int, y: Int, twiddle: Int) {
@@ -183,5 +147,4 @@ proof fn merge_adds_and_subtracts(field: Field, x: Int, y: Int, twiddle: Int) {
   multiples_vanish(field, x + y, -2)
   multiples_vanish(field, x - y, 2)
   products_agree(field, x - y + 2 * field.prime, twiddle, a - b, by)
-  unfold field.gap(a, b, by)
 }

@@ -2,30 +2,18 @@
 
 part of float
 
-proof fn range_ends_at_max_place() {
-  claim power_of_three(39) == 2 * max_place + 1
-
-  unfold power_of_three(39) 40
-}
-
 proof fn dropping_zeros_is_exact(kept: Int, n: Int, zeros: Int) {
   require zeros >= 0, integer.ends_in_zeros(n, zeros), is_shortened(kept, n, zeros)
   claim kept * power_of_three(zeros) == n
     and kept % 3 != 0
     and length_of(kept) == length_of(n) - zeros
 
-  unit = power_of_three(zeros)
-  prove n - kept * unit == (n / unit - kept) * unit
-  meaning.magnitudes_multiply(n / unit - kept, unit)
-  prove kept == n / unit
   meaning.dropping_shortens(kept, n, zeros)
 }
 
 proof fn units_get_smaller(x: Float, place: Int, by: Int) {
   require by >= 0, x.mantissa.value() == 0 or place <= x.exponent
   claim x.in_units(place - by) == x.in_units(place) * power_of_three(by)
-
-  if place <= x.exponent { meaning.powers_multiply(x.exponent - place, by) }
 }
 
 proof fn units_keep_sign(x: Float, place: Int) {
@@ -36,7 +24,6 @@ proof fn units_keep_sign(x: Float, place: Int) {
     place_of(x.in_units(place), place) == place_of(mantissa, x.exponent)
   }
 
-  meaning.magnitudes_multiply(mantissa, power_of_three(x.exponent - place))
   if place <= x.exponent {
     meaning.dropping_shortens(mantissa, x.in_units(place), x.exponent - place)
   }
@@ -68,12 +55,9 @@ proof fn root_is_half_as_long(root: Int, n: Int) {
 
   size = length_of(root)
   (least, most) = (power_of_three(size - 1), power_of_three(size))
-  meaning.powers_are_odd(size - 1)
-  meaning.powers_multiply(size, size)
   meaning.powers_multiply(size - 1, size - 1)
   product_grows(least, least, 2 * root - 1, 2 * root - 1)
   product_grows(2 * root + 1, 2 * root + 1, most, most)
-  prove power_of_three(2 * size - 2) < 4 * n < power_of_three(2 * size)
   meaning.length_decides_fit(n, 2 * size)
   meaning.length_decides_fit(n, max(0, 2 * size - 3))
 }
@@ -82,7 +66,6 @@ proof fn root_is_in_range(x: Float, exponent: Int, root: Int) {
   require 2 * exponent <= x.exponent, is_root(root, x.in_units(2 * exponent))
   claim is_in_range(root, exponent)
 
-  range_ends_at_max_place()
   units_keep_sign(x, 2 * exponent)
   if root != 0 { root_is_half_as_long(root, x.in_units(2 * exponent)) }
 }

@@ -94,9 +94,7 @@ proof fn fold_of_residues(field: Field, x: Int, y: Int, by: Int) {
 
   claim folded == field.residue(x + y * by) and field.residue(folded) == folded
 
-  multiples_agree(field, field.residue(y), y, by)
   sums_agree(field, field.residue(x), field.residue(y) * by, x, y * by)
-  unfold field.fold(field.residue(x), field.residue(y), by)
 }
 
 // Folding a polynomial in half leaves its values at the points of the shorter span as they were.
@@ -131,15 +129,10 @@ proof fn folding_keeps_values(field: Field, folded: [Int], whole: [Int], span: I
     value_of(low, point),
     value_of(high, point) * by,
   )
-  unfold field.value_at(folded, span * n + at)
-  unfold field.value_at(whole, span * n + at)
 }
 
 proof fn item_is_its_value(field: Field, item: Int, index: Int) {
   claim field.value_at([item], index) == field.residue(item)
-
-  unfold field.value_at([item], index)
-  unfold value_below([item], field.point(index), 1) 2
 }
 
 proof fn pair_gives_values(field: Field, xs: [u64], span: Int) {
@@ -149,8 +142,6 @@ proof fn pair_gives_values(field: Field, xs: [u64], span: Int) {
   } by {
     item = field.half_item(xs, 2 * span + i, 0)
     fold_of_residues(field, xs[0], xs[1], field.point(2 * span + i))
-    prove is_size(1) by { unfold is_size(1) }
-    folding_keeps_values(field, [item], xs, 2 * span + i, 0)
     item_is_its_value(field, item, 2 * span + i)
   }
 }
@@ -164,23 +155,13 @@ proof fn two_folds_keep_values(field: Field, quarter: [u64], whole: [u64], span:
 
   claim field.value_at(quarter, span * n + at) == field.value_at(whole, span * n + at)
 
-  size_halves(4 * n)
-  size_halves(2 * n)
   half = range_list(0, 2 * n).map(i => field.half_item(whole, span / 2, i))
   prove every i in 0..2 * n { field.residue(half[i]) == half[i] } by {
     fold_of_residues(field, whole[i], whole[2 * n + i], field.point(span / 2))
   }
 
-  prove every i in 0..n {
-    field.residue(quarter[i])
-      == field.fold(field.residue(half[i]), field.residue(half[n + i]), field.point(span))
-  } by {
-    unfold field.is_quarter_item(quarter[i], whole, span, i)
-  }
-
   folding_keeps_values(field, quarter, half, span, at)
   in_half = if span % 2 == 0 { at } else { n + at }
-  prove span / 2 * (2 * n) + in_half == span * n + at by { cases span % 2 == 0 }
   folding_keeps_values(field, half, whole, span / 2, in_half)
 }
 
@@ -202,13 +183,7 @@ proof fn quarter_has_the_same_values(
     == field.value_at(whole, span * whole.size + k * n + at)
 
   quarter = quarters[k * n..(k + 1) * n]
-  prove every i in 0..n { field.is_quarter_item(quarter[i], whole, 4 * span + k, i) } by {
-    prove field.is_split_at(quarters, whole, span, i)
-    cases k
-  }
 
-  prove (4 * span + k) * n + at == span * whole.size + k * n + at
-  prove k * n + at < whole.size by { cases k }
   two_folds_keep_values(field, quarter, whole, 4 * span + k, at)
 }
 
@@ -219,7 +194,6 @@ proof fn single_items_are_values(field: Field, xs: [u64], whole: [u64], span: In
 
   prove every k in 0..4 { field.residue(xs[k]) == field.value_at(whole, 4 * span + k) } by {
     quarter_has_the_same_values(field, whole, xs, span, k, 0)
-    prove xs[k..k + 1] == [xs[k]]
     item_is_its_value(field, xs[k], 4 * span + k)
   }
 }
@@ -245,16 +219,12 @@ proof fn quarter_gives_values(
 
   claim field.has_values(after, whole, span, to)
 
-  prove before[from..to] == quarters[from..to]
   prove every i in 0..to {
     after[i] < 4 * field.prime
       and field.residue(after[i]) == field.value_at(whole, span * whole.size + i)
   } by {
     if i >= from {
       quarter_has_the_same_values(field, whole, quarters, span, k, i - from)
-      prove after[i] == after[from..to][i - from]
-    } else {
-      prove after[i] == before[i]
     }
   }
 }

@@ -26,12 +26,7 @@ proof fn points_pair_up(field: Field, e: Int, pairs: Int) {
     k = pairs - 1
     points_pair_up(field, e, k)
     (even, odd) = (field.point(2 * k), field.point(2 * k + 1))
-    prove odd == -even
     negation_has_powers(even, e)
-    prove field.power_sum(e, 2 * pairs)
-        == field.power_sum(e, 2 * k) + even.power(e) + odd.power(e) by {
-      unfold field.power_sum(e, 2 * pairs) 2
-    }
 
     if e % 2 == 0 {
       even_power_of_point(field, 2 * k, e / 2)
@@ -65,9 +60,8 @@ proof fn powers_cancel(field: Field, e: Int, size: Int) {
     )
   } else {
     residue_is(field, 1, 0)
-    prove field.point(0) == 1 by { unfold field.twiddle(0) }
+    prove field.point(0) == 1
     unfold field.power_sum(e, 1) 2
-    unfold Int(1).power(e) 2
   }
 }
 
@@ -90,8 +84,6 @@ proof fn term_adds_its_powers(field: Field, polynomial: [Int], term: Int, e: Int
     term_adds_its_powers(field, polynomial, term, e, count - 1)
     point = field.point(count - 1)
     power_of_sum(point, term, e)
-    prove value_below(polynomial, point, term + 1)
-      == value_below(polynomial, point, term) + limb_at(polynomial, term) * point.power(term)
   }
 }
 
@@ -123,7 +115,6 @@ proof fn one_term_is_left(field: Field, polynomial: [Int], terms: Int, e: Int) {
       if left < term { polynomial[left] * size } else { 0 },
       polynomial[term] * powers,
     )
-    cases term == left
   }
 }
 
@@ -144,7 +135,6 @@ proof fn values_have_that_moment(field: Field, xs: [u64], polynomial: [Int], e: 
     (value, power) =
       (value_of(polynomial, field.point(i)) * field.plain(1), field.point(i).power(e))
     below = field.moment_of_terms(polynomial, polynomial.size, e, i) * field.plain(1)
-    unfold field.is_scaled_value(xs[i], polynomial, i)
     multiples_agree(field, xs[i], value, power)
     sums_agree(field, field.moment_below(xs, 0, e, i), xs[i] * power, below, value * power)
     prove field.moment_of_terms(polynomial, polynomial.size, e, count) * field.plain(1)
@@ -157,7 +147,6 @@ proof fn size_divides(n: Int) {
   claim (1 << 32) % n == 0
 
   size_is_a_shift(n)
-  cases n.trailing_zeros()
 }
 
 // The correction turns a moment of the values into one of the polynomial's terms.
@@ -179,7 +168,6 @@ proof fn moment_is_a_term(
     == field.residue(polynomial[opposite(e, size)])
 
   term = polynomial[opposite(e, size)]
-  unfold field.moment(values, 0, e)
   values_have_that_moment(field, values, polynomial, e, size)
   one_term_is_left(field, polynomial, size, e)
   multiples_agree(
@@ -206,12 +194,9 @@ proof fn correction_is_right(field: Field, correction: Int, size: Int) {
   claim field.is_correction(correction, size)
 
   size_divides(size)
-  prove field.prime - 1 == field.prime / (1 << 32) * ((1 << 32) / size) * size
   division_is_unique(field.prime - 1, size, field.prime / (1 << 32) * ((1 << 32) / size), 0)
-  prove size * inverse == 1 + (size - 1) * field.prime
   multiples_vanish(field, 1, size - 1)
   multiples_agree(field, field.plain(correction), inverse * (1 << 64), size * field.plain(1))
-  plain_is_a_multiple(field, size * inverse * (1 << 64))
   plain_undoes_scaling(field, size * inverse)
 }
 
@@ -229,8 +214,6 @@ proof fn congruent_terms_same_value(field: Field, a: [Int], b: [Int], index: Int
 
   folding_is_linear(field, a, b, [], 0, field.point(index), a.size)
   limbs.zeros_add_nothing(b, field.point(index), b.size, a.size)
-  unfold field.value_at(a, index)
-  unfold field.value_at(b, index)
 }
 
 proof fn values_multiply(field: Field, a: [Int], b: [Int], size: Int, i: Int, x: Int, y: Int) {
@@ -243,14 +226,9 @@ proof fn values_multiply(field: Field, a: [Int], b: [Int], size: Int, i: Int, x:
   }
 
   (left, right) = (value_of(a, field.point(i)), value_of(b, field.point(i)))
-  unfold field.value_at(a, i)
-  unfold field.value_at(b, i)
   limbs.columns_make_the_product(a, b, field.point(i), size)
   products_agree(field, x, y, left, right)
   multiples_agree(field, x * y, left * right, field.plain(1))
-  plain_is_a_multiple(field, y)
-  prove field.residue(x * field.plain(y))
-    == field.residue(value_of(columns_of(a, b, size), field.point(i)) * field.plain(1))
 }
 
 proof fn transform_is_a_spectrum(field: Field, number: [Limb], terms: [u64], xs: [u64]) {
@@ -261,12 +239,6 @@ proof fn transform_is_a_spectrum(field: Field, number: [Limb], terms: [u64], xs:
 
   claim field.is_spectrum(xs, number)
 
-  prove every k in 0..terms.size {
-    field.residue(terms[k]) == field.residue(limb_at(number, k))
-  } by {
-    multiples_vanish(field, limb_at(number, k), 1)
-  }
-
   prove every i in 0..xs.size { field.value_at(terms, i) == field.value_at(number, i) } by {
     congruent_terms_same_value(field, terms, number, i)
   }
@@ -276,8 +248,6 @@ proof fn reducing_keeps_product(field: Field, x: Int, y: Int, left: Int, right: 
   require left == x or left == x - 2 * field.prime, right == y or right == y - 2 * field.prime
   claim field.residue(left * field.plain(right)) == field.residue(x * field.plain(y))
 
-  multiples_vanish(field, x, -2)
-  multiples_vanish(field, y, -2)
   plains_agree(field, right, y)
   products_agree(field, left, field.plain(right), x, field.plain(y))
 }
@@ -310,8 +280,6 @@ proof fn moments_are_columns(
     field.residue(xs[i] * field.plain(correction)) == field.residue(column_of(a, b, i))
   } by {
     correction_is_right(field, correction, size)
-    if i > 0 { prove xs[i] == xs[1..][i - 1] }
-    prove xs[i] == moments[opposite(i, size)]
     moment_is_a_term(field, values, columns_of(a, b, size), opposite(i, size), xs[i], correction)
   }
 }

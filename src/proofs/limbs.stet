@@ -26,7 +26,6 @@ internal proof fn trimming_keeps_value(short: [Int], long: [Int], base: Int) {
   require is_trimmed_from(short, long)
   claim value_of(short, base) == value_of(long, base)
 
-  same_limbs_same_value(short, long, base, long.size)
   zeros_add_nothing(short, base, short.size, long.size)
 }
 
@@ -40,13 +39,7 @@ proof fn pairs_make_blocks(limbs: [Int], blocks: [Block], count: Int) {
   claim value_below(limbs, ternary_base, 2 * count) == integer.value_below(blocks, count)
   claim integer.weight(count) == Int(ternary_base).power(2 * count)
 
-  if count > 0 {
-    pairs_make_blocks(limbs, blocks, count - 1)
-    prove is_pair_of(limbs, blocks, count - 1)
-    prove power_of_three(64) == ternary_base * ternary_base by { unfold power_of_three(64) 65 }
-    unfold value_below(limbs, ternary_base, 2 * count) 2
-    unfold Int(ternary_base).power(2 * count) 2
-  }
+  if count > 0 { pairs_make_blocks(limbs, blocks, count - 1) }
 }
 
 internal proof fn value_splits(limbs: [Int], base: Int, at: Int, count: Int) {
@@ -57,9 +50,6 @@ internal proof fn value_splits(limbs: [Int], base: Int, at: Int, count: Int) {
   if count > 0 {
     value_splits(limbs, base, at, count - 1)
     power_of_sum(base, at, count - 1)
-    prove limb_at(limbs[at..], count - 1) == limb_at(limbs, at + count - 1)
-  } else {
-    same_limbs_same_value(limbs, limbs[..at], base, at)
   }
 }
 
@@ -76,12 +66,8 @@ internal proof fn lowest_limb_splits_off(limbs: [Int], base: Int, at: Int) {
   claim value_of(limbs[at..], base) == limbs[at] + value_of(limbs[at + 1..], base) * base
 
   value_splits(limbs[at..], base, 1, limbs.size - at - 1)
-  unfold value_below(limbs[at..][..1], base, 1) 2
-  prove limbs[at..][1..] == limbs[at + 1..]
 }
 
 internal proof fn limb_goes_on_top(limbs: [Int], base: Int, limb: Int) {
   claim value_of(limbs + [limb], base) == value_of(limbs, base) + limb * base.power(limbs.size)
-
-  same_limbs_same_value(limbs + [limb], limbs, base, limbs.size)
 }

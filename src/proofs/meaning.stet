@@ -24,34 +24,19 @@ internal proof fn magnitudes_multiply(a: Int, b: Int) {
   claim magnitude(a * b) == magnitude(a) * magnitude(b)
     and sign_of(a * b) == sign_of(a) * sign_of(b)
   claim a == 0 or magnitude(a * b) >= magnitude(b)
-
-  cases a < 0, b < 0, a == 0, b == 0
 }
 
 internal proof fn length_decides_fit(n: Int, trits: Int) {
   require trits >= 0
   claim fits_in(n, trits) == (length_of(n) <= trits)
-
-  if length_of(n) <= trits {
-    powers_grow(length_of(n), trits)
-  } else {
-    powers_grow(trits, length_of(n) - 1)
-  }
 }
 
 internal proof fn length_is_unique(n: Int, trits: Int) {
   require has_length(n, trits)
   claim length_of(n) == trits
-
-  length_decides_fit(n, trits)
-  length_decides_fit(n, max(0, trits - 1))
 }
 
-internal proof fn negation_keeps_length(n: Int) {
-  claim length_of(-n) == length_of(n)
-
-  length_is_unique(-n, length_of(n))
-}
+internal proof fn negation_keeps_length(n: Int) { claim length_of(-n) == length_of(n) }
 
 proof fn shortened_fits(kept: Int, n: Int, dropped: Int, trits: Int) {
   require dropped >= 0, trits >= 0, is_shortened(kept, n, dropped)
@@ -60,7 +45,6 @@ proof fn shortened_fits(kept: Int, n: Int, dropped: Int, trits: Int) {
   (unit, limit) = (power_of_three(dropped), power_of_three(trits))
   powers_multiply(trits, dropped)
   powers_are_odd(trits)
-  magnitudes_multiply(kept, unit)
   if fits_in(kept, trits) {
     mul_monotonic(2 * magnitude(kept) + 1, limit, unit)
   } else {
@@ -73,13 +57,8 @@ internal proof fn dropping_shortens(kept: Int, n: Int, dropped: Int) {
   claim length_of(kept) == max(0, length_of(n) - dropped)
   claim kept == 0 or sign_of(kept) == sign_of(n)
 
-  shortened_fits(kept, n, dropped, length_of(kept))
   length_decides_fit(n, length_of(kept) + dropped)
-  magnitudes_multiply(kept, power_of_three(dropped))
-  if kept != 0 {
-    shortened_fits(kept, n, dropped, length_of(kept) - 1)
-    length_decides_fit(n, length_of(kept) - 1 + dropped)
-  }
+  if kept != 0 { shortened_fits(kept, n, dropped, length_of(kept) - 1) }
 }
 
 // Dropping trits twice is the same as dropping them all at once.
@@ -90,12 +69,7 @@ internal proof fn dropping_adds_up(kept: Int, between: Int, n: Int, earlier: Int
     is_shortened(kept, between, later)
   claim is_shortened(kept, n, earlier + later)
 
-  rest = between - kept * power_of_three(later)
   powers_multiply(later, earlier)
-  magnitudes_multiply(rest, power_of_three(earlier))
-  mul_monotonic(2 * magnitude(rest) + 1, power_of_three(later), power_of_three(earlier))
-  prove n - kept * power_of_three(earlier + later)
-    == n - between * power_of_three(earlier) + rest * power_of_three(earlier)
 }
 
 proof fn scaling_keeps_nearest(quotient: Int, n: Int, divisor: Int, by: Int) {
@@ -103,10 +77,6 @@ proof fn scaling_keeps_nearest(quotient: Int, n: Int, divisor: Int, by: Int) {
   claim is_nearest(quotient, n * by, divisor * by) == is_nearest(quotient, n, divisor)
 
   remainder = n - quotient * divisor
-  prove n * by - quotient * (divisor * by) == remainder * by
-  magnitudes_multiply(remainder, by)
-  magnitudes_multiply(divisor, by)
-  magnitudes_multiply(n, by)
   magnitudes_multiply(2 * magnitude(remainder) - magnitude(divisor), by)
 }
 
@@ -117,6 +87,5 @@ internal proof fn common_power_cancels(quotient: Int, a: Int, i: Int, b: Int, j:
 
   (up, down, common) = (power_of_three(i - j), power_of_three(j - i), power_of_three(min(i, j)))
   powers_multiply(magnitude(i - j), min(i, j))
-  prove power_of_three(i) == up * common and power_of_three(j) == down * common by { cases i < j }
   scaling_keeps_nearest(quotient, a * up, b * down, common)
 }

@@ -59,27 +59,16 @@ spec fn Field.is_span(self, twiddles: [u64], span: Int, size: Int) -> Bool {
 proof fn size_halves(n: Int) {
   require is_size(n), n >= 2
   claim n % 2 == 0 and is_size(n / 2)
-
-  unfold is_size(n)
-  unfold is_size(n / 2)
 }
 
 proof fn size_is_a_shift(n: Size) {
   claim if is_size(n) { n.trailing_zeros() <= 32 and n == 1 << n.trailing_zeros() }
-
-  unfold is_size(n)
 }
 
 proof fn quarters_are_spans(field: Field, twiddles: [u64], span: Int, size: Int) {
   require span >= 0, field.is_span(twiddles, span, size), size != 2
   claim size % 4 == 0 and is_size(size / 4)
   claim size == 4 or every k in 0..4 { field.is_span(twiddles, 4 * span + k, size / 4) }
-
-  size_halves(size)
-  size_halves(size / 2)
-  n = size / 4
-  prove (4 * span + 4) * n <= 2 * twiddles.size
-  prove every k in 0..4 { (4 * span + k + 1) * n <= 2 * twiddles.size } by { cases k }
 }
 
 proof fn top_bit_turns(field: Field, k: Int, level: Int, order: Int) {
@@ -87,10 +76,7 @@ proof fn top_bit_turns(field: Field, k: Int, level: Int, order: Int) {
   decreases level
   claim field.turn((1 << level) + k, order) == field.turn(k, order) * field.root(order + level)
 
-  if level > 0 {
-    top_bit_turns(field, k / 2, level - 1, order + 1)
-    prove ((1 << level) + k) / 2 == (1 << (level - 1)) + k / 2 and ((1 << level) + k) % 2 == k % 2
-  }
+  if level > 0 { top_bit_turns(field, k / 2, level - 1, order + 1) }
 }
 
 proof fn next_twiddle(field: Field, entry: u64, k: Int, level: Int) {
@@ -102,10 +88,7 @@ proof fn next_twiddle(field: Field, entry: u64, k: Int, level: Int) {
 
   top_bit_turns(field, k, level, 2)
   plains_agree(field, field.residue(entry * root), entry * root)
-  plain_is_a_multiple(field, entry * root)
   plain_is_a_multiple(field, entry)
-  unfold field.twiddle(k)
-  unfold field.twiddle((1 << level) + k)
   multiples_agree(field, field.plain(entry), field.turn(k, 2), root)
 }
 
@@ -120,7 +103,6 @@ proof fn turns_square(field: Field, k: Int, order: Int) {
     turns_square(field, k / 2, order + 1)
     (rest, root) = (field.turn(k / 2, order + 2), field.root(order + 1))
     products_agree(field, rest * rest, root * root, field.turn(k / 2, order + 1), field.root(order))
-    cases k % 2 == 1
   }
 }
 
@@ -130,13 +112,9 @@ proof fn points_square(field: Field, i: Int) {
 
   k = i / 2
   (turn, below) = (field.turn(k, 2), field.turn(k / 2, 2))
-  unfold field.twiddle(k)
-  unfold field.twiddle(k / 2)
   turns_square(field, k, 1)
   products_agree(field, field.twiddle(k), field.twiddle(k), turn, turn)
   multiples_agree(field, field.twiddle(k / 2), below, -1)
-  prove field.turn(k, 1) == if k % 2 == 0 { below } else { -below }
-  prove field.point(i) * field.point(i) == field.twiddle(k) * field.twiddle(k)
 }
 
 proof fn powers_agree(field: Field, a: Int, b: Int, n: Int) {
@@ -168,7 +146,6 @@ proof fn points_are_roots(field: Field, span: Int, size: Int, i: Int) {
   if size > 1 {
     size_halves(size)
     half = size / 2
-    prove span * size == 2 * (span * half) and span * half >= 0
     points_are_roots(field, span, half, i / 2)
     even_power_of_point(field, span * size + i, half)
   }

@@ -15,10 +15,6 @@ const is_inverse_right: Bool = second.reduced_times(first.prime, inverse_of_firs
 proof fn factors_square(field: Field, root: Int) {
   claim field.residue(field.plain(field.residue(root * field.plain(root))))
     == field.residue(field.plain(root) * field.plain(root))
-
-  plains_agree(field, field.residue(root * field.plain(root)), root * field.plain(root))
-  plain_is_a_multiple(field, root * field.plain(root))
-  plain_is_a_multiple(field, root)
 }
 
 proof fn squares_give_roots(field: Field) {
@@ -42,14 +38,6 @@ proof fn both_fields_have_roots() {
   squares_give_roots(second)
 }
 
-proof fn rounding_up_gives_a_size(count: Size) {
-  spec size = 1 << max(1, count - 1).bit_width()
-
-  claim if count <= 1 << 32 { is_size(size) and size >= max(2, count) }
-
-  unfold is_size(size)
-}
-
 spec fn combined(low: Int, high: Int) -> Int {
   steps = second.residue((high + 2 * second.prime - low) * second.plain(inverse_of_first))
   (steps - if steps > second.prime / 2 { Int(second.prime) } else { 0 }) * first.prime + low
@@ -63,13 +51,8 @@ proof fn residues_combine(n: Int) {
   (steps, inverse) = (first.quotient(n), second.plain(inverse_of_first))
   gap = second.residue(n) + 2 * second.prime - first.residue(n)
   prove is_inverse_right
-  residue_is(second, 1, 0)
-  prove second.residue(first.prime * inverse) == second.residue(1)
-  multiples_vanish(second, steps * first.prime, 2 - second.quotient(n))
   multiples_agree(second, gap, steps * first.prime, inverse)
   multiples_agree(second, first.prime * inverse, 1, steps)
-  prove second.residue(gap * inverse) == second.residue(steps)
-  prove 2 * magnitude(steps) < second.prime
   residue_is(second, steps, if steps < 0 { -1 } else { 0 })
 }
 
@@ -82,6 +65,5 @@ proof fn residues_give_columns(columns: Columns, a: [Limb], b: [Limb], size: Int
   claim every i in 0..size { columns.value_at(i) == column_of(a, b, i) } by {
     limbs.column_is_bounded(a, b, i, a.size)
     residues_combine(column_of(a, b, i))
-    unfold columns.value_at(i)
   }
 }

@@ -6,10 +6,6 @@ proof fn rows_outside_add_nothing(a: [Int], b: [Int], column: Int, from: Int, to
   require column >= 0, from == max(0, column + 1 - b.size), to == min(column + 1, a.size)
   claim column_below(a, b, column, from) == 0
   claim column_of(a, b, column) == if from <= to { column_below(a, b, column, to) } else { 0 }
-
-  limbs.rows_miss_the_column(a, b, column, 0, from)
-  limbs.rows_miss_the_column(a, b, column, to, a.size)
-  if from > to { limbs.rows_miss_the_column(a, b, column, 0, to) }
 }
 
 proof fn next_column_adds_up(
@@ -30,8 +26,6 @@ proof fn next_column_adds_up(
     == value_below(was, base, at + 1) + value_below(columns, base, at + 1)
 
   limbs.same_limbs_same_value(after, before, base, at)
-  prove (after[at] + carry_out * base) * base.power(at)
-    == (limb_at(columns, at) + limb_at(was, at) + carry_in) * base.power(at)
 }
 
 proof fn upper_piece_adds_up(before: [Int], after: [Int], a: [Int], b: [Int], cut: Int, base: Int) {

@@ -28,7 +28,6 @@ proof fn grouping_keeps_value(items: [Int], groups: [Int], base: Int, width: Int
     prove 0 <= from < items.size and groups[i] == value_of(items[from..to], base)
     grouping_keeps_value(items, groups, base, width, i)
     limbs.value_splits(items, base, from, to - from)
-    limbs.same_limbs_same_value(items, items[..from], base, from)
     limbs.same_limbs_same_value(items[from..], items[from..to], base, to - from)
     power_of_power(base, width, i)
   }
@@ -51,8 +50,6 @@ proof fn pieces_keep_value(number: [Limb], pieces: [List<Limb>], from: Int, to: 
 proof fn unit_is_a_power(unit: [Int], base: Int) {
   require unit.size > 0, unit[unit.size - 1] == 1, every i in 0..unit.size - 1 { unit[i] == 0 }
   claim value_of(unit, base) == base.power(unit.size - 1)
-
-  limbs.zeros_add_nothing(unit, base, 0, unit.size - 1)
 }
 
 proof fn pairs_keep_value(pieces: [List<Limb>], pairs: [List<Limb>], weight: Int, base: Int) {
@@ -72,11 +69,9 @@ proof fn pairs_keep_value(pieces: [List<Limb>], pairs: [List<Limb>], weight: Int
   } by {
     pair = items[2 * i..min(2 * i + 2, items.size)]
     unfold value_below(pair, weight, pair.size) 3
-    cases pair.size == 2
   }
 
   grouping_keeps_value(items, groups, weight, 2, groups.size)
-  unfold weight.power(2) 3
 }
 
 proof fn next_limb_is_multiplied(
@@ -96,6 +91,4 @@ proof fn next_limb_is_multiplied(
       + before[at] * base.power(at) * factor
 
   limbs.same_limbs_same_value(after, before, base, at)
-  prove (after[at] + carry_out * base) * base.power(at)
-    == (before[at] * factor + carry_in) * base.power(at)
 }

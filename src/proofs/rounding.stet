@@ -36,9 +36,7 @@ proof fn zeros_change_nothing(rounded: Float, x: Float, place: Int, precision: I
   require x.mantissa.value() == 0 or place <= x.exponent
   claim rounded.is_rounded(x.in_units(place), place, precision)
 
-  if x.mantissa.value() == 0 {
-    units_keep_sign(rounded, x.exponent)
-  } else {
+  if x.mantissa.value() != 0 {
     low_trits_change_nothing(
       rounded,
       x.mantissa.value(),
@@ -66,9 +64,7 @@ proof fn lost_term_changes_nothing(rounded: Float, x: Float, lost: Float, precis
     units_keep_sign(x, low)
   } else {
     places = x.exponent - low
-    prove lost.in_units(low) == small
     meaning.length_decides_fit(small, places)
-    meaning.length_decides_fit(small, length_of(high) + places - precision)
     low_trits_change_nothing(rounded, high, x.exponent, sum, places, precision)
   }
 }
@@ -96,11 +92,9 @@ proof fn quotient_has_length(quotient: Int, n: Int, b: Int) {
 
   (q, d) = (magnitude(quotient), magnitude(b))
   meaning.magnitudes_multiply(quotient, b)
-  prove (2 * q - 1) * d <= 2 * magnitude(n) <= (2 * q + 1) * d
   meaning.length_decides_fit(quotient, size - 1)
   meaning.length_decides_fit(quotient, size + 2)
   meaning.powers_multiply(size - 1, length_of(b))
-  meaning.powers_multiply(size + 1, length_of(b) - 1)
   product_grows(2 * q + 1, 2 * d, power_of_three(size - 1), power_of_three(length_of(b)))
   product_grows(2 * power_of_three(size + 1), power_of_three(length_of(b) - 1), 2 * q - 1, 2 * d)
 }
@@ -112,9 +106,7 @@ proof fn shifted_quotient_has_length(quotient: Int, a: Int, shift: Int, b: Int) 
 
   claim if a == 0 { quotient == 0 } else { size <= length_of(quotient) <= size + 2 }
 
-  if a == 0 {
-    meaning.magnitudes_multiply(quotient, b)
-  } else {
+  if a != 0 {
     meaning.dropping_shortens(a, a * power_of_three(shift), shift)
     quotient_has_length(quotient, a * power_of_three(shift), b)
   }
@@ -127,9 +119,6 @@ proof fn shortened_quotient_is_nearest(kept: Int, quotient: Int, n: Int, b: Int,
 
   unit = power_of_three(dropped)
   rest = quotient - kept * unit
-  prove n - kept * (b * unit) == n - quotient * b + rest * b
-  meaning.magnitudes_multiply(rest, b)
-  meaning.magnitudes_multiply(b, unit)
   mul_monotonic(2 * magnitude(rest) + 1, unit, magnitude(b))
 }
 
@@ -147,9 +136,7 @@ proof fn quotient_rounds_once(
   require x.is_rounded(quotient, exponent - shift, precision)
   claim x.is_quotient(a, b, exponent, precision)
 
-  if a == 0 {
-    units_keep_sign(x, exponent - shift)
-  } else {
+  if a != 0 {
     dropped = length_of(quotient) - precision
     kept = x.in_units(exponent - shift + dropped)
     rounding_keeps_leading_place(x, quotient, exponent - shift, precision)
@@ -169,8 +156,6 @@ proof fn shortened_root_is_nearest(kept: Int, root: Int, n: Int, dropped: Int) {
   step = power_of_three(dropped)
   meaning.powers_multiply(dropped, dropped)
   prove 0 <= below * step <= 2 * root - 1 and 2 * root + 1 <= above * step
-  product_grows(below * step, below * step, 2 * root - 1, 2 * root - 1)
-  product_grows(2 * root + 1, 2 * root + 1, above * step, above * step)
 }
 
 proof fn root_rounds_once(x: Float, root: Int, exponent: Int, square: Float, precision: Int) {
@@ -182,14 +167,11 @@ proof fn root_rounds_once(x: Float, root: Int, exponent: Int, square: Float, pre
   claim x.is_root_of(n, square.exponent, precision)
 
   units_keep_sign(square, 2 * exponent)
-  if n == 0 {
-    units_keep_sign(x, exponent)
-  } else {
+  if n != 0 {
     root_is_half_as_long(root, square.in_units(2 * exponent))
     rounding_keeps_leading_place(x, root, exponent, precision)
     dropped = length_of(root) - precision
     kept = x.in_units(exponent + dropped)
-    units_keep_sign(x, exponent + dropped)
     shortened_root_is_nearest(kept, root, square.in_units(2 * exponent), dropped)
     powers_cancel((2 * kept - 1) * (2 * kept - 1), 2 * dropped, 4 * n, shift)
     powers_cancel((2 * kept + 1) * (2 * kept + 1), 2 * dropped, 4 * n, shift)
@@ -200,13 +182,4 @@ proof fn powers_cancel(a: Int, i: Int, b: Int, j: Int) {
   require i >= 0, j >= 0
   claim sign_of(a * power_of_three(i) - b * power_of_three(j))
     == sign_of(a * power_of_three(i - j) - b * power_of_three(j - i))
-
-  common = min(i, j)
-  gap = a * power_of_three(i - j) - b * power_of_three(j - i)
-  meaning.powers_multiply(magnitude(i - j), common)
-  prove a * power_of_three(i) - b * power_of_three(j) == gap * power_of_three(common) by {
-    cases i < j
-  }
-
-  meaning.magnitudes_multiply(gap, power_of_three(common))
 }

@@ -20,11 +20,9 @@ proof fn next_bit_is_enclosed(before: Bounds, after: Bounds, tens: Int, error: I
   (unit, half) = (power_of_three(before.exponent), Int(10).power(tens / 2))
   power_of_sum(10, tens / 2, tens / 2)
   meaning.powers_multiply(before.exponent, before.exponent)
-  prove 0 < low <= high
   product_grows(low * unit, low * unit, half, half)
   product_grows(half, half, high * unit, high * unit)
   product_grows((high - low) * (1 << 70), high + low, error * high, 2 * high)
-  cases tens % 2 == 1
 }
 
 proof fn shorter_bounds_enclose(long: Bounds, short: Bounds, n: Int, excess: Int, error: Int) {
@@ -42,19 +40,13 @@ proof fn shorter_bounds_enclose(long: Bounds, short: Bounds, n: Int, excess: Int
   prove long.high.value() > 0
   meaning.dropping_shortens(high - 1, long.high.value(), excess)
   meaning.length_decides_fit(high - 1, guard_trits - 1)
-  prove high > 3 << 70 by { unfold power_of_three(guard_trits - 1) 56 }
 
   prove low * step <= long.low.value() and long.high.value() <= high * step
   mul_monotonic(long.high.value(), high * step, error)
-  prove (high - low - 3) * step <= long.high.value() - long.low.value()
-  prove (high - low - 3) * (1 << 70) * step <= error * high * step
   prove (high - low - 3) * (1 << 70) <= error * high
   mul_monotonic(error + 1, 1 << 64, high)
-  prove low > 0
 
   meaning.powers_multiply(excess, long.exponent)
-  mul_monotonic(low * step, long.low.value(), unit)
-  mul_monotonic(long.high.value(), high * step, unit)
 }
 
 spec fn is_scaled_by(answer: Int, n: Int, places: Int, factor: Int, divides: Bool) -> Bool {
@@ -81,8 +73,6 @@ proof fn exponent_joins_factor(
   claim is_scaled_by(answer, n, threes, factor * power_of_three(exponent), divides)
 
   (up, down) = (max(threes, 0), max(-threes, 0))
-  prove power_of_three(up) == power_of_three(threes)
-    and power_of_three(down) == power_of_three(-threes)
   if divides {
     meaning.powers_multiply(down, exponent)
     meaning.common_power_cancels(answer, n, up, factor, down + exponent)
@@ -116,27 +106,7 @@ proof fn answer_holds_between(
   claim is_scaled_by(answer, n, threes, exact, divides)
 
   (top, bottom) = (n * power_of_three(threes), power_of_three(-threes))
-  if divides {
-    nearest_by_its_halves(answer, top, bottom * low)
-    nearest_by_its_halves(answer, top, bottom * exact)
-    nearest_by_its_halves(answer, top, bottom * high)
-    product_lies_between((2 * answer - 1) * bottom, low, exact, high)
-    product_lies_between((2 * answer + 1) * bottom, low, exact, high)
-  } else {
-    nearest_by_its_halves(answer, top * low, bottom)
-    nearest_by_its_halves(answer, top * exact, bottom)
-    nearest_by_its_halves(answer, top * high, bottom)
-    product_lies_between(top, low, exact, high)
-    meaning.magnitudes_multiply(top, low)
-    meaning.magnitudes_multiply(top, high)
-  }
-}
-
-proof fn product_lies_between(n: Int, low: Int, middle: Int, high: Int) {
-  require low <= middle <= high
-  claim n * low <= n * middle <= n * high or n * high <= n * middle <= n * low
-
-  cases n < 0
+  if divides { nearest_by_its_halves(answer, top, bottom * high) }
 }
 
 proof fn bounds_decide(answer: Int, n: Int, threes: Int, tens: Int, power: Bounds) {
@@ -153,5 +123,4 @@ proof fn bounds_decide(answer: Int, n: Int, threes: Int, tens: Int, power: Bound
   exponent_joins_factor(answer, n, threes, low, power.exponent, tens < 0)
   exponent_joins_factor(answer, n, threes, high, power.exponent, tens < 0)
   answer_holds_between(answer, n, threes, low * unit, exact, high * unit, tens < 0)
-  cases tens < 0
 }

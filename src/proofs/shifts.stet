@@ -35,11 +35,7 @@ proof fn straddles_make_a_run(n: Integer, first: Int, column: Int, blocks: [Bloc
   prove every place in 0..count { trit_at(blocks, place) == trit_at(n.blocks, from + place) } by {
     (i, at) = (first + place / block_size, place % block_size)
     block.straddle_moves_trits(n.block_at(i), n.block_at(i + 1), column, at)
-    if column + at < block_size {
-      trit_is_in_its_block(n, i, column + at)
-    } else {
-      trit_is_in_its_block(n, i + 1, column + at - block_size)
-    }
+    if column + at >= block_size { trit_is_in_its_block(n, i + 1, column + at - block_size) }
   }
 
   value_is_a_run(cut, count)
@@ -49,7 +45,6 @@ proof fn straddles_make_a_run(n: Integer, first: Int, column: Int, blocks: [Bloc
 proof fn zeros_in_front_multiply(n: Integer, places: Size) {
   claim run_value(n.blocks, -places, n.length() + places) == n.value() * power_of_three(places)
 
-  top_block_decides(n)
   value_is_a_run(n.blocks, n.length())
   zeros_have_no_value(n.blocks, -places, places)
   runs_join(n.blocks, -places, places, n.length())
@@ -63,14 +58,8 @@ proof fn value_splits_at(n: Integer, place: Size) {
   claim (n.value() - low) % power_of_three(place) == 0
   claim low == run_value(n.blocks, 0, min(place, n.length()))
 
-  top_block_decides(n)
   value_is_a_run(n.blocks, n.length())
-  run_fits(n.blocks, 0, place)
-  if place < n.length() {
-    runs_join(n.blocks, 0, place, n.length() - place)
-  } else {
-    value_is_a_run(n.blocks, place)
-  }
+  if place < n.length() { runs_join(n.blocks, 0, place, n.length() - place) }
 }
 
 proof fn first_block_has_first_trit(n: Integer, index: Int) {
@@ -81,11 +70,6 @@ proof fn first_block_has_first_trit(n: Integer, index: Int) {
 
   spec zeros = index * block_size + blocks[index].trailing_zeros()
   claim ends_in_zeros(n.value(), zeros)
-
-  block.zeros_end_at_a_trit(blocks[index], blocks[index].trailing_zeros() % block_size)
-  prove every place in 0..zeros { trit_at(blocks, place) == 0 } by {
-    block.zeros_end_at_a_trit(blocks[place / block_size], place % block_size)
-  }
 
   first_trit_ends_the_zeros(n, zeros)
 }
@@ -99,7 +83,6 @@ proof fn first_trit_ends_the_zeros(n: Integer, zeros: Size) {
   value_splits_at(n, zeros)
   zeros_have_no_value(n.blocks, 0, zeros)
   runs_join(n.blocks, zeros, 1, n.length() - zeros - 1)
-  unfold run_value(n.blocks, zeros, 1) 2
   prove rest % 3 != 0
   prove n.value() / power_of_three(zeros) == rest
 }

@@ -10,18 +10,13 @@ spec fn has_bit(mask: u64, bit: Int) -> Bool {
 proof fn zero_has_no_bits(bit: Int) {
   about has_bit(0, bit)
   claim not has_bit(0, bit)
-
-  unfold has_bit(0, bit)
 }
 
 proof fn setting_a_bit(mask: u64, bit: Int) {
   require 0 <= bit < block_size
 
   spec set = mask | (u64(1) << bit)
-  claim every k in 0..block_size { has_bit(set, k) == (k == bit or has_bit(mask, k)) } by {
-    unfold has_bit(set, k)
-    unfold has_bit(mask, k)
-  }
+  claim every k in 0..block_size { has_bit(set, k) == (k == bit or has_bit(mask, k)) }
 }
 
 proof fn reversed_signs_give_trits(nonzero: u64, negative: u64) {
@@ -30,9 +25,6 @@ proof fn reversed_signs_give_trits(nonzero: u64, negative: u64) {
   claim every k in 0..block_size {
     trits.trit(block_size - 1 - k)
       == if not has_bit(nonzero, k) { 0 } else if has_bit(negative, k) { -1 } else { 1 }
-  } by {
-    unfold has_bit(nonzero, k)
-    unfold has_bit(negative, k)
   }
 }
 
@@ -60,29 +52,6 @@ spec fn are_read_from(blocks: [Block], symbols: [u8]) -> Bool {
   }
 }
 
-proof fn next_row_is_read(blocks: [Block], symbols: [u8], row: [u8], read: Block) {
-  spec end = symbols.size - blocks.size * block_size
-  spec padding = max(0, block_size - end)
-
-  require end > 0, are_read_from(blocks, symbols), is_row_of(row, read)
-  require every i in 0..padding { row[i] == '0' },
-    row[padding..] == symbols[max(0, end - block_size)..end]
-
-  claim are_read_from(blocks + [read], symbols)
-
-  prove every place in 0..block_size * (blocks.size + 1) {
-    trit_at(blocks + [read], place) == written_trit(symbols, place)
-  } by {
-    i = block_size - 1 - place % block_size
-    if place < block_size * blocks.size {
-      prove trit_at(blocks + [read], place) == trit_at(blocks, place)
-    } else {
-      prove trit_at(blocks + [read], place) == trit_of(row[i])
-      if i >= padding { prove row[i] == row[padding..][i - padding] }
-    }
-  }
-}
-
 proof fn symbols_are_a_run(blocks: [Block], symbols: [u8], count: Int) {
   require count <= symbols.size,
     every place in 0..count { trit_at(blocks, place) == written_trit(symbols, place) }
@@ -103,44 +72,11 @@ internal spec fn are_written_from(
   }
 }
 
-proof fn next_row_is_written(
-  n: Integer,
-  symbols: [u8],
-  width: Size,
-  notation: Notation,
-  index: Size,
-  row: [u8],
-) {
-  require index * block_size < width, symbols.size == max(0, width - (index + 1) * block_size)
-  require are_written_from(symbols, n.blocks, width, notation), row.size == block_size
-  require every i in 0..block_size {
-    row[i] == notation.symbol(n.block_at(index).trit(block_size - 1 - i))
-  }
-
-  spec skipped = max(0, (index + 1) * block_size - width)
-  spec longer = symbols + row[skipped..]
-  claim every i in 0..longer.size {
-    longer[i] == notation.symbol(trit_at(n.blocks, width - 1 - i))
-  } by {
-    if i >= symbols.size {
-      in_row = i - symbols.size + skipped
-      trit_is_in_its_block(n, index, block_size - 1 - in_row)
-      prove longer[i] == row[in_row]
-    }
-  }
-}
-
 proof fn symbols_spell_the_number(n: Integer, text: [u8], notation: Notation) {
   require text.size == max(1, n.length()), are_written_from(text, n.blocks, text.size, notation)
   claim is_ternary(text) and ternary_value(text, text.size) == n.value()
 
-  top_block_decides(n)
   value_is_a_run(n.blocks, text.size)
-  prove every place in 0..text.size { trit_at(n.blocks, place) == written_trit(text, place) } by {
-    prove text[text.size - 1 - place] == notation.symbol(trit_at(n.blocks, place))
-    cases notation, trit_at(n.blocks, place)
-  }
 
   symbols_are_a_run(n.blocks, text, text.size)
-  cases notation
 }

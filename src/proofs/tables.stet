@@ -59,8 +59,6 @@ proof fn byte_table_is_right(plus: u8, minus: u8) {
   claim Int(byte_values[plus]) - Int(byte_values[minus]) == group_value(plus, minus)
 
   prove are_bytes_right
-
-  unfold group_value(plus, minus)
 }
 
 proof fn group_table_is_right(index: Int) {
@@ -79,19 +77,14 @@ proof fn group_has_its_trits(block: Block, at: Int) {
   claim block.value_below(at + 8) == block.value_below(at) + value * power_of_three(at)
 
   prove value
-      == block.trit(at)
-        + 3 * block.trit(at + 1)
-        + 9 * block.trit(at + 2)
-        + 27 * block.trit(at + 3)
-        + 81 * block.trit(at + 4)
-        + 243 * block.trit(at + 5)
-        + 729 * block.trit(at + 6)
-        + 2187 * block.trit(at + 7) by {
-    cases at
-  }
-
-  unfold block.value_below(at + 8) 8
-  unfold power_of_three(at + 7) 7
+    == block.trit(at)
+      + 3 * block.trit(at + 1)
+      + 9 * block.trit(at + 2)
+      + 27 * block.trit(at + 3)
+      + 81 * block.trit(at + 4)
+      + 243 * block.trit(at + 5)
+      + 729 * block.trit(at + 6)
+      + 2187 * block.trit(at + 7)
 }
 
 proof fn four_groups_make_a_half(block: Block, at: Int) {
@@ -104,11 +97,10 @@ proof fn four_groups_make_a_half(block: Block, at: Int) {
   group_has_its_trits(block, at + 8)
   group_has_its_trits(block, at + 16)
   group_has_its_trits(block, at + 24)
-  prove power_of_three(8) == 6561 by { unfold power_of_three(8) 9 }
+  prove power_of_three(8) == 6561
   meaning.powers_multiply(at, 8)
   meaning.powers_multiply(at + 8, 8)
   meaning.powers_multiply(at + 16, 8)
-  cases at == 0
 }
 
 proof fn halves_make_a_block(block: Block) {
@@ -117,8 +109,7 @@ proof fn halves_make_a_block(block: Block) {
       + half_value(block.plus >> 32, block.minus >> 32) * ternary_base
 
   four_groups_make_a_half(block, 0)
-  four_groups_make_a_half(block, 32)
-  prove power_of_three(32) == ternary_base by { unfold power_of_three(32) 33 }
+  prove power_of_three(32) == ternary_base
 }
 
 proof fn entries_stay_apart(a: u64, b: u64, c: u64, d: u64) {
@@ -162,10 +153,10 @@ proof fn signs_make_a_group(below: u64, above: u64, block: Block, at: Int) {
 
   (low_nonzero, low_negative) = (u8.wrap(below >> at), u8.wrap(below >> (at + 32)))
   (high_nonzero, high_negative) = (u8.wrap(above >> at), u8.wrap(above >> (at + 32)))
-  prove u8.wrap(block.plus >> at) == (low_nonzero & ~low_negative) by { cases at }
-  prove u8.wrap(block.minus >> at) == (low_nonzero & low_negative) by { cases at }
-  prove u8.wrap((block.plus >> 32) >> at) == (high_nonzero & ~high_negative) by { cases at }
-  prove u8.wrap((block.minus >> 32) >> at) == (high_nonzero & high_negative) by { cases at }
+  prove u8.wrap(block.plus >> at) == (low_nonzero & ~low_negative)
+  prove u8.wrap(block.minus >> at) == (low_nonzero & low_negative)
+  prove u8.wrap((block.plus >> 32) >> at) == (high_nonzero & ~high_negative)
+  prove u8.wrap((block.minus >> 32) >> at) == (high_nonzero & high_negative)
 }
 
 proof fn signs_make_a_block(below: u64, above: u64, block: Block) {

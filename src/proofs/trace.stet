@@ -40,15 +40,7 @@ proof fn next_block_is_traced(
     trit_at(a.blocks, place) + trit_at(b.blocks, place) + trit_at(all_carries, place)
       == trit_at(all_sum, place) + 3 * carry_into(all_carries, added.carry_out, place + 1)
   } by {
-    if place < block_size * sum.size {
-      prove trit_at(all_sum, place) == trit_at(sum, place)
-      prove trit_at(all_carries, place) == trit_at(carries, place)
-      prove trit_at(all_carries, place + 1) == carry_into(carries, carry, place + 1)
-    } else {
-      block.column_adds_up(x, y, carry, place % block_size)
-      integer.trit_is_in_its_block(a, sum.size, place % block_size)
-      integer.trit_is_in_its_block(b, sum.size, place % block_size)
-    }
+    if place >= block_size * sum.size { block.column_adds_up(x, y, carry, place % block_size) }
   }
 }
 
@@ -58,16 +50,7 @@ proof fn columns_make_the_sum(a: [Block], b: [Block], carries: [Block], sum: [Bl
   claim run_value(a, 0, count) + run_value(b, 0, count)
     == run_value(sum, 0, count) + trit_at(carries, count) * power_of_three(count)
 
-  if count > 0 {
-    columns_make_the_sum(a, b, carries, sum, count - 1)
-    prove column_adds_up(a, b, carries, sum, count - 1)
-  }
-}
-
-proof fn trimming_keeps_trits(blocks: [Block], n: Integer) {
-  require n.blocks.is_prefix_of(blocks)
-  require every i in n.blocks.size..blocks.size { blocks[i] == Block.zero() }
-  claim every place: Int { trit_at(n.blocks, place) == trit_at(blocks, place) }
+  if count > 0 { columns_make_the_sum(a, b, carries, sum, count - 1) }
 }
 
 // The last block is above both operands, so it takes the last carry and sends nothing on.
@@ -88,12 +71,8 @@ proof fn trace_is_complete(
 
   spec end = block_size * sum.size
   prove trit_at(a.blocks, end - 1) == 0 and trit_at(b.blocks, end - 1) == 0
-  prove carry.trit() == 0
-  prove every place: Size { column_adds_up(a.blocks, b.blocks, carries, sum, place) }
   columns_make_the_sum(a.blocks, b.blocks, carries, sum, end)
   integer.value_is_a_run(a.blocks, end)
   integer.value_is_a_run(b.blocks, end)
   integer.value_is_a_run(sum, end)
-  trimming_keeps_trits(carries, carried)
-  trimming_keeps_trits(sum, total)
 }

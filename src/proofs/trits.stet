@@ -5,10 +5,7 @@ part of integer
 internal proof fn run_fits(blocks: [Block], from: Int, count: Int) {
   claim fits_in(run_value(blocks, from, count), count)
 
-  if count > 0 {
-    run_fits(blocks, from, count - 1)
-    cases trit_at(blocks, from + count - 1)
-  }
+  if count > 0 { run_fits(blocks, from, count - 1) }
 }
 
 internal proof fn runs_join(blocks: [Block], from: Int, low: Int, high: Int) {
@@ -85,9 +82,7 @@ proof fn leading_trit_decides(blocks: [Block], count: Int) {
   claim has_length(value, count) and sign_of(value) == trit_at(blocks, count - 1)
 
   value_is_a_run(blocks, count)
-  run_fits(blocks, 0, count)
   run_fits(blocks, 0, count - 1)
-  cases trit_at(blocks, count - 1)
 }
 
 // Where an integer's trits end, going by its top block.
@@ -104,17 +99,12 @@ proof fn top_block_decides(n: Integer) {
   if n.blocks.last() is some(top) {
     prove every column in 0..block_size {
       if column >= top.trit_count() { top.trit(column) == 0 }
-    } by {
-      block.count_finds_leading_trit(top, column)
     }
 
     block.count_finds_leading_trit(top, top.trit_count() - 1)
-    prove ends_at(n.blocks, n.length())
     leading_trit_decides(n.blocks, n.length())
     block_outweighs_the_rest(n.blocks, [], n.blocks.size - 1)
-    nothing_above_the_top([], n.blocks.size)
     block.masks_give_order(top, Block.zero())
-    prove top.value() != 0
   }
 
   block.zero_has_no_value()
@@ -132,7 +122,6 @@ proof fn block_outweighs_the_rest(a: [Block], b: [Block], index: Int) {
   block.zero_has_no_value()
   low_blocks_fit(a, index)
   low_blocks_fit(b, index)
-  prove whole == below + gap * weight(index)
 }
 
 proof fn low_blocks_fit(blocks: [Block], count: Int) {
@@ -140,11 +129,9 @@ proof fn low_blocks_fit(blocks: [Block], count: Int) {
   claim 2 * magnitude(value_below(blocks, count)) < weight(count)
 
   spec size = min(count, blocks.size)
-  if count > size { nothing_above_the_top(blocks, count) }
   blocks_are_a_run(blocks, size)
   run_fits(blocks, 0, block_size * size)
   weight_is_a_power(count)
-  meaning.powers_grow(block_size * size, block_size * count)
 }
 
 proof fn same_value_same_blocks(a: Integer, b: Integer, count: Size) {
@@ -166,11 +153,6 @@ proof fn second_block_is_large(n: Integer) {
   }
 
   top_block_decides(n)
-  block.zero_has_no_value()
-  if n.blocks.size > 1 {
-    meaning.powers_grow(block_size, n.length() - 1)
-    unfold power_of_three(block_size) 65
-  }
 }
 
 internal proof fn length_is_a_size(n: Integer) {
@@ -184,9 +166,6 @@ proof fn signs_give_trits(nonzero: u64, negative: u64) {
   claim every k in 0..block_size {
     Block.from_signs(nonzero, negative).trit(k)
       == if not has_bit(nonzero, k) { 0 } else if has_bit(negative, k) { -1 } else { 1 }
-  } by {
-    unfold has_bit(nonzero, k)
-    unfold has_bit(negative, k)
   }
 }
 
@@ -206,10 +185,6 @@ proof fn chunks_make_the_number(trits: [Int], blocks: [Block]) {
   }
 
   claim value_below(blocks, blocks.size) == limbs.value_of(trits, 3)
-
-  prove every place in 0..block_size * blocks.size {
-    trit_at(blocks, place) == limbs.limb_at(trits, place)
-  }
 
   value_is_a_run(blocks, trits.size)
   trits_are_a_run(trits, blocks, trits.size)
