@@ -255,3 +255,15 @@ expect Float.parse_decimal("1e{Int.min_value()}", 9) fails ExponentOutOfRange {}
 expect Float.parse_decimal("-", 9) fails ParseError.missing_digit(1)
 expect Float.parse_decimal("1e", 9) fails ParseError.missing_digit(2)
 expect Float.parse_decimal("1,5", 9) fails ParseError.unexpected_character(1)
+
+test "a quotient is refused just when its leading trit is out of range" {
+  (huge, tiny) = (three_to(max_place), three_to(-max_place))
+  (two, four) = (Float.from_int(2), Float.from_int(4))
+
+  // In units of the edge, these are 3/2, 2, 4/5 and 1/2. Ties go toward zero.
+  expect huge.divide(Float(two.mantissa, -1), 9).leading_place() == max_place
+  expect Float(four.mantissa, max_place - 1)
+    .divide(Float(two.mantissa, -1), 9) fails ExponentOutOfRange {}
+  expect Float(four.mantissa, -max_place).divide(Float.from_int(5), 9).leading_place() == -max_place
+  expect tiny.divide(two, 9) fails ExponentOutOfRange {}
+}
