@@ -13,6 +13,8 @@
 5. An integer comes back unchanged from its decimal text, and from its ternary text.
 6. A float result is the exact answer with its extra digits dropped, so it's never off by more than half of its last place.
 7. A trace shows the carries that the addition really made.
+8. Each integer and each float has only one form, so `==` compares values.
+9. The place of a float's leading trit fits in 39 trits. Its lower trits may lie below that range.
 
 ## Other rules
 - Text can't have spaces or separators in it or around it. A `ParseError` gives the offset of the byte at fault.

@@ -71,12 +71,28 @@ These are from bench/main.stet, on one core of a recent x86-64 server. Dividends
 | 1,000,000 | 60 µs | 7 ms | 33 ms | 36 ms | 37 ms |
 
 ## What's proved, and what's tested
-Proved, for every call that returns:
-- No trit is ever both positive and negative, and no integer has a leading block of zeros.
-- Negating an integer swaps the masks of each block, and that negates its value.
-- Sums and differences of integers are exact, at any length.
-- In each of a block's 64 columns, the adder's digit and carry follow the schoolbook rule.
+The proofs are for numbers of any length, and cover every call that returns or fails. They compare the results with ordinary whole numbers, in the words of src/meaning.stet. `stet prove --list-claims` lists them.
 
-The rest is only tested: products, division and its ties, square roots, shifts, comparison, conversions and text (including the round trip through decimal), all of Float, and how a trace gathers and draws the adder's carries. The tests compare them with binary big integers and exact fractions, and test/long_numbers.stet checks the main operations at two million trits.
+Proved of integers:
+- No trit is ever both positive and negative, and negation only swaps each block's masks. A value has one form, so `==` compares values.
+- Sums, differences and products are exact, including the long products that go through transforms. So are `negate`, `abs`, `shift_left`, `compare`, `sign`, `trit_count`, `trailing_zeros`, and the conversions from trits or blocks and to and from `Int`.
+- Division leaves the smallest remainder, a tie goes toward zero, and only a divisor of zero is refused.
+- Square roots round down or to nearest, with an exact remainder, and only a negative number is refused.
+- `shift_right` rounds to nearest. `wrap` gives the number of that width that differs by a multiple of 3^width.
+- Decimal and ternary text spell the number's value. Every well-formed text is read as its value and any other is refused, so an integer comes back unchanged from either.
+- A trace's sum is the real sum, and each of its columns follows the schoolbook rule, which only the real carries do.
 
-Indexes and overflows that aren't proved safe are checked at run time. It isn't proved that every call ends.
+Proved of floats:
+- A value has one form, and the place of its leading trit always fits in 39 trits.
+- Negation only swaps the mantissa's masks. `new`, `from_int`, `from_integer`, `abs`, `sign` and `compare` are exact, and `to_integer` gives the nearest integer.
+- `round`, `add`, `subtract`, `multiply`, `divide` and `sqrt` give the multiple of the last place kept that's nearest to the exact answer. A quotient's tie goes toward zero.
+- `new`, `add`, `subtract` and `multiply` fail just when the exact answer is out of range. `divide` fails that way only if its operands' leading places are at least the limit apart. Its exact edge is only tested.
+- The step that scales by a power of ten, for decimal text, rounds to nearest.
+
+Only tested:
+- A float's text, in both bases: reading its parts, choosing how many digits to work out, and placing the point. So a float's round trips are only tested too.
+- The offset in a `ParseError`, which notation gets written, and how `layout` draws a trace.
+- How close the first estimate of a quotient or a root is. The proved code corrects it, so a poor one would be slow or would panic, but couldn't give a wrong answer.
+- That calls end, and don't panic. Indexes and overflows that aren't proved safe are checked at run time.
+
+The tests compare the package with binary big integers and exact fractions, and test/long_numbers.stet checks the main operations, with ties and the edges of roots, at two million trits.
