@@ -267,3 +267,11 @@ test "a quotient is refused just when its leading trit is out of range" {
   expect Float(four.mantissa, -max_place).divide(Float.from_int(5), 9).leading_place() == -max_place
   expect tiny.divide(two, 9) fails ExponentOutOfRange {}
 }
+
+// No memory would hold this many trits.
+const max_precision = 1 << 56
+
+expect Float.from_int(1).divide(Float.zero(), max_precision) fails DivisionByZero {}
+expect Float.from_int(-1).sqrt(max_precision) fails NegativeRoot {}
+expect Float.zero().divide(Float.from_int(7), max_precision) == Float.zero()
+expect Float.zero().sqrt(max_precision) == Float.zero()
