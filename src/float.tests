@@ -275,3 +275,21 @@ expect Float.from_int(1).divide(Float.zero(), max_precision) fails DivisionByZer
 expect Float.from_int(-1).sqrt(max_precision) fails NegativeRoot {}
 expect Float.zero().divide(Float.from_int(7), max_precision) == Float.zero()
 expect Float.zero().sqrt(max_precision) == Float.zero()
+
+test "precision costs nothing if there are no more trits to find" (x: FloatSample, more: Size) {
+  // This is enough for the square of any sample.
+  enough = 640
+  precision = each(max(enough, more), max(enough, max_precision - more))
+  (value, zero) = (x.float(), Float.zero())
+  expect value.round(precision) == value
+  expect value.add(zero, precision) == value and zero.add(value, precision) == value
+  expect value.subtract(value, precision) == zero
+  expect value.multiply(value, precision) == value.multiply(value, enough)
+  expect zero.decimal(precision) == "0" and Float.parse_decimal("0.0", precision) == zero
+  expect zero.sqrt(precision) == zero
+  expect value.divide(zero, precision) fails DivisionByZero {}
+  if value.is_zero() { return }
+
+  expect zero.divide(value, precision) == zero
+  expect value.abs().negate().sqrt(precision) fails NegativeRoot {}
+}
