@@ -58,7 +58,7 @@ A float is `mantissa` × 3^`exponent`. Each call that rounds takes the number of
 ## Text and failures
 Trits are written `+0-`, or `10T` if you pass `:letters`, and either is read. A float may have a point and a decimal exponent, as in `+.0-*3^-40`, or `6.02e23` in decimal. In a string, `{x}` shows a number's trits.
 
-A call can fail with `ParseError`, `DivisionByZero`, `NegativeRoot` or `ExponentOutOfRange`. The last means that the place of a float's leading trit doesn't fit in 39 trits, which is about ±2 × 10^18. Otherwise only memory limits a length or a precision.
+A call can fail with `ParseError`, `DivisionByZero`, `NegativeRoot` or `ExponentOutOfRange`. The last means that the place of a float's leading trit doesn't fit in 39 trits, which is about ±2 × 10^18. Otherwise only memory limits a length or a precision. A float's `divide`, `sqrt`, `parse_decimal` and `decimal` work out every digit that's asked for, even if a nonzero answer turns out to be shorter.
 
 ## Speed
 These are from bench/main.stet, on one core of a recent x86-64 server. Dividends and the numbers under a root are twice as long.

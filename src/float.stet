@@ -299,10 +299,14 @@ pub fn Float.divide(self, divisor: Float, precision: Precision) -> Float
     result.is_quotient(a, b, @exponent - divisor.exponent, precision)
   }
 
+  // The shift below takes as much memory as the precision, which these answers don't need.
+  if divisor.is_zero() { fail DivisionByZero {} }
+  if @is_zero() { return self }
+
   // This gives the integer quotient at least `precision` trits. Rounding it again does no harm,
   // since in balanced ternary two roundings give the same as one.
   shift = max(0, precision + divisor.mantissa.trit_count() - @mantissa.trit_count())
-  quotient = @mantissa.shift_left(shift).divide(divisor.mantissa).quotient
+  quotient = @mantissa.shift_left(shift).divide_by_nonzero(divisor.mantissa).quotient
   proof shifted_quotient_has_length(quotient.value(), a, shift, b)
   rounded = Float.rounded(quotient, @exponent - shift - divisor.exponent, precision)
   proof quotient_rounds_once(
@@ -320,6 +324,10 @@ pub fn Float.divide(self, divisor: Float, precision: Precision) -> Float
 pub fn Float.sqrt(self, precision: Precision) -> Float fails NegativeRoot {
   claim fails == (@mantissa.value() < 0)
   claim if succeeds { result.is_root_of(@mantissa.value(), @exponent, precision) }
+
+  // As in `divide`, these come before the shift.
+  if @sign() < 0 { fail NegativeRoot {} }
+  if @is_zero() { return self }
 
   // This gives the integer root at least `precision` trits, and leaves an even exponent.
   wanted = @exponent - max(0, 2 * precision - @mantissa.trit_count())
