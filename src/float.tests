@@ -186,6 +186,7 @@ expect Float.parse_ternary(".") fails ParseError.missing_digit(1)
 expect Float.parse_ternary("+*3^-") fails ParseError.missing_digit(5)
 expect Float.parse_ternary("+.0.-") fails ParseError.unexpected_character(3)
 expect Float.parse_ternary("-1.1") fails ParseError.unexpected_character(0)
+expect Float.parse_ternary("+.0-e10") fails ParseError.unexpected_character(4)
 
 test "decimal text is read as its exact value, rounded" (x: Sample, tens: i8, kept: TestPrecision) {
   exact = Fraction { numerator: to_big(x.integer()), denominator: power(3, 0) }.scaled(10, tens)

@@ -50,6 +50,8 @@ expect Integer.parse_ternary("") fails :missing_digit(0)
 expect Integer.parse_ternary("+2") fails :unexpected_character(1)
 expect Integer.parse_ternary("+é") fails :unexpected_character(1)
 expect Integer.parse_ternary("-10") fails :unexpected_character(0)
+expect Integer.parse_ternary("+0- 12") fails :unexpected_character(3)
+expect Integer.parse_ternary("+0-+0-1") fails :unexpected_character(6)
 
 test "shifts scale by powers of three, and round to nearest" (x: Sample, places: u8) {
   n = x.integer()
