@@ -1,0 +1,65 @@
+import ./float { ExponentOutOfRange, Float }
+import ./integer { Integer }
+
+type Reader = ternary_integer | ternary_float | decimal_integer | decimal_float
+
+fn Reader.error_in(self, text: Str) -> ParseError? {
+  {
+    match self {
+      :ternary_integer => _ = Integer.parse_ternary(text)
+      :ternary_float => _ = Float.parse_ternary(text)
+      :decimal_integer => _ = Integer.parse_decimal(text)
+      :decimal_float => _ = Float.parse_decimal(text, 9)
+    }
+  } catch e {
+    match e {
+      ParseError(error) => return error
+      ExponentOutOfRange(_) => {}
+    }
+  }
+
+  none
+}
+
+// Any text that has no mistake so far is complete once it has another digit.
+fn Reader.can_start_with(self, text: Str) -> Bool { @error_in(text + "0") is none }
+
+// "-10" could start a text in signs, but its writer more likely put a sign in front of letters.
+fn has_sign_before_letters(text: Str) -> Bool {
+  text.get(0) is some('-' | '+') and text[1..].trim_chars(ascii_set("0.")).get(0) is some('1' | 'T')
+}
+
+fn expect_first_mistake_is_blamed(reader: Reader, text: Str) {
+  match reader.error_in(text) {
+    none => {}
+    some(:missing_digit(at)) => {
+      expect reader.error_in(text[..at]) is not none and reader.can_start_with(text[..at])
+    }
+    some(:unexpected_character(at)) => {
+      if reader is :ternary_integer | :ternary_float and has_sign_before_letters(text) {
+        expect at == 0
+      } else {
+        expect reader.can_start_with(text[..at])
+        expect not reader.can_start_with(text[..at] + text[at..].char_list()[0].text())
+      }
+    }
+  }
+}
+
+table Piece | symbols: Str {
+  plus      | "+"
+  minus     | "-"
+  zero      | "0"
+  one       | "1"
+  minus_one | "T"
+  seven     | "7"
+  point     | "."
+  tens      | "e"
+  threes    | "*3^"
+  star      | "*"
+  stray     | "é"
+}
+
+test "an error blames the first byte that's wrong" (reader: Reader, pieces: List<Piece>) {
+  expect_first_mistake_is_blamed(reader, pieces.map(piece => piece.symbols).join(""))
+}
