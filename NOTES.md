@@ -17,8 +17,8 @@
 9. The place of a float's leading trit fits in 39 trits. Its lower trits may lie below that range.
 
 ## Other rules
-- Text can't have spaces or separators in it or around it. A `ParseError` gives the offset of the byte at fault.
-- A ternary text has to keep to one notation, so `-10` is refused. Ternary text has no sign in front, since its leading trit is the sign.
+- Text can't have spaces or separators in it or around it. A `ParseError` gives the offset of the first byte at fault. For a `*3^` that's misspelled, that's its `*`.
+- A ternary text has to keep to one notation, so `-10` is refused. Ternary text has no sign in front, since its leading trit is the sign. So the error in `-10` is at the `-`, and the one in `+-10` is at the `1`.
 - A float's text needs a digit on only one side of its point, and `E` is read like `e`.
 - A float is written with an exponent if it would otherwise need more than nine zeros of padding. Zeros at the end of a fraction are left off.
 - Decimal output breaks a tie toward zero, so 25 to one digit is `20`.

@@ -8,7 +8,7 @@ const decimal_marker = "e"
 
 // Reads trits in either notation, with an optional point and exponent. Every trit is kept.
 pub fn Float.parse_ternary(text: Str) -> Float fails ParseError | ExponentOutOfRange {
-  written = read_float(text, 0, trit_symbols_of(text.cut('*').0), ternary_marker)
+  written = read_float(text, 0, trit_symbols_of(text), ternary_marker)
   mantissa = Integer.from_symbols(written.digits)
   if mantissa.is_zero() { return Float.zero() }
   Float(mantissa, written.exponent else fail ExponentOutOfRange {})

@@ -45,12 +45,15 @@ pub ParseError is Shown {
 
 const sign_symbols = ascii_set("-0+")
 const letter_symbols = ascii_set("T01")
+const zero_and_point = ascii_set("0.")
 internal const decimal_digits = ascii_set("0123456789")
 
 // A text has to keep to one notation. Otherwise "-10" would be read as -6, though its writer
-// probably meant minus three.
+// probably meant minus three. The first nonzero trit after such a sign decides which, so that an
+// error blames the sign there, and in any other text blames the first byte that doesn't belong.
 internal fn trit_symbols_of(text: Str) -> AsciiSet {
-  if text.has('1') or text.has('T') { letter_symbols } else { sign_symbols }
+  first = text.skip(read_sign(text, 0).1, zero_and_point)
+  if text.get(first) is some('1' | 'T') { letter_symbols } else { sign_symbols }
 }
 
 // Returns whether there's a minus sign at `at`, and where the sign ends, if there's one at all.
