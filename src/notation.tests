@@ -63,3 +63,43 @@ table Piece | symbols: Str {
 test "an error blames the first byte that's wrong" (reader: Reader, pieces: List<Piece>) {
   expect_first_mistake_is_blamed(reader, pieces.map(piece => piece.symbols).join(""))
 }
+
+fn is_made_of(text: Str, symbols: Str) -> Bool {
+  not text.is_empty() and text.bytes.all(byte => symbols.bytes.has(byte))
+}
+
+fn is_signed(text: Str, is_right: fn(Str) -> Bool) -> Bool {
+  is_right(if text.get(0) is some('-' | '+') { text[1..] } else { text })
+}
+
+fn is_float(text: Str, symbols: Str, marker: Str) -> Bool {
+  (number, exponent) = text.cut_text(marker)
+  (whole, fraction) = number.cut('.')
+  is_made_of(whole + (fraction else ""), symbols)
+    and is_signed(exponent else "0", digits => is_made_of(digits, "0123456789"))
+}
+
+fn expect_only_floats_are_read(text: Str) {
+  expect (Reader.ternary_float.error_in(text) is none)
+    == (is_float(text, "-0+", "*3^") or is_float(text, "T01", "*3^"))
+  expect (Reader.decimal_float.error_in(text) is none)
+    == is_signed(text.replace("E", "e"), unsigned => is_float(unsigned, "0123456789", "e"))
+}
+
+test "a float's text is read just if it's well formed" (pieces: List<Piece>) {
+  expect_only_floats_are_read(pieces.map(piece => piece.symbols).join(""))
+}
+
+test "a float's text with any one byte changed or added is read just if it's well formed" {
+  text = each("+0.-0*3^-12", "10.T*3^12", "-12.50e+12", "125")
+  for at in 0..text.size {
+    for byte in 0..128 {
+      for rest in [text[at..], text[at + 1..]] {
+        expect_only_floats_are_read("{text[..at]}{Char(u8(byte))}{rest}")
+      }
+    }
+  }
+}
+
+expect "{ParseError.missing_digit(2)}" == "expected a digit at offset 2"
+expect "{ParseError.unexpected_character(2)}" == "unexpected character at offset 2"
