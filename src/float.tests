@@ -201,14 +201,23 @@ fn fraction_of_decimal(text: Str) -> Fraction {
   Fraction { numerator, denominator: power(10, (fraction else "").size) }.scaled(10, tens)
 }
 
-test "decimal text is the nearest with that many digits" (x: FloatSample, digits: TestPrecision) {
-  if x.mantissa.size == 0 { return }
-
-  exact = fraction_of(x.float())
+fn expect_nearest_decimal(x: Float, digits: Precision) {
+  exact = fraction_of(x)
   whole = exact.scaled(10, 70).numerator.div_rounded(exact.denominator, :down) else panic("zero")
   tens = digits + 70 - whole.abs().decimal().size
   rounded = Fraction { numerator: exact.scaled(10, tens).nearest(), denominator: power(3, 0) }
-  expect fraction_of_decimal(x.float().decimal(digits)).compare(rounded.scaled(10, -tens)) == 0
+  expect fraction_of_decimal(x.decimal(digits)).compare(rounded.scaled(10, -tens)) == 0
+}
+
+test "decimal text is the nearest with that many digits" (x: FloatSample, digits: TestPrecision) {
+  if x.mantissa.size > 0 { expect_nearest_decimal(x.float(), digits) }
+}
+
+// These lie on either side of the power, often too closely for a short estimate to tell which.
+test "floats near a power of ten keep every digit" (tens: i8, kept: TestPrecision) {
+  near = Float.parse_decimal("1e{tens / 2}", kept)
+  step = Float(Integer.from_int(each(-1, 0, 1)), near.leading_place() - kept)
+  expect_nearest_decimal(near.add(step, kept + 1), each(max(1, kept / 2 - 3), kept))
 }
 
 test "a float reads back from enough decimal digits" (x: Sample, exponent: Int) {
