@@ -79,7 +79,7 @@ Proved of integers:
 - Division leaves the smallest remainder, a tie goes toward zero, and only a divisor of zero is refused.
 - Square roots round down or to nearest, with an exact remainder, and only a negative number is refused.
 - `shift_right` rounds to nearest. `wrap` gives the number of that width that differs by a multiple of 3^width.
-- Decimal and ternary text spell the number's value. Every well-formed text is read as its value and any other is refused, so an integer comes back unchanged from either.
+- Decimal and ternary text spell the number's value, and ternary text is in the notation that was asked for. Every well-formed text is read as its value and any other is refused, so an integer comes back unchanged from either.
 - A trace's sum is the real sum, and each of its columns follows the schoolbook rule, which only the real carries do.
 
 Proved of floats:
@@ -91,7 +91,7 @@ Proved of floats:
 
 Only tested:
 - A float's text, in both bases: reading its parts, choosing how many digits to work out, and placing the point. So a float's round trips are only tested too.
-- The offset in a `ParseError`, which notation gets written, and how `layout` draws a trace.
+- The offset in a `ParseError`, and how `layout` draws a trace.
 - How close the first estimate of a quotient or a root is. The proved code corrects it, so a poor one would be slow or would panic, but couldn't give a wrong answer.
 - That calls end, and don't panic. Indexes and overflows that aren't proved safe are checked at run time.
 

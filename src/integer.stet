@@ -16,8 +16,8 @@ import ./meaning {
 }
 import ./product
 import ./notation {
-  Notation, ParseError, decimal_digits, expect_digits, is_ternary, read_sign, ternary_value,
-  trit_of, trit_symbols_of,
+  Notation, ParseError, decimal_digits, expect_digits, is_ternary, is_written_in, read_sign,
+  ternary_value, trit_of, trit_symbols_of,
 }
 import ./radix
 

@@ -51,7 +51,7 @@ inline fn block_of_row(row: [u8; block_size]) -> Block {
 // Writes the trits with the highest first. Zero is "0".
 pub fn Integer.ternary(self, notation: Notation = :signs) -> Text {
   claim is_ternary(result) and ternary_value(result, result.size) == @value()
-  claim result.size == max(1, length_of(@value()))
+  claim result.size == max(1, length_of(@value())) and is_written_in(result, notation)
 
   text = @padded_ternary(max(1, @trit_count()), notation)
   proof symbols_spell_the_number(self, text, notation)

@@ -11,10 +11,16 @@ pub table Notation | symbols: Str {
 
 internal fn Notation.symbol(self, trit: Trit) -> u8 { @symbols[trit + 1] }
 
+internal spec fn is_written_in(text: [u8], notation: Notation) -> Bool {
+  match notation {
+    :signs => every c in text { c is '-' | '0' | '+' }
+    :letters => every c in text { c is 'T' | '0' | '1' }
+  }
+}
+
 // Says whether the text is one trit or more, all in the same notation.
 internal spec fn is_ternary(text: [u8]) -> Bool {
-  text.size > 0
-    and ((every c in text { c is '-' | '0' | '+' }) or (every c in text { c is 'T' | '0' | '1' }))
+  text.size > 0 and (is_written_in(text, :signs) or is_written_in(text, :letters))
 }
 
 internal spec fn trit_of(symbol: u8) -> Int {

@@ -29,6 +29,7 @@ test "each row of a layout ends at the same column" (x: Sample, y: Sample, notat
   expect rows.size == 4 and rows.all(row => row.size == rows[0].size)
   for i, number in [traced.carries, a, b, traced.sum] {
     expect Integer.parse_ternary(rows[i].trim().replace(".", "0")) == number
+    expect rows[i].bytes.all(byte => byte is ' ' | '.' or notation.symbols.bytes.has(byte))
   }
 }
 
