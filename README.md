@@ -86,7 +86,7 @@ Proved of floats:
 - A value has one form, and the place of its leading trit always fits in 39 trits.
 - Negation only swaps the mantissa's masks. `new`, `from_int`, `from_integer`, `abs`, `sign` and `compare` are exact, and `to_integer` gives the nearest integer.
 - `round`, `add`, `subtract`, `multiply`, `divide` and `sqrt` give the multiple of the last place kept that's nearest to the exact answer. A quotient's tie goes toward zero.
-- `new`, `add`, `subtract` and `multiply` fail just when the exact answer is out of range. `divide` fails that way only if its operands' leading places are at least the limit apart. Its exact edge is only tested.
+- `new`, `add`, `subtract`, `multiply` and `divide` fail just when the exact answer is out of range, or the divisor is zero. `sqrt` fails just for a negative number.
 - The step that scales by a power of ten, for decimal text, rounds to nearest.
 
 Only tested:

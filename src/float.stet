@@ -34,6 +34,19 @@ spec fn place_of(n: Int, exponent: Int) -> Int { exponent + length_of(n) - 1 }
 
 spec fn is_in_range(n: Int, exponent: Int) -> Bool { n == 0 or fits_in(place_of(n, exponent), 39) }
 
+// Says whether the leading trit of a / b × 3^exponent is at that place or above, which takes more
+// than half of 3^place. Exactly half is a tie, and goes toward zero.
+spec fn quotient_reaches(a: Int, b: Int, exponent: Int, place: Int) -> Bool {
+  2 * magnitude(a) * power_of_three(exponent - place)
+    > magnitude(b) * power_of_three(place - exponent)
+}
+
+spec fn is_quotient_in_range(a: Int, b: Int, exponent: Int) -> Bool {
+  a == 0
+    or (quotient_reaches(a, b, exponent, -max_place)
+      and not quotient_reaches(a, b, exponent, max_place + 1))
+}
+
 // How many times 3^place goes into the float, for a place that isn't above its exponent.
 pub spec fn Float.in_units(self, place: Int) -> Int {
   @mantissa.value() * power_of_three(@exponent - place)
@@ -292,6 +305,9 @@ pub fn Float.divide(self, divisor: Float, precision: Precision) -> Float
   spec lead = place_of(a, @exponent) - place_of(b, divisor.exponent)
 
   claim (fails DivisionByZero) == (b == 0)
+  claim if b != 0 {
+    fails == not is_quotient_in_range(a, b, @exponent - divisor.exponent)
+  }
 
   // The quotient's leading place is within one of `lead`.
   claim if fails ExponentOutOfRange(_) { a != 0 and magnitude(lead) >= max_place }
@@ -308,6 +324,7 @@ pub fn Float.divide(self, divisor: Float, precision: Precision) -> Float
   shift = max(0, precision + divisor.mantissa.trit_count() - @mantissa.trit_count())
   quotient = @mantissa.shift_left(shift).divide_by_nonzero(divisor.mantissa).quotient
   proof shifted_quotient_has_length(quotient.value(), a, shift, b)
+  proof quotient_keeps_range(quotient.value(), a, shift, b, @exponent - divisor.exponent)
   rounded = Float.rounded(quotient, @exponent - shift - divisor.exponent, precision)
   proof quotient_rounds_once(
     rounded,

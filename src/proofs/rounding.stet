@@ -112,6 +112,52 @@ proof fn shifted_quotient_has_length(quotient: Int, a: Int, shift: Int, b: Int) 
   }
 }
 
+proof fn quotient_fits(quotient: Int, n: Int, b: Int, trits: Int) {
+  require is_nearest(quotient, n, b)
+  claim fits_in(quotient, trits) == (2 * magnitude(n) <= magnitude(b) * power_of_three(trits))
+
+  (q, d, limit) = (magnitude(quotient), magnitude(b), power_of_three(trits))
+  meaning.magnitudes_multiply(quotient, b)
+  meaning.powers_are_odd(trits)
+  prove (2 * q - 1) * d < 2 * magnitude(n) <= (2 * q + 1) * d
+  if fits_in(quotient, trits) {
+    mul_monotonic(2 * q + 1, limit, d)
+  } else {
+    mul_monotonic(limit, 2 * q - 1, d)
+  }
+}
+
+// A nearest quotient that isn't zero has its leading trit where the exact one does.
+proof fn quotient_keeps_place(
+  quotient: Int,
+  a: Int,
+  shift: Int,
+  b: Int,
+  exponent: Int,
+  place: Int,
+) {
+  require shift >= 0, quotient != 0, is_nearest(quotient, a * power_of_three(shift), b)
+  claim quotient_reaches(a, b, exponent, place) == (place_of(quotient, exponent - shift) >= place)
+
+  trits = max(0, place - exponent + shift)
+  meaning.magnitudes_multiply(a, power_of_three(shift))
+  meaning.length_decides_fit(quotient, trits)
+  quotient_fits(quotient, a * power_of_three(shift), b, trits)
+  powers_cancel(2 * magnitude(a), shift, magnitude(b), trits)
+  if exponent - place > shift {
+    meaning.powers_grow(shift, exponent - place)
+    mul_monotonic(power_of_three(shift), power_of_three(exponent - place), 2 * magnitude(a))
+  }
+}
+
+proof fn quotient_keeps_range(quotient: Int, a: Int, shift: Int, b: Int, exponent: Int) {
+  require shift >= 0, a != 0, quotient != 0, is_nearest(quotient, a * power_of_three(shift), b)
+  claim is_quotient_in_range(a, b, exponent) == is_in_range(quotient, exponent - shift)
+
+  quotient_keeps_place(quotient, a, shift, b, exponent, -max_place)
+  quotient_keeps_place(quotient, a, shift, b, exponent, max_place + 1)
+}
+
 // Dropping trits from a nearest quotient gives the nearest quotient by a larger divisor.
 proof fn shortened_quotient_is_nearest(kept: Int, quotient: Int, n: Int, b: Int, dropped: Int) {
   require is_nearest(quotient, n, b), is_shortened(kept, quotient, dropped)
