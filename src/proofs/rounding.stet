@@ -116,15 +116,8 @@ proof fn quotient_fits(quotient: Int, n: Int, b: Int, trits: Int) {
   require is_nearest(quotient, n, b)
   claim fits_in(quotient, trits) == (2 * magnitude(n) <= magnitude(b) * power_of_three(trits))
 
-  (q, d, limit) = (magnitude(quotient), magnitude(b), power_of_three(trits))
   meaning.magnitudes_multiply(quotient, b)
   meaning.powers_are_odd(trits)
-  prove (2 * q - 1) * d < 2 * magnitude(n) <= (2 * q + 1) * d
-  if fits_in(quotient, trits) {
-    mul_monotonic(2 * q + 1, limit, d)
-  } else {
-    mul_monotonic(limit, 2 * q - 1, d)
-  }
 }
 
 // A nearest quotient that isn't zero has its leading trit where the exact one does.
@@ -140,14 +133,10 @@ proof fn quotient_keeps_place(
   claim quotient_reaches(a, b, exponent, place) == (place_of(quotient, exponent - shift) >= place)
 
   trits = max(0, place - exponent + shift)
-  meaning.magnitudes_multiply(a, power_of_three(shift))
   meaning.length_decides_fit(quotient, trits)
   quotient_fits(quotient, a * power_of_three(shift), b, trits)
   powers_cancel(2 * magnitude(a), shift, magnitude(b), trits)
-  if exponent - place > shift {
-    meaning.powers_grow(shift, exponent - place)
-    mul_monotonic(power_of_three(shift), power_of_three(exponent - place), 2 * magnitude(a))
-  }
+  if exponent - place > shift { meaning.powers_grow(shift, exponent - place) }
 }
 
 proof fn quotient_keeps_range(quotient: Int, a: Int, shift: Int, b: Int, exponent: Int) {
