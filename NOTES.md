@@ -2,7 +2,7 @@
 
 ## Open questions about the spec
 - **Which way does a tie go?** The spec asks only for a fixed rule. Here the quotient goes toward zero, so 7 / 2 is 3 with remainder 1, and -7 / 2 is -3 with remainder -1. That way negating an operand just negates the quotient. Floats and decimal text break ties the same way.
-- **Nearest to what?** Dropping trits gives the nearest multiple of the last place that's kept, and that's what floats do here. Just above a point where numbers get one trit longer, a float of the shorter length can be nearer still: 5 is `+--`, so one trit of it is 9, though 3 is nearer. A ternary machine would just drop the trits, so this package does too.
+- **Nearest to what?** Dropping trits gives the nearest multiple of the last place that's kept, and that's what floats do here. Just above a point where numbers get one trit longer, a float of the shorter length can be nearer still: 5 is `+--`, so one trit of it is 9, though 3 is nearer. A ternary machine would just drop the trits, so this package does too. That goes for every float result, so 0.51 read to one trit is 1, though 1/3 is nearer. It only happens when the trits kept are `+--…-` or their negation, and the error is still within half of their last place. The alternative is to give the nearest float of that length, and then rounding would no longer just drop trits, and rounding twice could differ from rounding once.
 - **Which carries are traced?** Those of integer addition and subtraction. Products and quotients are worked out 32 trits at a time in binary registers, so they have no carries from trit to trit to show.
 
 ## Rules that must always hold
