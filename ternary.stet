@@ -8,6 +8,7 @@ import ./src/float
 import ./src/integer
 import ./src/notation
 import ./src/trace
+import ./src/word
 
 // Numbers.
 pub type Trit = block.Trit
@@ -15,6 +16,7 @@ pub type Block = block.Block
 pub type Integer = integer.Integer
 pub type Float = float.Float
 pub type Precision = float.Precision
+pub type Word = word.Word
 
 // Results.
 pub type Division = integer.Division
@@ -29,3 +31,5 @@ pub type DivisionByZero = integer.DivisionByZero
 pub type NegativeRoot = integer.NegativeRoot
 pub type ExponentOutOfRange = float.ExponentOutOfRange
 pub type ParseError = notation.ParseError
+pub type InvalidWidth = word.InvalidWidth
+pub type DoesNotFit = word.DoesNotFit

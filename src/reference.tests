@@ -5,6 +5,7 @@ import big
 import random
 import ./block { Trit }
 import ./integer { Integer }
+import ./word { Word }
 
 pub fn to_big(n: Integer) -> big.Integer {
   var value = big.Integer.from_int(0)
@@ -44,3 +45,12 @@ pub fn patterned(size: Size, pattern: Pattern, seed: u8) -> Integer {
   if size > 0 { trits.push(sign) }
   Integer.from_trits(trits)
 }
+
+pub type TestWidth = Int where 1 <= it <= 200
+
+// The word is full if the sample is long enough, and otherwise begins with zeros.
+pub fn Sample.word(self, width: Size) -> Word {
+  Word(patterned(min(@size, width), @pattern, @seed), width)
+}
+
+pub fn word_of(text: Str) -> Word { Word.parse_ternary(text) }

@@ -1,0 +1,42 @@
+import ./reference { Sample, TestWidth, nearest, power, to_big, word_of }
+
+test "a word is made exactly, or from the low trits" {
+  five = Word(Integer.from_int(5), 6)
+  expect five.value == Integer.from_int(5) and five.width == 6
+  expect "{five}" == "000+--" and five.ternary(:letters) == "0001TT"
+  expect word_of("000+--") == five and word_of("0001TT") == five
+  expect "{Word(Integer.from_int(13), 3)}" == "+++"
+  expect Word(Integer.from_int(14), 3) fails DoesNotFit {}
+  expect "{Word.wrap(Integer.from_int(14), 3)}" == "---"
+}
+
+expect word_of("0+") != word_of("00+")
+
+test "a value is refused just when it doesn't fit" (x: Sample, any_width: TestWidth) {
+  (n, width) = (x.integer(), each(any_width, max(1, x.size), max(1, x.size - 1)))
+  above = nearest(to_big(n), power(3, width))
+  expect to_big(Word.wrap(n, width).value) == to_big(n).sub(above.mul(power(3, width)))
+  if above.is_zero() {
+    expect Word(n, width).value == n and Word(n, width) == Word.wrap(n, width)
+  } else {
+    expect Word(n, width) fails DoesNotFit {}
+  }
+}
+
+test "a word has at least one trit" {
+  width = each(0, -1, Int.min_value(), Int.max_value())
+  expect Word(Integer.zero(), width) fails InvalidWidth { .. }
+  expect Word.wrap(Integer.zero(), width) fails InvalidWidth { .. }
+}
+
+test "text shows every trit, and reads back" (x: Sample, width: TestWidth, notation: Notation) {
+  text = x.word(width).ternary(notation)
+  expect text == x.word(width).value.ternary(notation).pad_start(width, '0')
+  expect Word.parse_ternary(text) == x.word(width)
+}
+
+expect Word.parse_ternary("") fails :missing_digit(0)
+expect Word.parse_ternary("+-10") fails :unexpected_character(2)
+expect Word.parse_ternary("0+é") fails :unexpected_character(2)
+
+expect "{InvalidWidth { width: 0 }}" == "a width of 0 trits is out of range"
