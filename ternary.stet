@@ -22,6 +22,7 @@ pub type Word = word.Word
 pub type Division = integer.Division
 pub type SquareRoot = integer.SquareRoot
 pub type Trace = trace.Trace
+pub type WordSum = word.WordSum
 
 // The symbols that trits are written in.
 pub type Notation = notation.Notation
@@ -33,3 +34,4 @@ pub type ExponentOutOfRange = float.ExponentOutOfRange
 pub type ParseError = notation.ParseError
 pub type InvalidWidth = word.InvalidWidth
 pub type DoesNotFit = word.DoesNotFit
+pub type WidthMismatch = word.WidthMismatch

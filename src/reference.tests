@@ -54,3 +54,8 @@ pub fn Sample.word(self, width: Size) -> Word {
 }
 
 pub fn word_of(text: Str) -> Word { Word.parse_ternary(text) }
+
+pub fn all_words(width: Size) -> List<Word> {
+  count = Int(3).pow(width)
+  List.filled_by(count, i => Word(Integer.from_int(i - count / 2), width))
+}

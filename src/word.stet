@@ -1,5 +1,6 @@
 // Machine words, which are integers with a fixed number of trits.
 
+import ./block { Trit }
 import ./integer { Integer }
 import ./meaning { fits_in }
 import ./notation { Notation, ParseError }
@@ -28,8 +29,21 @@ pub DoesNotFit is Shown {
   fn text(self) -> Text { "the value doesn't fit in the word" }
 }
 
+// A word was given where one of another width was needed.
+pub data WidthMismatch { expected: Int, found: Int }
+
+pub WidthMismatch is Shown {
+  fn text(self) -> Text {
+    "expected a word of width {@expected}, but it has width {@found}"
+  }
+}
+
 internal fn checked_width(width: Int) -> Width fails InvalidWidth {
   Width.of(width) else fail InvalidWidth { width }
+}
+
+internal fn Word.expect_width(self, expected: Int) fails WidthMismatch {
+  if @width != expected { fail WidthMismatch { expected, found: @width } }
 }
 
 // Returns the word that has exactly that value.
@@ -45,6 +59,22 @@ pub fn Word.wrap(value: Integer, width: Int) -> Word fails InvalidWidth {
 
 internal fn Word.low_trits(value: Integer, width: Width) -> Word {
   Word { value: value.wrap(width), width }
+}
+
+pub fn Word.negate(self) -> Word { Word { value: @value.negate(), width: @width } }
+
+// The whole answer is word + carry × 3^width.
+pub data WordSum { word: Word, carry: Trit }
+
+pub fn Word.add(self, other: Word, carry: Trit = 0) -> WordSum fails WidthMismatch {
+  other.expect_width(@width)
+  sum = @value.add(other.value).add(Integer.from_int(carry))
+  WordSum { word: Word.low_trits(sum, @width), carry: sum.trit(@width) }
+}
+
+// The carry is added here too, so one word's carry out is the next one's carry in.
+pub fn Word.subtract(self, other: Word, carry: Trit = 0) -> WordSum fails WidthMismatch {
+  @add(other.negate(), carry)
 }
 
 // Reads trits in either notation, with the highest first. The width is the text's length.

@@ -1,4 +1,4 @@
-import ./reference { Sample, TestWidth, nearest, power, to_big, word_of }
+import ./reference { Sample, TestWidth, all_words, nearest, power, to_big, word_of }
 
 test "a word is made exactly, or from the low trits" {
   five = Word(Integer.from_int(5), 6)
@@ -40,3 +40,41 @@ expect Word.parse_ternary("+-10") fails :unexpected_character(2)
 expect Word.parse_ternary("0+é") fails :unexpected_character(2)
 
 expect "{InvalidWidth { width: 0 }}" == "a width of 0 trits is out of range"
+
+fn sum_of(text: Str, carry: Trit) -> WordSum { WordSum { word: word_of(text), carry } }
+
+expect word_of("+++").add(word_of("00+")) == sum_of("---", 1)
+expect word_of("+++").add(word_of("+++"), carry: 1) == sum_of("000", 1)
+expect word_of("---").subtract(word_of("+++"), carry: -1) == sum_of("000", -1)
+expect word_of("0+0").subtract(word_of("00+"), carry: 1) == sum_of("0+0", 0)
+expect word_of("0+0").subtract(word_of("00+")) == sum_of("0+-", 0)
+expect word_of("0+").add(word_of("00+")) fails WidthMismatch { expected: 2, found: 3 }
+expect word_of("00+").subtract(word_of("0+")) fails WidthMismatch { expected: 3, found: 2 }
+
+expect "{WidthMismatch { expected: 2, found: 3 }}"
+  == "expected a word of width 2, but it has width 3"
+
+test "a carry in runs through the whole word" {
+  width = each(1, 63, 64, 65, 128)
+  (ones, zero) = (word_of("+".repeat(width)), word_of("0".repeat(width)))
+  expect ones.add(zero, carry: 1) == sum_of("-".repeat(width), 1)
+}
+
+fn expect_exact_sums(a: Word, b: Word, carry: Trit) {
+  (x, y) = (to_big(a.value), to_big(b.value))
+  for (sum, exact) in [(a.add(b, carry), x.add(y)), (a.subtract(b, carry), x.sub(y))] {
+    expect sum.word.width == a.width and sum.word.value.trit_count() <= a.width
+    expect to_big(sum.word.value).add(power(3, a.width).mul_int(sum.carry)) == exact.add_int(carry)
+  }
+}
+
+test "with its carry, a sum or difference is exact" (x: Sample, y: Sample, width: TestWidth) {
+  expect_exact_sums(x.word(width), y.word(width), each(-1, 0, 1))
+}
+
+test "every sum and difference of short words is exact" {
+  (words, carry) = (all_words(each(1, 2, 3)), each(-1, 0, 1))
+  for a in words {
+    for b in words { expect_exact_sums(a, b, carry) }
+  }
+}
