@@ -23,6 +23,7 @@ pub type Division = integer.Division
 pub type SquareRoot = integer.SquareRoot
 pub type Trace = trace.Trace
 pub type WordSum = word.WordSum
+pub type WordTrace = trace.WordTrace
 
 // The symbols that trits are written in.
 pub type Notation = notation.Notation

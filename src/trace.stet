@@ -2,10 +2,11 @@
 
 part proofs/trace
 
-import ./block { Block, Carry, add_blocks, block_size }
+import ./block { Block, Carry, Trit, add_blocks, block_size }
 import ./integer { Integer, run_value, trit_at }
 import ./meaning { power_of_three }
 import ./notation { Notation }
+import ./word { WidthMismatch, Word }
 
 // Trit i of `carries` is the carry into column i.
 pub type Trace {
@@ -28,11 +29,17 @@ spec fn column_adds_up(a: [Block], b: [Block], carries: [Block], sum: [Block], p
     == trit_at(sum, place) + 3 * trit_at(carries, place + 1)
 }
 
-// Runs the same adder as `Integer.add`, and keeps its carries too.
 pub fn Trace.of_sum(left: Integer, right: Integer) -> Trace {
   claim result.left == left and result.right == right
 
-  var sum = List<Block>(), carries = List<Block>(), carry = Carry {}
+  (carries, sum) = carries_and_sum(left, right, 0)
+  Trace { left, right, carries, sum }
+}
+
+// Runs the same adder as `Integer.add`, and keeps its carries too.
+inline fn carries_and_sum(left: Integer, right: Integer, carry_in: Trit) -> (Integer, Integer) {
+  var sum = List<Block>(), carries = List<Block>()
+  var carry = Carry { up: u64(carry_in > 0), down: u64(carry_in < 0) }
   for i in 0..max(left.blocks.size, right.blocks.size) + 1 {
     // Every column of the blocks so far adds up.
     invariant sum.size == i and is_trace_so_far(left, right, carries, sum, carry)
@@ -45,7 +52,7 @@ pub fn Trace.of_sum(left: Integer, right: Integer) -> Trace {
   }
 
   proof trace_is_complete(left, right, carries, sum, carry)
-  Trace { left, right, carries: Integer.from_blocks(carries), sum: Integer.from_blocks(sum) }
+  (Integer.from_blocks(carries), Integer.from_blocks(sum))
 }
 
 // There are no borrows in balanced ternary. The trace is of adding the negation of `right`.
@@ -58,15 +65,64 @@ pub fn Trace.of_difference(left: Integer, right: Integer) -> Trace {
 // Lays the addition out in four lines, with each carry above the column that it goes into.
 pub fn Trace.layout(self, notation: Notation = :signs) -> Text {
   width = max(max(@left.trit_count(), @right.trit_count()), max(@carries.trit_count(), 1))
-  carries = @carries.padded_ternary(width, notation).replace("0", ".")
+  lay_out(
+    @carries.padded_ternary(width, notation),
+    @left.ternary(notation),
+    @right.ternary(notation),
+    @sum.ternary(notation),
+  )
+}
+
+// The row of carries is the longest.
+fn lay_out(carries: Str, left: Str, right: Str, sum: Str) -> Text {
   """
-    carry {carries}
-    left  {@left.ternary(notation).pad_start(width)}
-    right {@right.ternary(notation).pad_start(width)}
-    sum   {@sum.ternary(notation).pad_start(width)}
+    carry {carries.replace("0", ".")}
+    left  {left.pad_start(carries.size)}
+    right {right.pad_start(carries.size)}
+    sum   {sum.pad_start(carries.size)}
     """
 }
 
 pub Trace is Shown {
+  fn text(self) -> Text { @layout() }
+}
+
+// `carries` is one trit wider than the others. Its highest trit is the carry out, and its lowest is
+// the carry in.
+pub type WordTrace {
+  pub readonly left: Word,
+  pub readonly right: Word,
+  pub readonly carries: Word,
+  pub readonly sum: Word,
+}
+
+pub fn WordTrace.of_sum(left: Word, right: Word, carry: Trit = 0) -> WordTrace fails WidthMismatch {
+  right.expect_width(left.width)
+  (carries, sum) = carries_and_sum(left.value, right.value, carry)
+  WordTrace {
+    left,
+    right,
+    carries: Word.low_trits(carries, left.width + 1),
+    sum: Word.low_trits(sum, left.width),
+  }
+}
+
+// As for integers, the trace is of adding the negation of `right`.
+pub fn WordTrace.of_difference(left: Word, right: Word, carry: Trit = 0) -> WordTrace
+    fails WidthMismatch {
+  WordTrace.of_sum(left, right.negate(), carry)
+}
+
+// The same four lines as a Trace's, with every trit of each word.
+pub fn WordTrace.layout(self, notation: Notation = :signs) -> Text {
+  lay_out(
+    @carries.ternary(notation),
+    @left.ternary(notation),
+    @right.ternary(notation),
+    @sum.ternary(notation),
+  )
+}
+
+pub WordTrace is Shown {
   fn text(self) -> Text { @layout() }
 }
