@@ -23,6 +23,8 @@ pub type Division = integer.Division
 pub type SquareRoot = integer.SquareRoot
 pub type Trace = trace.Trace
 pub type WordSum = word.WordSum
+pub type WordPair = word.WordPair
+pub type WordDivision = word.WordDivision
 pub type WordTrace = trace.WordTrace
 
 // The symbols that trits are written in.
@@ -36,3 +38,4 @@ pub type ParseError = notation.ParseError
 pub type InvalidWidth = word.InvalidWidth
 pub type DoesNotFit = word.DoesNotFit
 pub type WidthMismatch = word.WidthMismatch
+pub type QuotientOverflow = word.QuotientOverflow

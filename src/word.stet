@@ -1,7 +1,7 @@
 // Machine words, which are integers with a fixed number of trits.
 
 import ./block { Trit }
-import ./integer { Integer }
+import ./integer { DivisionByZero, Integer }
 import ./meaning { fits_in }
 import ./notation { Notation, ParseError }
 
@@ -36,6 +36,12 @@ pub WidthMismatch is Shown {
   fn text(self) -> Text {
     "expected a word of width {@expected}, but it has width {@found}"
   }
+}
+
+pub data QuotientOverflow {}
+
+pub QuotientOverflow is Shown {
+  fn text(self) -> Text { "the quotient doesn't fit in a word" }
 }
 
 internal fn checked_width(width: Int) -> Width fails InvalidWidth {
@@ -75,6 +81,49 @@ pub fn Word.add(self, other: Word, carry: Trit = 0) -> WordSum fails WidthMismat
 // The carry is added here too, so one word's carry out is the next one's carry in.
 pub fn Word.subtract(self, other: Word, carry: Trit = 0) -> WordSum fails WidthMismatch {
   @add(other.negate(), carry)
+}
+
+pub data WordPair { high: Word, low: Word }
+
+// Puts this word's trits above the other's. The two may have any widths.
+pub fn Word.join(self, low: Word) -> Word {
+  Word { value: @value.shift_left(low.width).add(low.value), width: @width + low.width }
+}
+
+// Fails if either part would be empty.
+pub fn Word.split(self, low_width: Int) -> WordPair fails InvalidWidth {
+  if not (0 < low_width < @width) { fail InvalidWidth { width: low_width } }
+  @split_inside(low_width)
+}
+
+internal fn Word.split_inside(self, low_width: Width) -> WordPair {
+  WordPair {
+    high: Word { value: @value.shift_right(low_width), width: @width - low_width },
+    low: Word.low_trits(@value, low_width),
+  }
+}
+
+// Both halves of the product have the operands' width.
+pub fn Word.multiply(self, other: Word) -> WordPair fails WidthMismatch {
+  other.expect_width(@width)
+  Word { value: @value.multiply(other.value), width: 2 * @width }.split_inside(@width)
+}
+
+pub data WordDivision { quotient: Word, remainder: Word }
+
+// Divides the number that two words make, by the rule of `Integer.divide`.
+pub fn Word.divide(high: Word, low: Word, divisor: Word) -> WordDivision
+    fails WidthMismatch | DivisionByZero | QuotientOverflow {
+  width = high.width
+  low.expect_width(width)
+  divisor.expect_width(width)
+
+  division = high.join(low).value.divide(divisor.value)
+  if division.quotient.trit_count() > width { fail QuotientOverflow {} }
+  WordDivision {
+    quotient: Word { value: division.quotient, width },
+    remainder: Word { value: division.remainder, width },
+  }
 }
 
 // Reads trits in either notation, with the highest first. The width is the text's length.

@@ -78,3 +78,78 @@ test "every sum and difference of short words is exact" {
     for b in words { expect_exact_sums(a, b, carry) }
   }
 }
+
+fn pair_of(high: Str, low: Str) -> WordPair { WordPair { high: word_of(high), low: word_of(low) } }
+
+expect word_of("+0--").split(3) == pair_of("+", "0--")
+expect word_of("+").join(word_of("0--")) == word_of("+0--")
+
+test "neither part of a split can be empty" {
+  low_width = each(4, 5, 0, -1, Int.min_value(), Int.max_value())
+  expect word_of("+0--").split(low_width) fails InvalidWidth { .. }
+}
+
+test "words join as their texts do" (x: Sample, y: Sample, widths: (TestWidth, TestWidth)) {
+  (high, low) = (x.word(widths.0), y.word(widths.1))
+  expect high.join(low) == word_of("{high}{low}")
+  expect high.join(low).split(low.width) == WordPair { high, low }
+}
+
+expect word_of("+++").multiply(word_of("+++")) == pair_of("+-0", "+-+")
+expect word_of("+++").multiply(word_of("++")) fails WidthMismatch { .. }
+
+test "with its high word, a product is exact" (x: Sample, y: Sample, width: TestWidth) {
+  (a, b) = (x.word(width), y.word(width))
+  product = a.multiply(b)
+  expect product.high.width == width and product.low.width == width
+  expect to_big(word_of("{product.high}{product.low}").value)
+    == to_big(a.value).mul(to_big(b.value))
+}
+
+fn divided(high: Str, low: Str, divisor: Str) -> Text {
+  division = Word.divide(word_of(high), word_of(low), word_of(divisor))
+  "{division.quotient} rest {division.remainder}"
+}
+
+expect divided("+-0", "+-+", "+++") == "+++ rest 000"
+expect divided("00+", "000", "0+-") == "+++ rest 00+"
+expect divided("00-", "000", "0+-") == "--- rest 00-"
+expect divided("00+", "00+", "0+-") fails QuotientOverflow {}
+expect divided("00+", "00+", "000") fails DivisionByZero {}
+expect divided("00", "00+", "00+") fails WidthMismatch { .. }
+expect divided("000", "0+", "00+") fails WidthMismatch { .. }
+expect divided("000", "00+", "00") fails WidthMismatch { .. }
+
+fn expect_nearest_quotient(high: Word, low: Word, divisor: Word) {
+  if divisor.value.is_zero() {
+    expect Word.divide(high, low, divisor) fails DivisionByZero {}
+    return
+  }
+
+  (n, d) = (to_big(word_of("{high}{low}").value), to_big(divisor.value))
+  quotient = nearest(n, d)
+  if quotient.abs().mul_int(2).compare(power(3, low.width)) > 0 {
+    expect Word.divide(high, low, divisor) fails QuotientOverflow {}
+    return
+  }
+
+  division = Word.divide(high, low, divisor)
+  expect division.quotient.width == low.width and division.remainder.width == low.width
+  expect to_big(division.quotient.value) == quotient
+  expect to_big(division.remainder.value) == n.sub(quotient.mul(d))
+}
+
+test "a quotient is the nearest, if that fits" (x: Sample, y: Sample, z: Sample, width: TestWidth) {
+  (low, divisor) = (y.word(width), z.word(width))
+  high = each(x.word(width), x.word(width).multiply(divisor).high)
+  expect_nearest_quotient(high, low, divisor)
+}
+
+test "every division of short words gives the nearest quotient, if that fits" {
+  words = all_words(each(1, 2))
+  for high in words {
+    for low in words {
+      for divisor in words { expect_nearest_quotient(high, low, divisor) }
+    }
+  }
+}
