@@ -126,6 +126,24 @@ pub fn Word.divide(high: Word, low: Word, divisor: Word) -> WordDivision
   }
 }
 
+// A positive count moves the trits left. Zeros come in at the other end.
+pub fn Word.shift(self, count: Int) -> Word {
+  if not (-@width < count < @width) { return Word { value: Integer.zero(), width: @width } }
+  if count < 0 {
+    return Word { value: @value.shift_right(-count), width: @width }
+  }
+
+  Word { value: @value.wrap(@width - count).shift_left(count), width: @width }
+}
+
+// A positive count moves the trits left. Those that leave come in at the other end.
+pub fn Word.rotate(self, count: Int) -> Word {
+  places = count.floor_mod(@width)
+  if places == 0 { return self }
+  parts = @split_inside(@width - places)
+  parts.low.join(parts.high)
+}
+
 // Reads trits in either notation, with the highest first. The width is the text's length.
 pub fn Word.parse_ternary(text: Str) -> Word fails ParseError {
   Word { value: Integer.parse_ternary(text), width: text.size }

@@ -153,3 +153,23 @@ test "every division of short words gives the nearest quotient, if that fits" {
     }
   }
 }
+
+test "trits move left for a positive count, and right for a negative one" {
+  word = word_of("+0--")
+  expect "{word.shift(1)} {word.shift(-1)} {word.shift(Int.min_value())}" == "0--0 0+0- 0000"
+  expect "{word.rotate(5)} {word.rotate(-1)}" == "0--+ -+0-"
+}
+
+test "a shift or a rotation moves each trit" (x: Sample, width: TestWidth, near: i8, far: Int) {
+  count = each(Int(near), far, 0, width - 1, width, 1 - width, Int.min_value(), Int.max_value())
+  text = "{x.word(width)}"
+  var shifted = "", rotated = ""
+  for i in 0..width {
+    from = i128(i) + count
+    shifted.push(if 0 <= from < width { text[Int(from)] } else { '0' })
+    rotated.push(text[Int(from.floor_mod(width))])
+  }
+
+  expect x.word(width).shift(count) == word_of(shifted)
+  expect x.word(width).rotate(count) == word_of(rotated)
+}
