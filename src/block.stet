@@ -77,6 +77,19 @@ internal fn Block.up_to(self, top: Column) -> Block {
   Block { plus: @plus & kept, minus: @minus & kept }
 }
 
+// These three work on each column by itself.
+internal fn Block.tritwise_min(self, other: Block) -> Block {
+  Block { plus: @plus & other.plus, minus: @minus | other.minus }
+}
+
+internal fn Block.tritwise_max(self, other: Block) -> Block {
+  Block { plus: @plus | other.plus, minus: @minus & other.minus }
+}
+
+internal fn Block.tritwise_product(self, other: Block) -> Block {
+  Block.from_signs((@plus | @minus) & (other.plus | other.minus), @minus ^ other.minus)
+}
+
 // Returns the 64 trits that start at `column` of `low` and run on into `high`.
 internal fn straddle(low: Block, high: Block, column: Column) -> Block {
   Block {

@@ -1,6 +1,6 @@
 // Machine words, which are integers with a fixed number of trits.
 
-import ./block { Trit }
+import ./block { Block, Trit }
 import ./integer { DivisionByZero, Integer }
 import ./meaning { fits_in }
 import ./notation { Notation, ParseError }
@@ -142,6 +142,34 @@ pub fn Word.rotate(self, count: Int) -> Word {
   if places == 0 { return self }
   parts = @split_inside(@width - places)
   parts.low.join(parts.high)
+}
+
+// Ternary logic's "and".
+pub fn Word.tritwise_min(self, other: Word) -> Word fails WidthMismatch { @combine(other, :min) }
+
+// Ternary logic's "or".
+pub fn Word.tritwise_max(self, other: Word) -> Word fails WidthMismatch { @combine(other, :max) }
+
+pub fn Word.tritwise_product(self, other: Word) -> Word fails WidthMismatch {
+  @combine(other, :product)
+}
+
+// Each of these turns two zeros into a zero, so it leaves nothing above a word's width.
+type Gate = min | max | product
+
+fn Gate.apply(self, a: Block, b: Block) -> Block {
+  match self {
+    :min => a.tritwise_min(b)
+    :max => a.tritwise_max(b)
+    :product => a.tritwise_product(b)
+  }
+}
+
+fn Word.combine(self, other: Word, gate: Gate) -> Word fails WidthMismatch {
+  other.expect_width(@width)
+  size = max(@value.blocks.size, other.value.blocks.size)
+  blocks = List.filled_by(size, i => gate.apply(@value.block_at(i), other.value.block_at(i)))
+  Word { value: Integer.from_blocks(blocks), width: @width }
 }
 
 // Reads trits in either notation, with the highest first. The width is the text's length.

@@ -173,3 +173,26 @@ test "a shift or a rotation moves each trit" (x: Sample, width: TestWidth, near:
   expect x.word(width).shift(count) == word_of(shifted)
   expect x.word(width).rotate(count) == word_of(rotated)
 }
+
+test "logic works trit by trit" {
+  (a, b) = (word_of("+0--"), word_of("0++-"))
+  expect "{a.tritwise_min(b)} {a.tritwise_max(b)} {a.tritwise_product(b)}" == "00-- +++- 00-+"
+  expect "{a.negate()} {b.negate()}" == "-0++ 0--+"
+}
+
+expect word_of("0+").tritwise_min(word_of("00+")) fails WidthMismatch { .. }
+expect word_of("0+").tritwise_max(word_of("00+")) fails WidthMismatch { .. }
+expect word_of("0+").tritwise_product(word_of("00+")) fails WidthMismatch { .. }
+
+fn trit_by_trit(a: Word, b: Word, rule: fn(Trit, Trit) -> Trit) -> Word {
+  trits = List.filled_by(a.width, place => rule(a.value.trit(place), b.value.trit(place)))
+  Word(Integer.from_trits(trits), a.width)
+}
+
+test "logic agrees with a loop over the trits" (x: Sample, y: Sample, width: TestWidth) {
+  (a, b) = (x.word(width), y.word(width))
+  expect a.tritwise_min(b) == trit_by_trit(a, b, (s, t) => min(s, t))
+  expect a.tritwise_max(b) == trit_by_trit(a, b, (s, t) => max(s, t))
+  expect a.tritwise_product(b) == trit_by_trit(a, b, (s, t) => s * t)
+  expect a.negate() == trit_by_trit(a, b, (s, _) => -s)
+}
