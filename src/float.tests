@@ -1,31 +1,11 @@
 import big
-import ./reference { Pattern, Sample, nearest, patterned, power, to_big }
+import ./reference { Fraction, Pattern, Sample, fraction_of, patterned, power, to_big }
 
 data FloatSample { mantissa: Sample, exponent: i8 }
 
 fn FloatSample.float(self) -> Float { Float(@mantissa.integer(), @exponent) }
 
 type TestPrecision = Int where 1 <= it <= 150
-
-// An exact value. The denominator is positive.
-data Fraction { numerator: big.Integer, denominator: big.Integer }
-
-fn fraction_of(x: Float) -> Fraction {
-  Fraction { numerator: to_big(x.mantissa), denominator: power(3, 0) }.scaled(3, x.exponent)
-}
-
-fn Fraction.scaled(self, base: Int, exponent: Int) -> Fraction {
-  Fraction {
-    numerator: @numerator.mul(power(base, max(exponent, 0))),
-    denominator: @denominator.mul(power(base, max(-exponent, 0))),
-  }
-}
-
-fn Fraction.compare(self, other: Fraction) -> Int {
-  @numerator.mul(other.denominator).compare(other.numerator.mul(@denominator))
-}
-
-fn Fraction.nearest(self) -> big.Integer { nearest(@numerator, @denominator) }
 
 // Checks that x is the nearest multiple of a power of three to the exact value, and that the power
 // is the least at which that multiple fits in `precision` trits.
@@ -81,24 +61,6 @@ test "it's the leading trit that has to be in range, however long the mantissa i
 }
 
 expect Float(Integer.from_int(4), -max_place - 1).ternary() == "+.+*3^{-max_place}"
-
-fn Fraction.add(self, other: Fraction) -> Fraction {
-  Fraction {
-    numerator: @numerator.mul(other.denominator).add(other.numerator.mul(@denominator)),
-    denominator: @denominator.mul(other.denominator),
-  }
-}
-
-fn Fraction.multiply(self, other: Fraction) -> Fraction {
-  Fraction {
-    numerator: @numerator.mul(other.numerator),
-    denominator: @denominator.mul(other.denominator),
-  }
-}
-
-fn Fraction.inverse(self) -> Fraction {
-  Fraction { numerator: @denominator.mul_int(@numerator.sign()), denominator: @numerator.abs() }
-}
 
 fn expect_arithmetic(a: Float, b: Float, precision: Precision) {
   (x, y) = (fraction_of(a), fraction_of(b))

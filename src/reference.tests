@@ -4,6 +4,7 @@
 import big
 import random
 import ./block { Trit }
+import ./float { Float }
 import ./integer { Integer }
 import ./word { Word }
 
@@ -58,4 +59,42 @@ pub fn word_of(text: Str) -> Word { Word.parse_ternary(text) }
 pub fn all_words(width: Size) -> List<Word> {
   count = Int(3).pow(width)
   List.filled_by(count, i => Word(Integer.from_int(i - count / 2), width))
+}
+
+// An exact value. The denominator is positive.
+pub data Fraction { numerator: big.Integer, denominator: big.Integer }
+
+pub fn fraction_of(x: Float) -> Fraction {
+  Fraction { numerator: to_big(x.mantissa), denominator: power(3, 0) }.scaled(3, x.exponent)
+}
+
+pub fn Fraction.scaled(self, base: Int, exponent: Int) -> Fraction {
+  Fraction {
+    numerator: @numerator.mul(power(base, max(exponent, 0))),
+    denominator: @denominator.mul(power(base, max(-exponent, 0))),
+  }
+}
+
+pub fn Fraction.compare(self, other: Fraction) -> Int {
+  @numerator.mul(other.denominator).compare(other.numerator.mul(@denominator))
+}
+
+pub fn Fraction.nearest(self) -> big.Integer { nearest(@numerator, @denominator) }
+
+pub fn Fraction.add(self, other: Fraction) -> Fraction {
+  Fraction {
+    numerator: @numerator.mul(other.denominator).add(other.numerator.mul(@denominator)),
+    denominator: @denominator.mul(other.denominator),
+  }
+}
+
+pub fn Fraction.multiply(self, other: Fraction) -> Fraction {
+  Fraction {
+    numerator: @numerator.mul(other.numerator),
+    denominator: @denominator.mul(other.denominator),
+  }
+}
+
+pub fn Fraction.inverse(self) -> Fraction {
+  Fraction { numerator: @denominator.mul_int(@numerator.sign()), denominator: @numerator.abs() }
 }
