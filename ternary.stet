@@ -5,6 +5,7 @@ pub module
 
 import ./src/block
 import ./src/float
+import ./src/float_format
 import ./src/integer
 import ./src/notation
 import ./src/trace
@@ -17,6 +18,7 @@ pub type Integer = integer.Integer
 pub type Float = float.Float
 pub type Precision = float.Precision
 pub type Word = word.Word
+pub type FloatFormat = float_format.FloatFormat
 
 // Results.
 pub type Division = integer.Division
@@ -26,6 +28,7 @@ pub type WordSum = word.WordSum
 pub type WordPair = word.WordPair
 pub type WordDivision = word.WordDivision
 pub type WordTrace = trace.WordTrace
+pub type Packed = float_format.Packed
 
 // The symbols that trits are written in.
 pub type Notation = notation.Notation
@@ -39,3 +42,4 @@ pub type InvalidWidth = word.InvalidWidth
 pub type DoesNotFit = word.DoesNotFit
 pub type WidthMismatch = word.WidthMismatch
 pub type QuotientOverflow = word.QuotientOverflow
+pub type ExponentOverflow = float_format.ExponentOverflow

@@ -221,14 +221,14 @@ pub proof fn float_has_one_form(a: Float, b: Float) {
 }
 
 // The leading trit is worth 3 to this power.
-fn Float.leading_place(self) -> Int {
+internal fn Float.leading_place(self) -> Int {
   claim result == place_of(@mantissa.value(), @exponent)
 
   @exponent + @mantissa.trit_count() - 1
 }
 
 // Returns the mantissa that gives the same value with a lower exponent.
-fn Float.mantissa_at(self, exponent: Int) -> Integer {
+internal fn Float.mantissa_at(self, exponent: Int) -> Integer {
   claim result.value() == @in_units(exponent)
 
   @mantissa.shift_left(@exponent - exponent)

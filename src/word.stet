@@ -6,7 +6,7 @@ import ./meaning { fits_in }
 import ./notation { Notation, ParseError }
 
 // The most trits that any number can have, which is more than any memory holds.
-const max_width = 1 << 56
+internal const max_width = 1 << 56
 
 internal type Width = Int where 1 <= it <= max_width
 

@@ -1,0 +1,70 @@
+// Floats that are packed into words, with the exponent field high and the mantissa low.
+
+import ./float { Float }
+import ./integer { Integer }
+import ./word { InvalidWidth, Width, WidthMismatch, Word, checked_width, max_width }
+
+// A float's range is one trit wider than this, so it holds any product or quotient of two words.
+type ExponentWidth = Int where 1 <= it <= 38
+
+// A word stands for mantissa × 3^(exponent - mantissa_width + 1).
+pub type FloatFormat {
+  pub readonly exponent_width: ExponentWidth,
+  pub readonly mantissa_width: Width,
+  max_exponent: Int,
+}
+
+pub FloatFormat is Equal
+
+// `is_exact` says whether the word equals the exact answer.
+pub data Packed { word: Word, is_exact: Bool }
+
+pub data ExponentOverflow {}
+
+pub ExponentOverflow is Shown {
+  fn text(self) -> Text { "the value is too large for the format's exponent" }
+}
+
+pub fn FloatFormat.new(exponent_width: Int, mantissa_width: Int) -> FloatFormat fails InvalidWidth {
+  if ExponentWidth.of(exponent_width) is none { fail InvalidWidth { width: exponent_width } }
+  if checked_width(mantissa_width) > max_width - exponent_width {
+    fail InvalidWidth { width: mantissa_width }
+  }
+
+  FloatFormat { exponent_width, mantissa_width, max_exponent: Int(3).pow(exponent_width) / 2 }
+}
+
+// The width of this format's words.
+pub fn FloatFormat.width(self) -> Int { @exponent_width + @mantissa_width }
+
+// The place of the mantissa's last trit, in a word that has this exponent.
+fn FloatFormat.last_place(self, exponent: Int) -> Int { exponent - @mantissa_width + 1 }
+
+// Gives the word's exact value, even if its mantissa begins with zeros.
+pub fn FloatFormat.unpack(self, word: Word) -> Float fails WidthMismatch {
+  word.expect_width(@width())
+  fields = word.split_inside(@mantissa_width)
+  exponent = fields.high.value.to_int() else panic("38 trits fit in an Int")
+  Float(fields.low.value, @last_place(exponent)) catch _ { panic("a word is in a float's range") }
+}
+
+// Puts the leading trit at the top of the mantissa, and drops the trits that don't fit. If its
+// place is too low for the exponent, the mantissa begins with zeros, and may have nothing else.
+pub fn FloatFormat.pack(self, x: Float) -> Packed fails ExponentOverflow {
+  if not x.is_zero() and x.leading_place() > @max_exponent { fail ExponentOverflow {} }
+  @pack_in_range(x)
+}
+
+fn FloatFormat.pack_in_range(self, x: Float) -> Packed {
+  exponent = max(x.leading_place(), -@max_exponent)
+  last = @last_place(exponent)
+  if x.is_zero() or x.leading_place() < last {
+    return Packed { word: Word.low_trits(Integer.zero(), @width()), is_exact: x.is_zero() }
+  }
+
+  // A float's mantissa never ends in 0, so dropping any of it changes the value.
+  is_exact = x.exponent >= last
+  mantissa = if is_exact { x.mantissa_at(last) } else { x.mantissa.shift_right(last - x.exponent) }
+  high = Word.low_trits(Integer.from_int(exponent), @exponent_width)
+  Packed { word: high.join(Word.low_trits(mantissa, @mantissa_width)), is_exact }
+}

@@ -1,0 +1,135 @@
+import big
+import ./float { max_place }
+import ./reference { Fraction, Sample, all_words, fraction_of, power, to_big, word_of }
+
+fn small() -> FloatFormat { FloatFormat(2, 3) }
+
+fn float_of(mantissa: Int, exponent: Int) -> Float { Float(Integer.from_int(mantissa), exponent) }
+
+fn exact(text: Str) -> Packed { Packed { word: word_of(text), is_exact: true } }
+
+fn inexact(text: Str) -> Packed { Packed { word: word_of(text), is_exact: false } }
+
+test "a format's widths have to be in range" {
+  (exponent_width, mantissa_width) =
+    each((0, 3), (39, 3), (Int.min_value(), 3), (2, 0), (2, -1), (2, 1 << 56), (2, Int.max_value()))
+
+  expect FloatFormat(exponent_width, mantissa_width) fails InvalidWidth { .. }
+}
+
+test "the leading trit goes at the top of the mantissa, and its place in the exponent" {
+  expect small().pack(Float.from_int(1)) == exact("00+00")
+  expect small().pack(Float.from_int(5)) == exact("+-+--")
+  expect small().pack(Float.from_int(-5)) == exact("+--++")
+  expect small().pack(Float.from_int(14)) == inexact("+0+--")
+  expect small().pack(Float.from_int(121)) == inexact("+++++")
+  expect small().pack(Float.from_int(122)) fails ExponentOverflow {}
+  expect small().pack(Float.zero()) == exact("00000")
+}
+
+test "a tiny value's mantissa begins with zeros" {
+  expect small().pack(float_of(1, -6)) == exact("--00+")
+  expect small().pack(float_of(2, -7)) == inexact("--00+")
+  expect small().pack(float_of(1, -7)) == inexact("00000")
+}
+
+expect small().unpack(word_of("+-00+")) == Float.from_int(1)
+expect small().unpack(word_of("++000")) == Float.zero()
+expect small().unpack(word_of("+-+-")) fails WidthMismatch { expected: 5, found: 4 }
+expect small().unpack(word_of("0+-00+")) fails WidthMismatch { expected: 5, found: 6 }
+
+test "packing takes no longer for a huge exponent" {
+  format = each(small(), FloatFormat(38, 3))
+  expect format.pack(float_of(1, max_place)) fails ExponentOverflow {}
+  expect format.pack(float_of(-4, -max_place)) == inexact("0".repeat(format.width()))
+}
+
+test "both ends of every exponent's range" {
+  width = each(1..=38)
+  (format, top) = (FloatFormat(width, 2), word_of("+".repeat(width)))
+  edge = top.value.to_int() else panic("38 trits fit in an Int")
+  expect format.pack(float_of(4, edge - 1)) == exact("{top}++")
+  expect format.pack(float_of(1, edge + 1)) fails ExponentOverflow {}
+  expect format.pack(float_of(1, -edge - 1)) == exact("{top.negate()}0+")
+  expect format.pack(float_of(1, -edge - 2)) == inexact("0".repeat(width + 2))
+  expect format.unpack(word_of("{top}++")) == float_of(4, edge - 1)
+  expect format.unpack(word_of("{top.negate()}0+")) == float_of(1, -edge - 1)
+}
+
+// The model has exact fractions, so its exponents have to be short.
+data FormatSample {
+  exponent_width: Int where 1 <= it <= 4,
+  mantissa_width: Int where 1 <= it <= 70,
+}
+
+fn FormatSample.format(self) -> FloatFormat { FloatFormat(@exponent_width, @mantissa_width) }
+
+fn model_value(format: FloatFormat, word: Word) -> Fraction {
+  text = word.ternary()
+  exponent = Integer.parse_ternary(text[..format.exponent_width]).to_int() else panic("it's short")
+  numerator = to_big(Integer.parse_ternary(text[format.exponent_width..]))
+  Fraction { numerator, denominator: power(3, 0) }.scaled(3, exponent - format.mantissa_width + 1)
+}
+
+// Tries each exponent from the lowest up, until the mantissa fits, and gives none if it never does.
+// `in_units` gives the nearest multiple of 3^place to the exact answer, and says if they're equal.
+fn model_search(format: FloatFormat, in_units: fn(Int) -> (big.Integer, Bool)) -> Packed? {
+  highest = (Int(3).pow(format.exponent_width) - 1) / 2
+  for exponent in -highest..=highest {
+    (mantissa, is_exact) = in_units(exponent - format.mantissa_width + 1)
+    if mantissa.abs().mul_int(2).compare(power(3, format.mantissa_width)) > 0 { continue }
+
+    high =
+      Word(Integer.from_int(if mantissa.is_zero() { 0 } else { exponent }), format.exponent_width)
+    low = Word(Integer.parse_decimal("{mantissa}"), format.mantissa_width)
+    return Packed { word: word_of("{high}{low}"), is_exact }
+  }
+
+  none
+}
+
+fn model_pack(format: FloatFormat, answer: Fraction) -> Packed? {
+  model_search(format, place => {
+    units = answer.scaled(3, -place)
+    (units.nearest(), units.nearest().mul(units.denominator) == units.numerator)
+  })
+}
+
+fn expect_packed(format: FloatFormat, x: Float) {
+  if model_pack(format, fraction_of(x)) is some(packed) {
+    expect format.pack(x) == packed
+  } else {
+    expect format.pack(x) fails ExponentOverflow {}
+  }
+}
+
+test "packing agrees with the model" (sample: FormatSample, mantissa: Sample, place: i8) {
+  expect_packed(sample.format(), Float(mantissa.integer(), Int(place) - mantissa.size))
+}
+
+test "packing every short float agrees with the model" {
+  format = FloatFormat(each(1, 2), each(1, 2, 3))
+  for mantissa in -40..=40 {
+    for exponent in -10..=5 { expect_packed(format, float_of(mantissa, exponent)) }
+  }
+}
+
+fn expect_round_trip(format: FloatFormat, word: Word) {
+  value = format.unpack(word)
+  packed = format.pack(value)
+  expect packed.is_exact and format.unpack(packed.word) == value
+  expect format.pack(format.unpack(packed.word)) == packed
+}
+
+test "every short word unpacks exactly, and packs again" {
+  format = FloatFormat(each(1, 2), each(1, 2, 3))
+  for word in all_words(format.width()) {
+    expect fraction_of(format.unpack(word)).compare(model_value(format, word)) == 0
+    expect_round_trip(format, word)
+  }
+}
+
+test "a word of any format unpacks and packs again" (x: Sample, y: Sample, width: ExponentWidth) {
+  mantissa = y.word(each(1, 27, 64, 130))
+  expect_round_trip(FloatFormat(width, mantissa.width), x.word(width).join(mantissa))
+}
