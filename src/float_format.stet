@@ -6,6 +6,7 @@ import ./word { InvalidWidth, Width, WidthMismatch, Word, checked_width, max_wid
 
 // A float's range is one trit wider than this, so it holds any product or quotient of two words.
 type ExponentWidth = Int where 1 <= it <= 38
+const always_in_range = "a float has room for any answer from a format's words"
 
 // A word stands for mantissa × 3^(exponent - mantissa_width + 1).
 pub type FloatFormat {
@@ -45,7 +46,7 @@ pub fn FloatFormat.unpack(self, word: Word) -> Float fails WidthMismatch {
   word.expect_width(@width())
   fields = word.split_inside(@mantissa_width)
   exponent = fields.high.value.to_int() else panic("38 trits fit in an Int")
-  Float(fields.low.value, @last_place(exponent)) catch _ { panic("a word is in a float's range") }
+  Float(fields.low.value, @last_place(exponent)) catch _ { panic(always_in_range) }
 }
 
 // Puts the leading trit at the top of the mantissa, and drops the trits that don't fit. If its
@@ -67,4 +68,43 @@ fn FloatFormat.pack_in_range(self, x: Float) -> Packed {
   mantissa = if is_exact { x.mantissa_at(last) } else { x.mantissa.shift_right(last - x.exponent) }
   high = Word.low_trits(Integer.from_int(exponent), @exponent_width)
   Packed { word: high.join(Word.low_trits(mantissa, @mantissa_width)), is_exact }
+}
+
+// Packs an answer that was already rounded to the mantissa's width or more. That does no harm,
+// since in balanced ternary two roundings give the same as one.
+fn FloatFormat.pack_rounded(self, x: Float, is_exact: Bool) -> Packed fails ExponentOverflow {
+  packed = @pack(x)
+  Packed { ..packed, is_exact: is_exact and packed.is_exact }
+}
+
+pub fn FloatFormat.add(self, a: Word, b: Word) -> Packed fails WidthMismatch | ExponentOverflow {
+  @pack_sum(@unpack(a), @unpack(b))
+}
+
+pub fn FloatFormat.subtract(self, a: Word, b: Word) -> Packed
+    fails WidthMismatch | ExponentOverflow {
+  @pack_sum(@unpack(a), @unpack(b).negate())
+}
+
+// The exact sum is never worked out, since it's as long as the gap between the exponents.
+fn FloatFormat.pack_sum(self, x: Float, y: Float) -> Packed fails ExponentOverflow {
+  sum = x.add(y, @mantissa_width + 1) catch _ { panic(always_in_range) }
+
+  // Terms that end at the same place have a sum with at most one more trit. Any other sum ends
+  // where its lower term does, so nothing was dropped if that trit is still there.
+  is_exact = x.is_zero()
+    or y.is_zero()
+    or x.exponent == y.exponent
+    or sum.exponent == min(x.exponent, y.exponent)
+
+  @pack_rounded(sum, is_exact)
+}
+
+pub fn FloatFormat.multiply(self, a: Word, b: Word) -> Packed
+    fails WidthMismatch | ExponentOverflow {
+  @pack(exact_product(@unpack(a), @unpack(b)))
+}
+
+fn exact_product(x: Float, y: Float) -> Float {
+  Float(x.mantissa.multiply(y.mantissa), x.exponent + y.exponent) catch _ { panic(always_in_range) }
 }

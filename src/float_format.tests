@@ -64,6 +64,13 @@ data FormatSample {
 
 fn FormatSample.format(self) -> FloatFormat { FloatFormat(@exponent_width, @mantissa_width) }
 
+data WordSample { exponent: i8, mantissa: Sample }
+
+fn WordSample.word(self, format: FloatFormat) -> Word {
+  exponent = Word.wrap(Integer.from_int(@exponent), format.exponent_width)
+  word_of("{exponent}{@mantissa.word(format.mantissa_width)}")
+}
+
 fn model_value(format: FloatFormat, word: Word) -> Fraction {
   text = word.ternary()
   exponent = Integer.parse_ternary(text[..format.exponent_width]).to_int() else panic("it's short")
@@ -95,12 +102,20 @@ fn model_pack(format: FloatFormat, answer: Fraction) -> Packed? {
   })
 }
 
-fn expect_packed(format: FloatFormat, x: Float) {
-  if model_pack(format, fraction_of(x)) is some(packed) {
-    expect format.pack(x) == packed
+fn expect_answer(
+  format: FloatFormat,
+  answer: Fraction,
+  operation: fn() -> Packed fails WidthMismatch | ExponentOverflow,
+) {
+  if model_pack(format, answer) is some(packed) {
+    expect operation() == packed
   } else {
-    expect format.pack(x) fails ExponentOverflow {}
+    expect operation() fails ExponentOverflow {}
   }
+}
+
+fn expect_packed(format: FloatFormat, x: Float) {
+  expect_answer(format, fraction_of(x), () => format.pack(x))
 }
 
 test "packing agrees with the model" (sample: FormatSample, mantissa: Sample, place: i8) {
@@ -132,4 +147,50 @@ test "every short word unpacks exactly, and packs again" {
 test "a word of any format unpacks and packs again" (x: Sample, y: Sample, width: ExponentWidth) {
   mantissa = y.word(each(1, 27, 64, 130))
   expect_round_trip(FloatFormat(width, mantissa.width), x.word(width).join(mantissa))
+}
+
+expect small().add(word_of("+++++"), word_of("+++++")) fails ExponentOverflow {}
+expect small().add(word_of("+-00+"), word_of("++000")) == exact("00+00")
+
+test "arithmetic refuses a word of another width" {
+  (a, b) = each((word_of("00+00"), word_of("0000")), (word_of("000+00"), word_of("00000")))
+  expect small().add(a, b) fails WidthMismatch { .. }
+  expect small().subtract(a, b) fails WidthMismatch { .. }
+  expect small().multiply(a, b) fails WidthMismatch { .. }
+}
+
+fn expect_arithmetic(format: FloatFormat, a: Word, b: Word) {
+  (x, y) = (model_value(format, a), model_value(format, b))
+  minus_y = Fraction { ..y, numerator: y.numerator.neg() }
+  expect_answer(format, x.add(y), () => format.add(a, b))
+  expect_answer(format, x.add(minus_y), () => format.subtract(a, b))
+  expect_answer(format, x.multiply(y), () => format.multiply(a, b))
+}
+
+test "arithmetic agrees with the model" (sample: FormatSample, x: WordSample, y: WordSample) {
+  format = sample.format()
+  other = each(y, x, WordSample { ..y, exponent: x.exponent })
+  expect_arithmetic(format, x.word(format), other.word(format))
+}
+
+test "arithmetic on every pair of short words agrees with the model" {
+  (exponent_width, mantissa_width) = each((1, 1), (1, 2), (1, 3), (2, 1), (2, 2))
+  format = FloatFormat(exponent_width, mantissa_width)
+  words = all_words(format.width())
+  for a in words {
+    for b in words { expect_arithmetic(format, a, b) }
+  }
+}
+
+test "arithmetic takes no longer for huge exponents" {
+  (format, zero) = (FloatFormat(38, 3), word_of("0".repeat(41)))
+  (huge, tiny) = (word_of("+".repeat(41)), word_of("-".repeat(38) + "00+"))
+  expect format.add(huge, tiny) == inexact("{huge}")
+  expect format.subtract(tiny, huge) == inexact("+".repeat(38) + "---")
+  expect format.add(huge, zero) == exact("{huge}") and format.add(zero, tiny) == exact("{tiny}")
+  expect format.subtract(huge, huge) == exact("{zero}")
+  expect format.multiply(huge, zero) == exact("{zero}")
+  expect format.multiply(tiny, tiny) == inexact("{zero}")
+  expect format.multiply(huge, tiny) == exact("0".repeat(36) + "-++++")
+  expect format.multiply(huge, huge) fails ExponentOverflow {}
 }
