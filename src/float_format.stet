@@ -1,7 +1,7 @@
 // Floats that are packed into words, with the exponent field high and the mantissa low.
 
-import ./float { Float }
-import ./integer { Integer }
+import ./float { ExponentOutOfRange, Float }
+import ./integer { DivisionByZero, Integer, NegativeRoot }
 import ./word { InvalidWidth, Width, WidthMismatch, Word, checked_width, max_width }
 
 // A float's range is one trit wider than this, so it holds any product or quotient of two words.
@@ -70,11 +70,10 @@ fn FloatFormat.pack_in_range(self, x: Float) -> Packed {
   Packed { word: high.join(Word.low_trits(mantissa, @mantissa_width)), is_exact }
 }
 
-// Packs an answer that was already rounded to the mantissa's width or more. That does no harm,
-// since in balanced ternary two roundings give the same as one.
-fn FloatFormat.pack_rounded(self, x: Float, is_exact: Bool) -> Packed fails ExponentOverflow {
-  packed = @pack(x)
-  Packed { ..packed, is_exact: is_exact and packed.is_exact }
+// Marks an answer that lost trits before it was packed. That does no other harm if it kept as many
+// as the mantissa has, since in balanced ternary two roundings give the same as one.
+fn Packed.exact_only_if(take self, was_exact: Bool) -> Packed {
+  Packed { word: @word, is_exact: @is_exact and was_exact }
 }
 
 pub fn FloatFormat.add(self, a: Word, b: Word) -> Packed fails WidthMismatch | ExponentOverflow {
@@ -97,7 +96,7 @@ fn FloatFormat.pack_sum(self, x: Float, y: Float) -> Packed fails ExponentOverfl
     or x.exponent == y.exponent
     or sum.exponent == min(x.exponent, y.exponent)
 
-  @pack_rounded(sum, is_exact)
+  @pack(sum).exact_only_if(is_exact)
 }
 
 pub fn FloatFormat.multiply(self, a: Word, b: Word) -> Packed
@@ -107,4 +106,19 @@ pub fn FloatFormat.multiply(self, a: Word, b: Word) -> Packed
 
 fn exact_product(x: Float, y: Float) -> Float {
   Float(x.mantissa.multiply(y.mantissa), x.exponent + y.exponent) catch _ { panic(always_in_range) }
+}
+
+// A tie goes toward zero.
+pub fn FloatFormat.divide(self, a: Word, b: Word) -> Packed
+    fails WidthMismatch | DivisionByZero | ExponentOverflow {
+  (x, y) = (@unpack(a), @unpack(b))
+  quotient = x.divide(y, @mantissa_width) catch ExponentOutOfRange(_) { panic(always_in_range) }
+  @pack(quotient).exact_only_if(exact_product(quotient, y) == x)
+}
+
+// A root is nearer to 1 than its square is, so it can't overflow.
+pub fn FloatFormat.sqrt(self, word: Word) -> Packed fails WidthMismatch | NegativeRoot {
+  x = @unpack(word)
+  root = x.sqrt(@mantissa_width)
+  @pack_in_range(root).exact_only_if(exact_product(root, root) == x)
 }

@@ -105,7 +105,7 @@ fn model_pack(format: FloatFormat, answer: Fraction) -> Packed? {
 fn expect_answer(
   format: FloatFormat,
   answer: Fraction,
-  operation: fn() -> Packed fails WidthMismatch | ExponentOverflow,
+  operation: fn() -> Packed fails WidthMismatch | DivisionByZero | ExponentOverflow,
 ) {
   if model_pack(format, answer) is some(packed) {
     expect operation() == packed
@@ -157,6 +157,7 @@ test "arithmetic refuses a word of another width" {
   expect small().add(a, b) fails WidthMismatch { .. }
   expect small().subtract(a, b) fails WidthMismatch { .. }
   expect small().multiply(a, b) fails WidthMismatch { .. }
+  expect small().divide(a, b) fails WidthMismatch { .. }
 }
 
 fn expect_arithmetic(format: FloatFormat, a: Word, b: Word) {
@@ -165,6 +166,11 @@ fn expect_arithmetic(format: FloatFormat, a: Word, b: Word) {
   expect_answer(format, x.add(y), () => format.add(a, b))
   expect_answer(format, x.add(minus_y), () => format.subtract(a, b))
   expect_answer(format, x.multiply(y), () => format.multiply(a, b))
+  if y.numerator.is_zero() {
+    expect format.divide(a, b) fails DivisionByZero {}
+  } else {
+    expect_answer(format, x.multiply(y.inverse()), () => format.divide(a, b))
+  }
 }
 
 test "arithmetic agrees with the model" (sample: FormatSample, x: WordSample, y: WordSample) {
@@ -193,4 +199,59 @@ test "arithmetic takes no longer for huge exponents" {
   expect format.multiply(tiny, tiny) == inexact("{zero}")
   expect format.multiply(huge, tiny) == exact("0".repeat(36) + "-++++")
   expect format.multiply(huge, huge) fails ExponentOverflow {}
+  expect format.divide(huge, tiny) fails ExponentOverflow {}
+  expect format.divide(tiny, huge) == inexact("{zero}")
+  expect format.divide(zero, tiny) == exact("{zero}")
+  expect format.divide(tiny, tiny) == exact("0".repeat(38) + "+00")
+  expect format.unpack(format.sqrt(huge).word) == format.unpack(huge).sqrt(3)
+  expect format.unpack(format.sqrt(tiny).word) == format.unpack(tiny).sqrt(3)
+}
+
+test "a quotient's tie goes toward zero, even at the ends of the range" {
+  (two, minus_two) = (word_of("0++-0"), word_of("0+-+0"))
+  expect small().divide(word_of("00+00"), two) == inexact("0-+++")
+  expect small().divide(word_of("00+00"), minus_two) == inexact("0----")
+  expect small().divide(word_of("+++00"), word_of("00+-0")) == inexact("+++++")
+  expect small().divide(word_of("--0+0"), two) == inexact("--00+")
+  expect small().divide(word_of("--00+"), two) == inexact("00000")
+}
+
+expect small().divide(word_of("00+00"), word_of("++000")) fails DivisionByZero {}
+expect small().sqrt(word_of("0+++0")) == exact("0++-0")
+expect small().sqrt(word_of("0000-")) fails NegativeRoot {}
+expect small().sqrt(word_of("+-+-")) fails WidthMismatch { .. }
+
+fn expect_root(format: FloatFormat, word: Word) {
+  square = model_value(format, word)
+  if square.numerator.sign() < 0 {
+    expect format.sqrt(word) fails NegativeRoot {}
+    return
+  }
+
+  // The integer nearest to √n is (√4n + 1) / 2, rounded down.
+  expect format.sqrt(word) == model_search(format, place => {
+    n = square.scaled(9, -place)
+    whole = n.numerator.mul_int(4).div_rounded(n.denominator, :down) else panic("it's positive")
+    root = whole.magnitude.sqrt().to_integer().add_int(1).shr(1)
+    (root, root.mul(root).mul(n.denominator) == n.numerator)
+  })
+}
+
+test "a root agrees with the model" (sample: FormatSample, x: WordSample) {
+  expect_root(sample.format(), x.word(sample.format()))
+}
+
+test "the root of every short word agrees with the model" {
+  format = FloatFormat(each(1, 2), each(1, 2, 3, 6))
+  for word in all_words(format.width()) { expect_root(format, word) }
+}
+
+test "a quotient or a root that fits is called exact" (x: Sample, y: Sample, exponent: i32) {
+  format = FloatFormat(38, 2 * 320)
+  (a, b) = (Float(x.integer().abs(), exponent), Float(y.integer(), 1 << 50))
+  (first, second) = (format.pack(a), format.pack(b))
+  expect format.sqrt(format.multiply(first.word, first.word).word) == first and first.is_exact
+  if b.is_zero() { return }
+
+  expect format.divide(format.multiply(first.word, second.word).word, second.word) == first
 }
