@@ -1,5 +1,5 @@
 # ternary
-Balanced ternary arithmetic for Stet programs: integers of any length and floats of any precision, whose digits (*trits*) are -1, 0 and 1. Each block of 64 trits is two bit masks, one for the positive trits and one for the negative, and one machine addition resolves all of a block's carries.
+Balanced ternary arithmetic for Stet programs: integers of any length and floats of any precision, whose digits (*trits*) are -1, 0 and 1. Each block of 64 trits is two bit masks, one for the positive trits and one for the negative, and one machine addition resolves all of a block's carries. For a machine's registers, there are words of a fixed width, and float formats that pack into them.
 
 Add it to your project with `stet add PATH_TO_THIS_FOLDER hobby/ternary`, and then:
 
@@ -44,7 +44,7 @@ For a longer tour, build the demo with `stet build demo/main.stet -o tmp/demo`, 
 `Trace.of_sum` and `Trace.of_difference` give the `carries` beside the `sum`, and `layout` draws them.
 
 ## Float
-A float is `mantissa` × 3^`exponent`. Each call that rounds takes the number of trits to keep as its last argument. It gives the exact answer with the rest dropped, which is within half of the last place.
+A float is `mantissa` × 3^`exponent`. Each call that rounds takes the number of trits to keep as its last argument. It gives the exact answer with the rest dropped, which is within half of the last place. That isn't always the nearest float of that length: 5 is `+--`, so at one trit it's 9, though 3 is nearer. It only happens when the trits kept are `+--…-` or their negation. A tie goes toward zero.
 
 | Call | What it does |
 |-|-|
@@ -55,10 +55,111 @@ A float is `mantissa` × 3^`exponent`. Each call that rounds takes the number of
 | `to_integer(width)` | Gives the nearest integer, or none if it has more than `width` trits. |
 | `==`, `compare`, `sign`, `is_zero` | Compare. |
 
+## Word
+A word has a `width` of one trit or more, and an Integer `value` that fits it. Two words are equal when both are. Arithmetic and logic refuse operands of different widths.
+
+| Call | What it does |
+|-|-|
+| `new(value, width)`, `wrap(value, width)` | Make one exactly, or from the value's low trits. |
+| `parse_ternary`, `ternary` | Read and write every trit. The text's length is the width. |
+| `add`, `subtract` | Take a `carry` trit, which is 0 by default, and give a `word` and a `carry`: a ± b + carry in = word + carry out × 3^width. |
+| `multiply` | Gives a `high` and a `low` word. |
+| `Word.divide(high, low, divisor)` | Gives `quotient` and `remainder` words, by the rule for integers. |
+| `shift`, `rotate` | Take any count, and a positive one goes left. A shift fills with zeros. |
+| `negate`, `tritwise_min`, `tritwise_max`, `tritwise_product` | Work trit by trit. |
+| `high.join(low)`, `split(low_width)` | Join any two words, or split one into `high` and `low`. |
+
+`WordTrace.of_sum` and `WordTrace.of_difference` take a carry in too. Their row of carries has the carry out first and the carry in last. Only sums and differences have traces.
+
+```
+carry +..-
+left   +0+
+right  +0-
+sum    -0-
+```
+
+## FloatFormat
+`FloatFormat(E, M)` has an exponent of E trits, from 1 to 38, above a mantissa of M trits, which is one or more. Its words have E + M trits, and stand for mantissa × 3^(exponent − M + 1).
+
+| Call | What it does |
+|-|-|
+| `unpack(word)` | Gives the word's exact Float, even if its mantissa begins with zeros. |
+| `pack(float)` | Puts the leading trit at the top of the mantissa and its place in the exponent, and drops the trits that don't fit. |
+| `add`, `subtract`, `multiply`, `divide`, `sqrt` | Take words, and give the exact answer, packed. A tie goes toward zero. |
+| `width()`, `exponent_width`, `mantissa_width` | Give its widths. |
+
+Packing and arithmetic give a `word`, and `is_exact` says whether it equals the exact answer. A place that's too high for the exponent is an overflow. For one that's too low, the exponent stays at its lowest and the mantissa begins with zeros, so a tiny value can become zero. Zero always packs as all zeros.
+
+For words and formats, time and memory depend on the widths, and never on how large a count or an exponent is.
+
+## A small machine
+This one has an accumulator and words of six trits. An instruction is a two-trit operation above a four-trit address.
+
+```stet
+import hobby/ternary { Float, FloatFormat, Word }
+
+// Works out 5 × 4 × 3 × 2 × 1.
+const program: List<Text> = [
+  "0+0+0-",  // 0: load the product
+  "+00+00",  // 1: multiply by the count
+  "0-0+0-",  // 2: store the product
+  "0+0+00",  // 3: load the count
+  "-00+0+",  // 4: subtract one
+  "0-0+00",  // 5: store the count
+  "++0000",  // 6: jump to 0 if it's positive
+  "000+0-",  // 7: halt, and give the product
+  "00000+",  // 8: the product
+  "000+--",  // 9: the count
+  "00000+",  // 10: one
+]
+
+data BadInstruction {}
+
+fn run(take memory: List<Word>) -> Word {
+  var accumulator = Word.parse_ternary("000000"), next = 0
+  loop {
+    fields = memory[next].split(4)
+    address = fields.low.value.to_int() else fail BadInstruction {}
+    next += 1
+    match fields.high.ternary() {
+      "0+" => accumulator = memory[address]
+      "0-" => memory[address] = accumulator
+      "+0" => accumulator = accumulator.multiply(memory[address]).low
+      "-0" => accumulator = accumulator.subtract(memory[address]).word
+      "++" => if accumulator.value.sign() > 0 { next = address }
+      "00" => return memory[address]
+      else => fail BadInstruction {}
+    }
+  }
+}
+
+fn main() {
+  product = run(program.map(text => Word.parse_ternary(text)))
+  Console.print("{product} is {product.value.decimal()}")  // 0++++0 is 120
+
+  // Its floats have the same width: two trits of exponent, and four of mantissa.
+  format = FloatFormat(2, 4)
+  packed = format.pack(Float.from_integer(product.value))
+  Console.print("{packed.word}, exact: {packed.is_exact}")  // ++++++, exact: true
+  root = format.sqrt(packed.word)
+  Console.print("{format.unpack(root.word).decimal(4)}, exact: {root.is_exact}")  // 11, exact: false
+}
+```
+
 ## Text and failures
 Trits are written `+0-`, or `10T` if you pass `:letters`, and either is read. A float may have a point and a decimal exponent, as in `+.0-*3^-40`, or `6.02e23` in decimal. In a string, `{x}` shows a number's trits.
 
 A call can fail with `ParseError`, `DivisionByZero`, `NegativeRoot` or `ExponentOutOfRange`. The last means that the place of a float's leading trit doesn't fit in 39 trits, which is about ±2 × 10^18. Otherwise only memory limits a length or a precision. A float's `divide`, `sqrt`, `parse_decimal` and `decimal` work out every digit that's asked for, even if a nonzero answer turns out to be shorter.
+
+Words and formats add these failures. A zero divisor, a negative root and a bad text fail as they do for other numbers.
+
+| Failure | When |
+|-|-|
+| `InvalidWidth` | A word or a format can't have that width, or a split would leave a part empty. |
+| `WidthMismatch` | A word's width isn't the other operand's, or the format's. |
+| `DoesNotFit` | `Word.new` is given a value with too many trits. |
+| `QuotientOverflow` | The quotient of `Word.divide` doesn't fit in a word. |
+| `ExponentOverflow` | An answer's place is too high for the format's exponent. |
 
 ## Speed
 These are from bench/main.stet, on one core of a recent x86-64 server. Dividends and the numbers under a root are twice as long.

@@ -1,6 +1,9 @@
 // Uses the package as another program would, through its public names alone.
 
-import ternary { Block, DivisionByZero, Float, Integer, ParseError, Trace }
+import ternary {
+  Block, DivisionByZero, DoesNotFit, ExponentOverflow, Float, FloatFormat, Integer, InvalidWidth,
+  NegativeRoot, Packed, ParseError, QuotientOverflow, Trace, WidthMismatch, Word, WordTrace,
+}
 
 test "the README's example" {
   (a, b) = (Integer.parse_decimal("11"), Integer.parse_ternary("++"))
@@ -21,3 +24,49 @@ test "a caller can see the masks, and that negation swaps them" {
 
 expect Integer.from_int(1).divide(Integer.zero()) fails DivisionByZero {}
 expect Integer.parse_decimal("1.5") fails ParseError.unexpected_character(1)
+
+// Carries out one instruction, such as "div 00+ 000 0+-", and names the trap if it fails.
+fn execute(line: Str) -> Text {
+  {
+    parts = line.words().list()
+    words = parts[1..].map(text => Word.parse_ternary(text))
+    match parts[0] {
+      "narrow" => "{Word(words[0].value, 2)}"
+      "split" => "{words[0].split(2).high}"
+      "add" => "{WordTrace.of_sum(words[0], words[1]).sum}"
+      "div" => "{Word.divide(words[0], words[1], words[2]).quotient}"
+      "fmul" => "{FloatFormat(2, 3).multiply(words[0], words[1]).word}"
+      else => "{FloatFormat(2, 3).sqrt(words[0]).word}"
+    }
+  } catch e {
+    match e {
+      ParseError(_) => "bad text"
+      InvalidWidth(_) => "bad width"
+      WidthMismatch(_) => "wrong width"
+      DoesNotFit(_) => "too long"
+      DivisionByZero(_) => "zero divisor"
+      QuotientOverflow(_) => "divide overflow"
+      ExponentOverflow(_) => "float overflow"
+      NegativeRoot(_) => "negative root"
+    }
+  }
+}
+
+test "a caller can catch each failure, and tell them apart" {
+  (line, outcome) = each(
+    ("div 00+ 000 0+-", "+++"),
+    ("narrow +-10", "bad text"),
+    ("split +-", "bad width"),
+    ("add 0+ 00+", "wrong width"),
+    ("narrow +00", "too long"),
+    ("div 00+ 000 000", "zero divisor"),
+    ("div 00+ 00+ 0+-", "divide overflow"),
+    ("fmul +++++ +++++", "float overflow"),
+    ("fsqrt 00-00", "negative root"),
+  )
+
+  expect execute(line) == outcome
+}
+
+expect FloatFormat(2, 3).pack(Float.from_int(14))
+  == Packed { word: Word.parse_ternary("+0+--"), is_exact: false }
