@@ -2,7 +2,7 @@
 // Nothing else here can hold those, so results are checked by their remainders modulo a prime.
 
 import random
-import ternary { Block, Division, Float, Integer }
+import ternary { Block, Division, Float, FloatFormat, Integer, Word, WordTrace }
 
 const prime = 2_305_843_009_213_693_951  // 2^61 - 1
 
@@ -77,4 +77,42 @@ fn main() {
 
   text = root_of_two.decimal(precision / 2 + 3)
   check("float decimal", Float.parse_decimal(text, precision) == root_of_two)
+
+  check_words(Word(a, size), Word(b, size))
+  check_format(Word(a, size), Word(b, size))
+}
+
+fn check_words(a: Word, b: Word) {
+  (x, y) = (residue(a.value), residue(b.value))
+  sum = a.add(b, carry: 1)
+  whole = Word(Integer.from_int(sum.carry), 1).join(sum.word)
+  check("word add", residue(whole.value) == (x + y + 1) % prime)
+  check("word trace", WordTrace.of_sum(a, b, carry: 1).layout().ends_with("{sum.word}"))
+
+  product = a.multiply(b)
+  check("word multiply", residue(product.high.join(product.low).value) == x * y % prime)
+  check("word divide", Word.divide(product.high, product.low, b).quotient == a)
+
+  (text, places) = (a.ternary(), a.width / 3)
+  check("word text", Word.parse_ternary(text) == a)
+  check("word shift", "{a.shift(places)}" == text[places..] + "0".repeat(places))
+  check("word rotate", "{a.rotate(places - (a.width << 30))}" == text[places..] + text[..places])
+  check("word logic", a.tritwise_min(b).value.add(a.tritwise_max(b).value) == a.value.add(b.value))
+}
+
+// The mantissas get exponents from both ends of the widest range.
+fn check_format(a: Word, b: Word) {
+  (format, top) = (FloatFormat(38, a.width), Word.parse_ternary("+".repeat(38)))
+  (huge, tiny) = (format.pack(format.unpack(top.join(a))).word, top.negate().join(b))
+  (x, y) = (format.unpack(huge), format.unpack(tiny))
+  sum = format.add(huge, tiny)
+  check("format add", sum.word == huge and not sum.is_exact)
+  check("format subtract", format.subtract(tiny, tiny).is_exact)
+  check(
+    "format multiply",
+    format.unpack(format.multiply(huge, tiny).word) == x.multiply(y, a.width),
+  )
+  check("format divide", format.divide(huge, huge) == format.pack(Float.from_int(1)))
+  check("format underflow", format.divide(tiny, huge).word.value.is_zero())
+  check("format sqrt", format.unpack(format.sqrt(huge).word) == x.sqrt(a.width))
 }
