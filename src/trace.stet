@@ -37,21 +37,26 @@ pub fn Trace.of_sum(left: Integer, right: Integer) -> Trace {
 }
 
 // Runs the same adder as `Integer.add`, and keeps its carries too.
-inline fn carries_and_sum(left: Integer, right: Integer, carry_in: Trit) -> (Integer, Integer) {
+fn carries_and_sum(left: Integer, right: Integer, carry_in: Trit) -> (Integer, Integer) {
+  claim result.1.value() == left.value() + right.value() + carry_in and result.0.trit(0) == carry_in
+  claim every place: Size {
+    column_adds_up(left.blocks, right.blocks, result.0.blocks, result.1.blocks, place)
+  }
+
   var sum = List<Block>(), carries = List<Block>()
   var carry = Carry { up: u64(carry_in > 0), down: u64(carry_in < 0) }
   for i in 0..max(left.blocks.size, right.blocks.size) + 1 {
     // Every column of the blocks so far adds up.
-    invariant sum.size == i and is_trace_so_far(left, right, carries, sum, carry)
+    invariant sum.size == i and is_trace_so_far(left, right, carry_in, carries, sum, carry)
 
     added = add_blocks(left.block_at(i), right.block_at(i), carry)
-    proof next_block_is_traced(left, right, carries, sum, carry)
+    proof next_block_is_traced(left, right, carry_in, carries, sum, carry)
     sum.push(added.sum)
     carries.push(added.carries)
     carry = added.carry_out
   }
 
-  proof trace_is_complete(left, right, carries, sum, carry)
+  proof trace_is_complete(left, right, carry_in, carries, sum, carry)
   (Integer.from_blocks(carries), Integer.from_blocks(sum))
 }
 
@@ -95,21 +100,41 @@ pub type WordTrace {
   pub readonly carries: Word,
   pub readonly sum: Word,
 }
+  claim @right.width == @left.width
+    and @sum.width == @left.width
+    and @carries.width == @left.width + 1
+  // `Word.add` claims the same, which only one word and carry out can meet.
+  claim @sum.number() + @carries.value.trit(@left.width) * power_of_three(@left.width)
+    == @left.number() + @right.number() + @carries.value.trit(0)
+  claim every place in 0..@left.width {
+    column_adds_up(
+      @left.value.blocks, @right.value.blocks, @carries.value.blocks, @sum.value.blocks, place,
+    )
+  }
 
 pub fn WordTrace.of_sum(left: Word, right: Word, carry: Trit = 0) -> WordTrace fails WidthMismatch {
+  claim fails == (right.width != left.width)
+  claim if succeeds {
+    result.left == left and result.right == right and result.carries.value.trit(0) == carry
+  }
+
   right.expect_width(left.width)
   (carries, sum) = carries_and_sum(left.value, right.value, carry)
-  WordTrace {
-    left,
-    right,
-    carries: Word.low_trits(carries, left.width + 1),
-    sum: Word.low_trits(sum, left.width),
-  }
+  (carried, total) = (Word.low_trits(carries, left.width + 1), Word.low_trits(sum, left.width))
+  proof low_columns_are_kept(left, right, carries, sum, carried, total)
+  WordTrace { left, right, carries: carried, sum: total }
 }
 
 // As for integers, the trace is of adding the negation of `right`.
 pub fn WordTrace.of_difference(left: Word, right: Word, carry: Trit = 0) -> WordTrace
     fails WidthMismatch {
+  claim fails == (right.width != left.width)
+  claim if succeeds {
+    result.left == left
+      and result.right.number() == -right.number()
+      and result.carries.value.trit(0) == carry
+  }
+
   WordTrace.of_sum(left, right.negate(), carry)
 }
 

@@ -38,7 +38,7 @@ internal proof fn length_is_unique(n: Int, trits: Int) {
 
 internal proof fn negation_keeps_length(n: Int) { claim length_of(-n) == length_of(n) }
 
-proof fn shortened_fits(kept: Int, n: Int, dropped: Int, trits: Int) {
+internal proof fn shortened_fits(kept: Int, n: Int, dropped: Int, trits: Int) {
   require dropped >= 0, trits >= 0, is_shortened(kept, n, dropped)
   claim fits_in(kept, trits) == fits_in(n, trits + dropped)
 
@@ -88,4 +88,26 @@ internal proof fn common_power_cancels(quotient: Int, a: Int, i: Int, b: Int, j:
   (up, down, common) = (power_of_three(i - j), power_of_three(j - i), power_of_three(min(i, j)))
   powers_multiply(magnitude(i - j), min(i, j))
   scaling_keeps_nearest(quotient, a * up, b * down, common)
+}
+
+internal proof fn quotient_fits(quotient: Int, n: Int, b: Int, trits: Int) {
+  require is_nearest(quotient, n, b)
+  claim fits_in(quotient, trits) == (2 * magnitude(n) <= magnitude(b) * power_of_three(trits))
+
+  magnitudes_multiply(quotient, b)
+  powers_are_odd(trits)
+}
+
+internal proof fn product_fits(a: Int, a_trits: Int, b: Int, b_trits: Int) {
+  require a_trits >= 0, b_trits >= 0, fits_in(a, a_trits), fits_in(b, b_trits)
+  claim fits_in(a * b, a_trits + b_trits)
+
+  powers_multiply(a_trits, b_trits)
+  magnitudes_multiply(a, b)
+  product_grows(
+    2 * magnitude(a),
+    2 * magnitude(b),
+    power_of_three(a_trits),
+    power_of_three(b_trits),
+  )
 }

@@ -112,14 +112,6 @@ proof fn shifted_quotient_has_length(quotient: Int, a: Int, shift: Int, b: Int) 
   }
 }
 
-proof fn quotient_fits(quotient: Int, n: Int, b: Int, trits: Int) {
-  require is_nearest(quotient, n, b)
-  claim fits_in(quotient, trits) == (2 * magnitude(n) <= magnitude(b) * power_of_three(trits))
-
-  meaning.magnitudes_multiply(quotient, b)
-  meaning.powers_are_odd(trits)
-}
-
 // A nearest quotient that isn't zero has its leading trit where the exact one does.
 proof fn quotient_keeps_place(
   quotient: Int,
@@ -134,7 +126,7 @@ proof fn quotient_keeps_place(
 
   trits = max(0, place - exponent + shift)
   meaning.length_decides_fit(quotient, trits)
-  quotient_fits(quotient, a * power_of_three(shift), b, trits)
+  meaning.quotient_fits(quotient, a * power_of_three(shift), b, trits)
   powers_cancel(2 * magnitude(a), shift, magnitude(b), trits)
   if exponent - place > shift { meaning.powers_grow(shift, exponent - place) }
 }

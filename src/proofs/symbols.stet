@@ -72,11 +72,11 @@ internal spec fn are_written_from(
   }
 }
 
-proof fn symbols_spell_the_number(n: Integer, text: [u8], notation: Notation) {
-  require text.size == max(1, n.length()), are_written_from(text, n.blocks, text.size, notation)
+internal proof fn symbols_spell_the_number(n: Integer, text: [u8], notation: Notation) {
+  require text.size >= 1, fits_in(n.value(), text.size)
+  require are_written_from(text, n.blocks, text.size, notation)
   claim is_ternary(text) and ternary_value(text, text.size) == n.value()
 
-  value_is_a_run(n.blocks, text.size)
-
+  nothing_above_the_width(n, text.size)
   symbols_are_a_run(n.blocks, text, text.size)
 }

@@ -162,6 +162,32 @@ internal proof fn length_is_a_size(n: Integer) {
   meaning.length_is_unique(n.value(), n.length())
 }
 
+// A number that fits in that many trits has only zeros above them.
+internal proof fn nothing_above_the_width(n: Integer, width: Int) {
+  require width >= 0
+  claim if fits_in(n.value(), width) {
+    n.value() == run_value(n.blocks, 0, width)
+      and every place in width..block_size * n.blocks.size { trit_at(n.blocks, place) == 0 }
+  }
+
+  top_block_decides(n)
+  meaning.length_is_unique(n.value(), n.length())
+  meaning.length_decides_fit(n.value(), width)
+  if fits_in(n.value(), width) { value_is_a_run(n.blocks, width) }
+}
+
+internal proof fn same_value_same_trits(a: [Block], b: [Block], count: Int) {
+  require run_value(a, 0, count) == run_value(b, 0, count)
+  claim every place in 0..count { trit_at(a, place) == trit_at(b, place) }
+
+  if count > 0 {
+    run_fits(a, 0, count - 1)
+    run_fits(b, 0, count - 1)
+    prove trit_at(a, count - 1) == trit_at(b, count - 1)
+    same_value_same_trits(a, b, count - 1)
+  }
+}
+
 proof fn signs_give_trits(nonzero: u64, negative: u64) {
   claim every k in 0..block_size {
     Block.from_signs(nonzero, negative).trit(k)
