@@ -30,13 +30,13 @@ pub type Float { pub readonly mantissa: Integer, pub readonly exponent: Int }
 pub Float is Equal
 
 // The place of the leading trit of n × 3^exponent.
-spec fn place_of(n: Int, exponent: Int) -> Int { exponent + length_of(n) - 1 }
+internal spec fn place_of(n: Int, exponent: Int) -> Int { exponent + length_of(n) - 1 }
 
 spec fn is_in_range(n: Int, exponent: Int) -> Bool { n == 0 or fits_in(place_of(n, exponent), 39) }
 
 // Says whether the leading trit of a / b × 3^exponent is at that place or above, which takes more
 // than half of 3^place. Exactly half is a tie, and goes toward zero.
-spec fn quotient_reaches(a: Int, b: Int, exponent: Int, place: Int) -> Bool {
+internal spec fn quotient_reaches(a: Int, b: Int, exponent: Int, place: Int) -> Bool {
   2 * magnitude(a) * power_of_three(exponent - place)
     > magnitude(b) * power_of_three(place - exponent)
 }
@@ -64,7 +64,7 @@ pub spec fn Float.is_rounded(self, n: Int, exponent: Int, precision: Int) -> Boo
 }
 
 // The place of the last trit that's kept, for a float that isn't zero.
-spec fn Float.last_place(self, precision: Int) -> Int {
+internal spec fn Float.last_place(self, precision: Int) -> Int {
   place_of(@mantissa.value(), @exponent) - precision + 1
 }
 

@@ -1,7 +1,10 @@
 // Floats that are packed into words, with the exponent field high and the mantissa low.
 
-import ./float { ExponentOutOfRange, Float }
+part proofs/packing
+
+import ./float { ExponentOutOfRange, Float, place_of, quotient_reaches }
 import ./integer { DivisionByZero, Integer, NegativeRoot }
+import ./meaning { fits_in, is_nearest, is_shortened, length_of, magnitude, power_of_three }
 import ./word { InvalidWidth, Width, WidthMismatch, Word, checked_width, max_width }
 
 // A float's range is one trit wider than this, so it holds any product or quotient of two words.
@@ -14,11 +17,59 @@ pub type FloatFormat {
   pub readonly mantissa_width: Width,
   max_exponent: Int,
 }
+  // This is the largest number that fits in the exponent field.
+  claim 2 * @max_exponent + 1 == power_of_three(@exponent_width)
+  claim 0 < @max_exponent < float.max_place and @exponent_width + @mantissa_width <= max_width
 
 pub FloatFormat is Equal
 
 // `is_exact` says whether the word equals the exact answer.
 pub data Packed { word: Word, is_exact: Bool }
+
+// What the high and the low trits of a word stand for.
+pub spec fn FloatFormat.exponent_of(self, word: Word) -> Int {
+  opaque
+
+  unit = power_of_three(@mantissa_width)
+  (word.number() + unit / 2).floor_div(unit)
+}
+
+pub spec fn FloatFormat.mantissa_of(self, word: Word) -> Int {
+  opaque
+
+  word.number() - @exponent_of(word) * power_of_three(@mantissa_width)
+}
+
+// Says whether the word is all zeros, or has its leading trit as high in the mantissa as it can be.
+pub spec fn FloatFormat.is_packed(self, word: Word) -> Bool {
+  (exponent, mantissa) = (@exponent_of(word), @mantissa_of(word))
+  word.width == @exponent_width + @mantissa_width
+    and if mantissa == 0 {
+      exponent == 0
+    } else {
+      length_of(mantissa) == @mantissa_width or exponent == -@max_exponent
+    }
+}
+
+// The place that a packed word was rounded to. For zero it's the lowest that the format has.
+pub spec fn FloatFormat.rounding_place(self, word: Word) -> Int {
+  exponent = if @mantissa_of(word) == 0 { -@max_exponent } else { @exponent_of(word) }
+  exponent - @mantissa_width + 1
+}
+
+// Says whether the word is the packed one that's nearest to a / b × 3^exponent in its last place,
+// with a tie going toward zero, and is called exact just if it's equal.
+pub spec fn FloatFormat.is_answer(self, packed: Packed, a: Int, b: Int, exponent: Int) -> Bool {
+  (mantissa, last) = (@mantissa_of(packed.word), @rounding_place(packed.word))
+  (n, divisor) = (a * power_of_three(exponent - last), b * power_of_three(last - exponent))
+  @is_packed(packed.word)
+    and is_nearest(mantissa, n, divisor)
+    and packed.is_exact == (mantissa * divisor == n)
+}
+
+pub spec fn FloatFormat.is_too_large(self, a: Int, b: Int, exponent: Int) -> Bool {
+  quotient_reaches(a, b, exponent, @max_exponent + 1)
+}
 
 pub data ExponentOverflow {}
 
@@ -27,11 +78,18 @@ pub ExponentOverflow is Shown {
 }
 
 pub fn FloatFormat.new(exponent_width: Int, mantissa_width: Int) -> FloatFormat fails InvalidWidth {
+  claim succeeds
+    == (1 <= exponent_width <= 38 and 1 <= mantissa_width <= max_width - exponent_width)
+  claim if succeeds {
+    result.exponent_width == exponent_width and result.mantissa_width == mantissa_width
+  }
+
   if ExponentWidth.of(exponent_width) is none { fail InvalidWidth { width: exponent_width } }
   if checked_width(mantissa_width) > max_width - exponent_width {
     fail InvalidWidth { width: mantissa_width }
   }
 
+  proof exponent_range_is_known(exponent_width)
   FloatFormat { exponent_width, mantissa_width, max_exponent: Int(3).pow(exponent_width) / 2 }
 }
 
@@ -43,31 +101,78 @@ fn FloatFormat.last_place(self, exponent: Int) -> Int { exponent - @mantissa_wid
 
 // Gives the word's exact value, even if its mantissa begins with zeros.
 pub fn FloatFormat.unpack(self, word: Word) -> Float fails WidthMismatch {
+  claim fails == (word.width != @width())
+  claim if succeeds {
+    result.is_exactly(@mantissa_of(word), @exponent_of(word) - @mantissa_width + 1)
+      and length_of(result.mantissa.value()) <= @mantissa_width
+  }
+
   word.expect_width(@width())
   fields = word.split_inside(@mantissa_width)
   exponent = fields.high.value.to_int() else panic("38 trits fit in an Int")
-  Float(fields.low.value, @last_place(exponent)) catch _ { panic(always_in_range) }
+  proof fields_are_unique(self, word, exponent, fields.low.number())
+  x = Float(fields.low.value, @last_place(exponent)) catch _ { panic(always_in_range) }
+  proof zeros_only_lengthen(x, @last_place(exponent), @mantissa_width)
+  x
 }
 
 // Puts the leading trit at the top of the mantissa, and drops the trits that don't fit. If its
 // place is too low for the exponent, the mantissa begins with zeros, and may have nothing else.
 pub fn FloatFormat.pack(self, x: Float) -> Packed fails ExponentOverflow {
+  claim fails == @is_too_large(x.mantissa.value(), 1, x.exponent)
+  claim fails == @is_above_the_range(x)
+  claim if succeeds {
+    @is_answer(result, x.mantissa.value(), 1, x.exponent) and @is_packing(result, x)
+  }
+
+  proof exact_answer_overflows(self, x, x.mantissa.value(), x.exponent)
   if not x.is_zero() and x.leading_place() > @max_exponent { fail ExponentOverflow {} }
-  @pack_in_range(x)
+  packed = @pack_in_range(x)
+  proof exact_answer_is_packed(self, packed, x, x.mantissa.value(), x.exponent)
+  packed
 }
 
 fn FloatFormat.pack_in_range(self, x: Float) -> Packed {
+  require x.is_zero() or x.leading_place() <= @max_exponent
+  claim @is_packing(result, x)
+
   exponent = max(x.leading_place(), -@max_exponent)
   last = @last_place(exponent)
   if x.is_zero() or x.leading_place() < last {
-    return Packed { word: Word.low_trits(Integer.zero(), @width()), is_exact: x.is_zero() }
+    zero = Word.low_trits(Integer.zero(), @width())
+    proof fields_are_unique(self, zero, 0, 0)
+    proof meaning.length_decides_fit(x.mantissa.value(), max(0, last - x.exponent))
+    return Packed { word: zero, is_exact: x.is_zero() }
   }
 
   // A float's mantissa never ends in 0, so dropping any of it changes the value.
   is_exact = x.exponent >= last
   mantissa = if is_exact { x.mantissa_at(last) } else { x.mantissa.shift_right(last - x.exponent) }
   high = Word.low_trits(Integer.from_int(exponent), @exponent_width)
-  Packed { word: high.join(Word.low_trits(mantissa, @mantissa_width)), is_exact }
+  proof kept_trits_fill_the_field(x, mantissa.value(), last, @mantissa_width)
+  word = high.join(Word.low_trits(mantissa, @mantissa_width))
+  proof fields_are_unique(self, word, exponent, mantissa.value())
+  Packed { word, is_exact }
+}
+
+// A packed word is never refused, and comes back unchanged from unpacking and packing again.
+pub proof fn packed_word_comes_back(format: FloatFormat, word: Word) {
+  require format.is_packed(word)
+  claim if format.unpack(word) returns x {
+    not format.is_too_large(x.mantissa.value(), 1, x.exponent)
+  }
+
+  claim if format.pack(format.unpack(word)) returns back { back.word == word and back.is_exact }
+
+  if format.unpack(word) returns x {
+    unpacking_keeps_place(format, word, x)
+    exact_answer_overflows(format, x, x.mantissa.value(), x.exponent)
+    prove every back: Packed {
+      if format.is_packing(back, x) { back.word == word and back.is_exact }
+    } by {
+      same_fields_same_word(format, back.word, word)
+    }
+  }
 }
 
 // Marks an answer that lost trits before it was packed. That does no other harm if it kept as many

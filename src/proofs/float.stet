@@ -11,12 +11,12 @@ proof fn dropping_zeros_is_exact(kept: Int, n: Int, zeros: Int) {
   meaning.dropping_shortens(kept, n, zeros)
 }
 
-proof fn units_get_smaller(x: Float, place: Int, by: Int) {
+internal proof fn units_get_smaller(x: Float, place: Int, by: Int) {
   require by >= 0, x.mantissa.value() == 0 or place <= x.exponent
   claim x.in_units(place - by) == x.in_units(place) * power_of_three(by)
 }
 
-proof fn units_keep_sign(x: Float, place: Int) {
+internal proof fn units_keep_sign(x: Float, place: Int) {
   spec mantissa = x.mantissa.value()
 
   claim sign_of(x.in_units(place)) == sign_of(mantissa)

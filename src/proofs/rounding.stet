@@ -113,7 +113,7 @@ proof fn shifted_quotient_has_length(quotient: Int, a: Int, shift: Int, b: Int) 
 }
 
 // A nearest quotient that isn't zero has its leading trit where the exact one does.
-proof fn quotient_keeps_place(
+internal proof fn quotient_keeps_place(
   quotient: Int,
   a: Int,
   shift: Int,
@@ -140,7 +140,13 @@ proof fn quotient_keeps_range(quotient: Int, a: Int, shift: Int, b: Int, exponen
 }
 
 // Dropping trits from a nearest quotient gives the nearest quotient by a larger divisor.
-proof fn shortened_quotient_is_nearest(kept: Int, quotient: Int, n: Int, b: Int, dropped: Int) {
+internal proof fn shortened_quotient_is_nearest(
+  kept: Int,
+  quotient: Int,
+  n: Int,
+  b: Int,
+  dropped: Int,
+) {
   require is_nearest(quotient, n, b), is_shortened(kept, quotient, dropped)
   claim is_nearest(kept, n, b * power_of_three(dropped))
 
@@ -149,7 +155,7 @@ proof fn shortened_quotient_is_nearest(kept: Int, quotient: Int, n: Int, b: Int,
   mul_monotonic(2 * magnitude(rest) + 1, unit, magnitude(b))
 }
 
-proof fn quotient_rounds_once(
+internal proof fn quotient_rounds_once(
   x: Float,
   quotient: Int,
   a: Int,
@@ -205,7 +211,7 @@ proof fn root_rounds_once(x: Float, root: Int, exponent: Int, square: Float, pre
   }
 }
 
-proof fn powers_cancel(a: Int, i: Int, b: Int, j: Int) {
+internal proof fn powers_cancel(a: Int, i: Int, b: Int, j: Int) {
   require i >= 0, j >= 0
   claim sign_of(a * power_of_three(i) - b * power_of_three(j))
     == sign_of(a * power_of_three(i - j) - b * power_of_three(j - i))
