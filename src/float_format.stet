@@ -1,10 +1,12 @@
 // Floats that are packed into words, with the exponent field high and the mantissa low.
 
-part proofs/packing
+part proofs/answers, proofs/packing
 
 import ./float { ExponentOutOfRange, Float, place_of, quotient_reaches }
 import ./integer { DivisionByZero, Integer, NegativeRoot }
-import ./meaning { fits_in, is_nearest, is_shortened, length_of, magnitude, power_of_three }
+import ./meaning {
+  fits_in, is_nearest, is_shortened, length_of, magnitude, power_of_three, sign_of,
+}
 import ./word { InvalidWidth, Width, WidthMismatch, Word, checked_width, max_width }
 
 // A float's range is one trit wider than this, so it holds any product or quotient of two words.
@@ -67,6 +69,21 @@ pub spec fn FloatFormat.is_answer(self, packed: Packed, a: Int, b: Int, exponent
     and packed.is_exact == (mantissa * divisor == n)
 }
 
+// The same for the square root of n × 3^exponent, which lies between the word's value less half of
+// its last place, and its value plus that half. There can't be a tie.
+pub spec fn FloatFormat.is_root_answer(self, packed: Packed, n: Int, exponent: Int) -> Bool {
+  (root, last) = (@mantissa_of(packed.word), @rounding_place(packed.word))
+  (square, unit) = (n * power_of_three(exponent - 2 * last), power_of_three(2 * last - exponent))
+  @is_packed(packed.word)
+    and if n == 0 { root == 0 } else { is_nearest_root(root, square, unit) }
+    and packed.is_exact == (root * root * unit == square)
+}
+
+spec fn is_nearest_root(root: Int, n: Int, divisor: Int) -> Bool {
+  (below, above) = (max(0, 2 * root - 1), 2 * root + 1)
+  root >= 0 and below * below * divisor < 4 * n < above * above * divisor
+}
+
 pub spec fn FloatFormat.is_too_large(self, a: Int, b: Int, exponent: Int) -> Bool {
   quotient_reaches(a, b, exponent, @max_exponent + 1)
 }
@@ -94,7 +111,11 @@ pub fn FloatFormat.new(exponent_width: Int, mantissa_width: Int) -> FloatFormat 
 }
 
 // The width of this format's words.
-pub fn FloatFormat.width(self) -> Int { @exponent_width + @mantissa_width }
+pub fn FloatFormat.width(self) -> Int {
+  claim result == @exponent_width + @mantissa_width
+
+  @exponent_width + @mantissa_width
+}
 
 // The place of the mantissa's last trit, in a word that has this exponent.
 fn FloatFormat.last_place(self, exponent: Int) -> Int { exponent - @mantissa_width + 1 }
@@ -125,11 +146,9 @@ pub fn FloatFormat.pack(self, x: Float) -> Packed fails ExponentOverflow {
     @is_answer(result, x.mantissa.value(), 1, x.exponent) and @is_packing(result, x)
   }
 
-  proof exact_answer_overflows(self, x, x.mantissa.value(), x.exponent)
+  proof exact_answer_is_packed(self, x, x.mantissa.value(), x.exponent)
   if not x.is_zero() and x.leading_place() > @max_exponent { fail ExponentOverflow {} }
-  packed = @pack_in_range(x)
-  proof exact_answer_is_packed(self, packed, x, x.mantissa.value(), x.exponent)
-  packed
+  @pack_in_range(x)
 }
 
 fn FloatFormat.pack_in_range(self, x: Float) -> Packed {
@@ -166,7 +185,7 @@ pub proof fn packed_word_comes_back(format: FloatFormat, word: Word) {
 
   if format.unpack(word) returns x {
     unpacking_keeps_place(format, word, x)
-    exact_answer_overflows(format, x, x.mantissa.value(), x.exponent)
+    exact_answer_is_packed(format, x, x.mantissa.value(), x.exponent)
     prove every back: Packed {
       if format.is_packing(back, x) { back.word == word and back.is_exact }
     } by {
@@ -182,16 +201,39 @@ fn Packed.exact_only_if(take self, was_exact: Bool) -> Packed {
 }
 
 pub fn FloatFormat.add(self, a: Word, b: Word) -> Packed fails WidthMismatch | ExponentOverflow {
+  claim (fails WidthMismatch) == (a.width != @width() or b.width != @width())
+  claim if @unpack(a) returns x and @unpack(b) returns y {
+    low = min(x.exponent, y.exponent)
+    sum = x.in_units(low) + y.in_units(low)
+    fails == @is_too_large(sum, 1, low) and if succeeds { @is_answer(result, sum, 1, low) }
+  }
+
   @pack_sum(@unpack(a), @unpack(b))
 }
 
 pub fn FloatFormat.subtract(self, a: Word, b: Word) -> Packed
     fails WidthMismatch | ExponentOverflow {
+  claim (fails WidthMismatch) == (a.width != @width() or b.width != @width())
+  claim if @unpack(a) returns x and @unpack(b) returns y {
+    low = min(x.exponent, y.exponent)
+    difference = x.in_units(low) - y.in_units(low)
+    fails == @is_too_large(difference, 1, low)
+      and if succeeds { @is_answer(result, difference, 1, low) }
+  }
+
   @pack_sum(@unpack(a), @unpack(b).negate())
 }
 
 // The exact sum is never worked out, since it's as long as the gap between the exponents.
 fn FloatFormat.pack_sum(self, x: Float, y: Float) -> Packed fails ExponentOverflow {
+  spec low = min(x.exponent, y.exponent)
+  spec n = x.in_units(low) + y.in_units(low)
+
+  proved require length_of(x.mantissa.value()) <= @mantissa_width
+  proved require length_of(y.mantissa.value()) <= @mantissa_width
+  claim fails == @is_too_large(n, 1, low)
+  claim if succeeds { @is_answer(result, n, 1, low) }
+
   sum = x.add(y, @mantissa_width + 1) catch _ { panic(always_in_range) }
 
   // Terms that end at the same place have a sum with at most one more trit. Any other sum ends
@@ -201,29 +243,84 @@ fn FloatFormat.pack_sum(self, x: Float, y: Float) -> Packed fails ExponentOverfl
     or x.exponent == y.exponent
     or sum.exponent == min(x.exponent, y.exponent)
 
+  proof sum_loses_its_lowest_trit(sum, x, y, @mantissa_width)
+  proof rounded_float_is_a_quotient(sum, n, low, @mantissa_width + 1)
+  proof rounded_answer_is_packed(self, sum, is_exact, n, 1, low, @mantissa_width + 1)
   @pack(sum).exact_only_if(is_exact)
 }
 
 pub fn FloatFormat.multiply(self, a: Word, b: Word) -> Packed
     fails WidthMismatch | ExponentOverflow {
-  @pack(exact_product(@unpack(a), @unpack(b)))
+  claim (fails WidthMismatch) == (a.width != @width() or b.width != @width())
+  claim if @unpack(a) returns x and @unpack(b) returns y {
+    (n, exponent) = (x.mantissa.value() * y.mantissa.value(), x.exponent + y.exponent)
+    fails == @is_too_large(n, 1, exponent) and if succeeds { @is_answer(result, n, 1, exponent) }
+  }
+
+  (x, y) = (@unpack(a), @unpack(b))
+  product = exact_product(x, y)
+  proof exact_answer_is_packed(
+    self,
+    product,
+    x.mantissa.value() * y.mantissa.value(),
+    x.exponent + y.exponent,
+  )
+  @pack(product)
 }
 
 fn exact_product(x: Float, y: Float) -> Float {
+  claim result.is_exactly(x.mantissa.value() * y.mantissa.value(), x.exponent + y.exponent)
+
   Float(x.mantissa.multiply(y.mantissa), x.exponent + y.exponent) catch _ { panic(always_in_range) }
+}
+
+fn is_product(z: Float, x: Float, y: Float) -> Bool {
+  spec n = x.mantissa.value() * y.mantissa.value()
+
+  claim result == are_equal(n, x.exponent + y.exponent, z.mantissa.value(), z.exponent)
+
+  product = exact_product(x, y)
+  proof equal_floats_have_equal_values(product, n, x.exponent + y.exponent, z)
+  product == z
 }
 
 // A tie goes toward zero.
 pub fn FloatFormat.divide(self, a: Word, b: Word) -> Packed
     fails WidthMismatch | DivisionByZero | ExponentOverflow {
+  claim (fails WidthMismatch) == (a.width != @width() or b.width != @width())
+  claim if @unpack(a) returns x and @unpack(b) returns y {
+    (n, d, exponent) = (x.mantissa.value(), y.mantissa.value(), x.exponent - y.exponent)
+    (fails DivisionByZero) == (d == 0)
+      and fails == (d == 0 or @is_too_large(n, d, exponent))
+      and if succeeds { @is_answer(result, n, d, exponent) }
+  }
+
   (x, y) = (@unpack(a), @unpack(b))
   quotient = x.divide(y, @mantissa_width) catch ExponentOutOfRange(_) { panic(always_in_range) }
-  @pack(quotient).exact_only_if(exact_product(quotient, y) == x)
+  is_exact = is_product(x, quotient, y)
+  proof rounded_answer_is_packed(
+    self,
+    quotient,
+    is_exact,
+    x.mantissa.value(),
+    y.mantissa.value(),
+    x.exponent - y.exponent,
+    @mantissa_width,
+  )
+  @pack(quotient).exact_only_if(is_exact)
 }
 
 // A root is nearer to 1 than its square is, so it can't overflow.
 pub fn FloatFormat.sqrt(self, word: Word) -> Packed fails WidthMismatch | NegativeRoot {
+  claim (fails WidthMismatch) == (word.width != @width())
+  claim if @unpack(word) returns x {
+    fails == (x.mantissa.value() < 0)
+      and if succeeds { @is_root_answer(result, x.mantissa.value(), x.exponent) }
+  }
+
   x = @unpack(word)
   root = x.sqrt(@mantissa_width)
-  @pack_in_range(root).exact_only_if(exact_product(root, root) == x)
+  (packed, is_exact) = (@pack_in_range(root), is_product(x, root, root))
+  proof root_rounds_once(self, packed, root, is_exact, x.mantissa.value(), x.exponent)
+  packed.exact_only_if(is_exact)
 }

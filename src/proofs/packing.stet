@@ -250,25 +250,42 @@ proof fn exact_float_is_a_quotient(x: Float, n: Int, exponent: Int, precision: I
   }
 }
 
-proof fn exact_answer_overflows(format: FloatFormat, x: Float, n: Int, exponent: Int) {
-  require x.is_exactly(n, exponent)
-  claim format.is_above_the_range(x) == format.is_too_large(n, 1, exponent)
+// Both of those at once, for whichever word packing gives.
+proof fn rounded_answer_is_packed(
+  format: FloatFormat,
+  x: Float,
+  was_exact: Bool,
+  a: Int,
+  b: Int,
+  exponent: Int,
+  precision: Int,
+) {
+  require b != 0, precision >= format.mantissa_width, x.is_quotient(a, b, exponent, precision)
+  require was_exact == are_equal(x.mantissa.value() * b, x.exponent, a, exponent)
 
-  exact_float_is_a_quotient(x, n, exponent, length_of(n))
-  answer_overflows(format, x, n, 1, exponent, length_of(n))
+  claim format.is_above_the_range(x) == format.is_too_large(a, b, exponent)
+  claim every packed: Packed {
+    if format.is_packing(packed, x) {
+      format.is_answer(packed.exact_only_if(was_exact), a, b, exponent)
+    }
+  } by {
+    if format.is_packing(packed, x) {
+      answer_rounds_once(format, packed, x, was_exact, a, b, exponent, precision)
+    }
+  }
+
+  answer_overflows(format, x, a, b, exponent, precision)
 }
 
-proof fn exact_answer_is_packed(
-  format: FloatFormat,
-  packed: Packed,
-  x: Float,
-  n: Int,
-  exponent: Int,
-) {
-  require x.is_exactly(n, exponent), format.is_packing(packed, x)
-  claim format.is_answer(packed, n, 1, exponent)
+proof fn exact_answer_is_packed(format: FloatFormat, x: Float, n: Int, exponent: Int) {
+  require x.is_exactly(n, exponent)
+
+  claim format.is_above_the_range(x) == format.is_too_large(n, 1, exponent)
+  claim every packed: Packed {
+    if format.is_packing(packed, x) { format.is_answer(packed, n, 1, exponent) }
+  }
 
   precision = max(length_of(n), format.mantissa_width)
   exact_float_is_a_quotient(x, n, exponent, precision)
-  answer_rounds_once(format, packed, x, true, n, 1, exponent, precision)
+  rounded_answer_is_packed(format, x, true, n, 1, exponent, precision)
 }
