@@ -158,10 +158,8 @@ fn FloatFormat.pack_in_range(self, x: Float) -> Packed {
   exponent = max(x.leading_place(), -@max_exponent)
   last = @last_place(exponent)
   if x.is_zero() or x.leading_place() < last {
-    zero = Word.low_trits(Integer.zero(), @width())
-    proof fields_are_unique(self, zero, 0, 0)
     proof meaning.length_decides_fit(x.mantissa.value(), max(0, last - x.exponent))
-    return Packed { word: zero, is_exact: x.is_zero() }
+    return Packed { word: Word.low_trits(Integer.zero(), @width()), is_exact: x.is_zero() }
   }
 
   // A float's mantissa never ends in 0, so dropping any of it changes the value.

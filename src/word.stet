@@ -85,7 +85,6 @@ internal fn Word.low_trits(value: Integer, width: Width) -> Word {
   claim result.holds(run_value(value.blocks, 0, width), width) and result.is_end_of(value.value())
   claim if fits_in(value.value(), width) { result.number() == value.value() }
 
-  proof integer.nothing_above_the_width(value, width)
   Word { value: value.wrap(width), width }
 }
 
@@ -224,11 +223,7 @@ pub fn Word.shift(self, count: Int) -> Word {
   if not (-@width < count < @width) { return Word { value: Integer.zero(), width: @width } }
 
   if count < 0 {
-    value = @value.shift_right(-count)
-    proof meaning.dropping_shortens(value.value(), @number(), -count)
-    proof meaning.length_decides_fit(@number(), @width)
-    proof meaning.length_decides_fit(value.value(), @width)
-    return Word { value, width: @width }
+    return Word { value: @value.shift_right(-count), width: @width }
   }
 
   kept = @value.wrap(@width - count)

@@ -53,8 +53,6 @@ proof fn short_float_is_kept(x: Float, n: Int, zeros: Int, exponent: Int, precis
 proof fn only_the_exponent_has_a_trit(x: Float, place: Int) {
   require x.mantissa.value() != 0, place <= x.exponent
   claim (x.in_units(place) % 3 == 0) == (place < x.exponent)
-
-  if place < x.exponent { float.units_get_smaller(x, place + 1, 1) }
 }
 
 proof fn sum_loses_its_lowest_trit(sum: Float, x: Float, y: Float, trits: Int) {
@@ -76,10 +74,9 @@ proof fn sum_loses_its_lowest_trit(sum: Float, x: Float, y: Float, trits: Int) {
     meaning.length_decides_fit(b, trits)
     meaning.length_decides_fit(n, trits + 1)
   } else {
+    // Just one term has a trit at the lowest place, so the exact sum has one there too.
     only_the_exponent_has_a_trit(x, low)
     only_the_exponent_has_a_trit(y, low)
-    prove n % 3 != 0
-    if sum.mantissa.value() != 0 { only_the_exponent_has_a_trit(sum, low) }
   }
 }
 
@@ -91,7 +88,6 @@ proof fn root_drops_trits(kept: Int, root: Int, step: Int, n: Int, divisor: Int)
   claim if kept * kept * divisor * step * step == n { kept * step == root }
 
   (below, above) = (max(0, 2 * kept - 1) * step, (2 * kept + 1) * step)
-  prove kept >= 0
   squares_keep_order(below, max(0, 2 * root - 1), divisor)
   squares_keep_order(2 * root + 1, above, divisor)
   squares_keep_order(2 * kept * step, max(0, 2 * root - 1), divisor)
@@ -101,9 +97,6 @@ proof fn root_drops_trits(kept: Int, root: Int, step: Int, n: Int, divisor: Int)
 proof fn squares_keep_order(a: Int, b: Int, times: Int) {
   require times >= 0
   claim if 0 <= a <= b { a * a * times <= b * b * times }
-
-  product_grows(a, a, b, b)
-  if 0 <= a <= b { mul_monotonic(a * a, b * b, times) }
 }
 
 proof fn root_powers_cancel(root: Int, n: Int, i: Int, j: Int) {
@@ -112,6 +105,8 @@ proof fn root_powers_cancel(root: Int, n: Int, i: Int, j: Int) {
     == is_nearest_root(root, n * power_of_three(i - j), power_of_three(j - i))
 
   (below, above) = (max(0, 2 * root - 1), 2 * root + 1)
+
+  // The same power cancels from both bounds.
   float.powers_cancel(4 * n, i, below * below, j)
   float.powers_cancel(4 * n, i, above * above, j)
 }
@@ -124,7 +119,6 @@ proof fn square_zeros_move_out(root: Int, place: Int, zeros: Int, n: Int, expone
     == are_equal(root * root, 2 * (place + zeros), n, exponent)
 
   meaning.powers_multiply(zeros, zeros)
-  prove longer * longer == root * root * power_of_three(2 * zeros)
   zeros_move_out(root * root, 2 * place, 2 * zeros, n, exponent)
 }
 
@@ -184,7 +178,6 @@ proof fn root_rounds_once(
   if n != 0 {
     (mantissa, last) = (format.mantissa_of(packed.word), format.rounding_place(packed.word))
     place = x.last_place(format.mantissa_width)
-    float.units_keep_sign(x, place)
     packing_drops_trits(format, packed, x, place)
     shortened_root_is_the_answer(mantissa, last, x.in_units(place), place, n, exponent)
     square_zeros_move_out(x.mantissa.value(), place, x.exponent - place, n, exponent)

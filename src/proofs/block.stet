@@ -119,11 +119,3 @@ internal proof fn zeros_end_at_a_trit(block: Block, column: Column) {
   claim if column == block.trailing_zeros() { block.trit(column) != 0 } by bits
   claim block.is_zero() == (block.trailing_zeros() == block_size)
 }
-
-internal proof fn logic_works_by_column(a: Block, b: Block, column: Column) {
-  spec (x, y) = (a.trit(column), b.trit(column))
-
-  claim a.tritwise_min(b).trit(column) == min(x, y) by bits
-  claim a.tritwise_max(b).trit(column) == max(x, y) by bits
-  claim a.tritwise_product(b).trit(column) == x * y by bits
-}

@@ -103,11 +103,4 @@ internal proof fn product_fits(a: Int, a_trits: Int, b: Int, b_trits: Int) {
   claim fits_in(a * b, a_trits + b_trits)
 
   powers_multiply(a_trits, b_trits)
-  magnitudes_multiply(a, b)
-  product_grows(
-    2 * magnitude(a),
-    2 * magnitude(b),
-    power_of_three(a_trits),
-    power_of_three(b_trits),
-  )
 }

@@ -8,8 +8,6 @@ proof fn exponent_range_is_known(width: Int) {
     and 3 <= power_of_three(width) <= power_of_three(38)
   claim power_of_three(width) % 2 == 1
 
-  meaning.powers_grow(width, 38)
-  meaning.powers_are_odd(width)
   if width > 1 { exponent_range_is_known(width - 1) }
 }
 
@@ -26,7 +24,6 @@ proof fn fields_fit(format: FloatFormat, word: Word) {
   claim fits_in(mantissa, format.mantissa_width) and magnitude(exponent) <= format.max_exponent
 
   meaning.powers_are_odd(format.mantissa_width)
-  prove fits_in(mantissa, format.mantissa_width)
   meaning.shortened_fits(exponent, word.number(), format.mantissa_width, format.exponent_width)
 }
 
@@ -124,27 +121,17 @@ spec fn are_equal(a: Int, i: Int, b: Int, j: Int) -> Bool {
   a * power_of_three(i - j) == b * power_of_three(j - i)
 }
 
-proof fn equal_in_any_unit(a: Int, i: Int, b: Int, j: Int, unit: Int) {
-  require unit <= min(i, j)
-  claim are_equal(a, i, b, j) == (a * power_of_three(i - unit) == b * power_of_three(j - unit))
-
-  float.powers_cancel(a, i - unit, b, j - unit)
-}
-
 // Moving a power of three between a number and its exponent changes nothing.
 proof fn zeros_move_out(a: Int, i: Int, zeros: Int, b: Int, j: Int) {
   require zeros >= 0
   claim are_equal(a * power_of_three(zeros), i, b, j) == are_equal(a, i + zeros, b, j)
 
-  equal_in_any_unit(a, i + zeros, b, j, min(i, j))
   meaning.powers_multiply(zeros, i - min(i, j))
 }
 
 proof fn exact_quotient_is_found(quotient: Int, n: Int, divisor: Int, other: Int) {
   require is_nearest(quotient, n, divisor)
   claim if other * divisor == n { other == quotient }
-
-  meaning.magnitudes_multiply(other - quotient, divisor)
 }
 
 // The float is an answer that was rounded to enough trits, and `was_exact` says if it lost none.
@@ -234,7 +221,6 @@ proof fn divisor_zeros_move_out(a: Int, b: Int, zeros: Int, exponent: Int, place
     == quotient_reaches(a, b, exponent, place)
 
   (up, down) = (max(0, exponent + zeros - place), max(0, place - exponent - zeros))
-  meaning.magnitudes_multiply(b, power_of_three(zeros))
   meaning.powers_multiply(zeros, down)
   float.powers_cancel(2 * magnitude(a), up, magnitude(b), zeros + down)
 }

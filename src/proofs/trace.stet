@@ -106,6 +106,7 @@ proof fn low_columns_are_kept(
   claim a.number() + b.number() + carries.trit(0)
     == total.number() + carried.value.trit(a.width) * power_of_three(a.width)
 
+  // Each row's value is that of the columns that are shown.
   integer.nothing_above_the_width(a.value, a.width)
   integer.nothing_above_the_width(b.value, a.width)
   integer.nothing_above_the_width(carried.value, a.width + 1)

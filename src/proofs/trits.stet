@@ -183,7 +183,6 @@ internal proof fn same_value_same_trits(a: [Block], b: [Block], count: Int) {
   if count > 0 {
     run_fits(a, 0, count - 1)
     run_fits(b, 0, count - 1)
-    prove trit_at(a, count - 1) == trit_at(b, count - 1)
     same_value_same_trits(a, b, count - 1)
   }
 }

@@ -6,17 +6,6 @@ proof fn everything_is_shifted_out(word: Word, places: Int) {
   require places >= word.width
   claim fits_in(word.number(), places)
   claim (word.number() * power_of_three(places)) % power_of_three(word.width) == 0
-
-  meaning.powers_multiply(places - word.width, word.width)
-  multiple_leaves_nothing(
-    word.number() * power_of_three(places - word.width),
-    power_of_three(word.width),
-  )
-}
-
-proof fn multiple_leaves_nothing(times: Int, unit: Int) {
-  require unit >= 1
-  claim (times * unit) % unit == 0
 }
 
 proof fn kept_trits_move_up(kept: Int, n: Int, trits: Int, places: Int) {
@@ -25,17 +14,11 @@ proof fn kept_trits_move_up(kept: Int, n: Int, trits: Int, places: Int) {
   spec moved = kept * power_of_three(places)
   claim fits_in(moved, trits + places)
   claim (n * power_of_three(places) - moved) % power_of_three(trits + places) == 0
-
-  meaning.shortened_fits(kept, moved, places, trits)
-  meaning.powers_multiply(trits, places)
-  multiple_leaves_nothing((n - kept) / power_of_three(trits), power_of_three(trits + places))
 }
 
 proof fn gate_works_by_column(gate: Gate, a: Block, b: Block, column: Int) {
   require 0 <= column < block_size
   claim gate.apply(a, b).trit(column) == gate.output(a.trit(column), b.trit(column))
-
-  block.logic_works_by_column(a, b, column)
 }
 
 proof fn blocks_give_output(gate: Gate, a: Word, b: Word, blocks: List<Block>) {
