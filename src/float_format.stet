@@ -222,7 +222,7 @@ pub fn FloatFormat.subtract(self, a: Word, b: Word) -> Packed
   @pack_sum(@unpack(a), @unpack(b).negate())
 }
 
-// The exact sum is never worked out, since it's as long as the gap between the exponents.
+// This can't pack the exact sum, which is as long as the gap between the exponents.
 fn FloatFormat.pack_sum(self, x: Float, y: Float) -> Packed fails ExponentOverflow {
   spec low = min(x.exponent, y.exponent)
   spec n = x.in_units(low) + y.in_units(low)

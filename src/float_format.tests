@@ -1,6 +1,6 @@
 import big
 import ./float { max_place }
-import ./reference { Fraction, Sample, all_words, fraction_of, power, to_big, word_of }
+import ./reference { Fraction, Sample, TestWidth, all_words, fraction_of, power, to_big, word_of }
 
 fn small() -> FloatFormat { FloatFormat(2, 3) }
 
@@ -254,4 +254,34 @@ test "a quotient or a root that fits is called exact" (x: Sample, y: Sample, exp
   if b.is_zero() { return }
 
   expect format.divide(format.multiply(first.word, second.word).word, second.word) == first
+}
+
+fn expect_like_float(
+  format: FloatFormat,
+  answer: Float,
+  operation: fn() -> Packed fails WidthMismatch | DivisionByZero | ExponentOverflow,
+) {
+  if not answer.is_zero() and answer.leading_place() > format.max_exponent {
+    expect operation() fails ExponentOverflow {}
+  } else {
+    expect operation().word == format.pack(answer).word
+  }
+}
+
+// These exponents are too long for the model. They try the panics that the proofs leave out.
+test "the widest exponents never leave a float's range" (x: Sample, y: Sample, width: TestWidth) {
+  (format, top) = (FloatFormat(38, width), word_of("+".repeat(38)))
+  a = each(top, top.negate(), y.word(38)).join(x.word(width))
+  b = each(top, top.negate(), x.word(38)).join(y.word(width))
+  (left, right) = (format.unpack(a), format.unpack(b))
+  expect_like_float(format, left.add(right, width), () => format.add(a, b))
+  expect_like_float(format, left.subtract(right, width), () => format.subtract(a, b))
+  expect_like_float(format, left.multiply(right, width), () => format.multiply(a, b))
+  if not right.is_zero() {
+    expect_like_float(format, left.divide(right, width), () => format.divide(a, b))
+  }
+
+  if left.sign() >= 0 {
+    expect format.sqrt(a).word == format.pack(left.sqrt(width)).word
+  }
 }
