@@ -190,10 +190,25 @@ Proved of floats:
 - `new`, `add`, `subtract`, `multiply` and `divide` fail just when the exact answer is out of range, or the divisor is zero. `sqrt` fails just for a negative number.
 - The step that scales by a power of ten, for decimal text, rounds to nearest.
 
+Proved of words:
+- A word never holds more trits than its width. `new` fails just for an invalid width or a value that doesn't fit, and `wrap` keeps the low trits.
+- With its carry or high word, a sum, difference or product is exact. So are `negate`, `join` and `split`.
+- `divide` gives the nearest quotient and what it leaves, with a tie toward zero. It fails just for mixed widths, a zero divisor or a quotient that doesn't fit. The other arithmetic and logic fail just for mixed widths.
+- `shift`, `rotate` and the tritwise calls give the right trits, for every count.
+- A word's text shows every trit in the notation that was asked for, and gives that word back. Reading refuses just what an integer's reader does.
+- A word's trace starts from its carry in, follows the schoolbook rule in each column, and ends with the real sum and carry out.
+
+Proved of formats:
+- `unpack` gives a word's exact value, and fails just for another width. A packed word comes back unchanged from unpacking and packing again.
+- `pack`, `add`, `subtract`, `multiply`, `divide` and `sqrt` give a packed word that's within half of its last place of the exact answer, with a tie toward zero. They give zero only for an answer that's within half of the format's lowest place.
+- Each of those calls its word exact just when it is.
+- They fail just for another width, an exact answer that's too large, a zero divisor or a negative root.
+
 Only tested:
 - A float's text, in both bases: reading its parts, choosing how many digits to work out, and placing the point. So a float's round trips are only tested too.
 - The offset in a `ParseError`, and how `layout` draws a trace.
 - How close the first estimate of a quotient or a root is. The proved code corrects it, so a poor one would be slow or would panic, but couldn't give a wrong answer.
-- That calls end, and don't panic. Indexes and overflows that aren't proved safe are checked at run time.
+- That calls end, and don't panic. Indexes and overflows that aren't proved safe are checked at run time. So is that a format's answers stay in a float's range, and that its roots don't overflow.
+- That a huge count or exponent costs no extra time or memory.
 
-The tests compare the package with binary big integers and exact fractions, and test/long_numbers.stet checks the main operations, with ties and the edges of roots, at two million trits.
+The tests compare the package with binary big integers and exact fractions, and test/long_numbers.stet checks the main operations, with ties and the edges of roots, at two million trits. A format is also compared with a slow model, on every pair of short words and on drawn long ones. test/readme.sh runs the small machine above.
