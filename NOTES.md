@@ -16,6 +16,8 @@ None.
 10. A word never holds more trits than its width, and a sum, difference or product loses nothing: with its carry or high word, it's exact.
 11. A format's result is within half of its last place of the exact answer, and is called exact just when it is.
 12. A word comes back unchanged from its text, and a packed word from unpacking and packing again.
+13. A whole number that a format can hold gives the same result from its decimal text as from packing it.
+14. How a number is spelled in decimal makes no difference to a format's result.
 
 ## Other rules
 - Every tie goes toward zero, in integers, words, floats, formats and decimal text. So 7 / 2 is 3 with remainder 1, and -7 / 2 is -3 with remainder -1.
@@ -31,3 +33,5 @@ None.
 - Asking for a width that no word or format can have is a failure that the caller can catch, and not a panic. Like any length here, a width ends at 2^56, which no memory holds. A join, product or trace that would pass that panics.
 - Widths are checked before values, so dividing by a zero of the wrong width fails for its width. A word's division needs the same width in all three operands.
 - A format's arithmetic takes any word of its width, even one whose mantissa begins with zeros, and always gives a packed word. So adding zero can change a word, though not its value.
+- A format reads just the decimal texts that a float does, and refuses the others with the same error and offset. Its only other failure is an overflow, even for an exponent beyond a float's range. A tiny number becomes zero instead, and zero with any sign or exponent is all zeros.
+- A format rounds the number that a text spells, so it's exact only if the word equals that number. A tie at the top of the range goes toward zero too, so with E = 2 and M = 3, `121.5` is `+++++` and doesn't overflow.
