@@ -228,6 +228,20 @@ expect Float.parse_decimal("-", 9) fails ParseError.missing_digit(1)
 expect Float.parse_decimal("1e", 9) fails ParseError.missing_digit(2)
 expect Float.parse_decimal("1,5", 9) fails ParseError.unexpected_character(1)
 
+test "an exponent beyond an Int keeps its direction, and is out of a float's range" {
+  (exponent, farthest) = each(
+    ("99999999999999999999", Int.max_value()),
+    ("+9223372036854775810", Int.max_value()),
+    ("-99999999999999999999", Int.min_value()),
+    ("{Int.min_value()}", Int.min_value()),
+  )
+
+  expect read_decimal("-1.1e{exponent}") == (Integer.from_int(-11), farthest)
+  expect Float.parse_decimal("-1.1e{exponent}", 9) fails ExponentOutOfRange {}
+  expect Float.parse_ternary("1.1*3^{exponent}") fails ExponentOutOfRange {}
+  expect Float.parse_ternary("0.0*3^{exponent}") == Float.zero()
+}
+
 test "a quotient is refused just when its leading trit is out of range" {
   (huge, tiny) = (three_to(max_place), three_to(-max_place))
   (two, four) = (Float.from_int(2), Float.from_int(4))

@@ -9,9 +9,7 @@ const decimal_marker = "e"
 // Reads trits in either notation, with an optional point and exponent. Every trit is kept.
 pub fn Float.parse_ternary(text: Str) -> Float fails ParseError | ExponentOutOfRange {
   written = read_float(text, 0, trit_symbols_of(text), ternary_marker)
-  mantissa = Integer.from_symbols(written.digits)
-  if mantissa.is_zero() { return Float.zero() }
-  Float(mantissa, written.exponent else fail ExponentOutOfRange {})
+  Float(Integer.from_symbols(written.digits), written.exponent)
 }
 
 // Writes the exact value.
@@ -23,12 +21,21 @@ pub fn Float.ternary(self, notation: Notation = :signs) -> Text {
 // Reads text such as "-1.25" or "6.02e23", and rounds it as the arithmetic does.
 pub fn Float.parse_decimal(text: Str, precision: Precision) -> Float
     fails ParseError | ExponentOutOfRange {
+  (whole, tens) = read_decimal(text)
+  Float.from_decimal(whole, tens, precision)
+}
+
+// Returns the text's digits as a whole number, and the power of ten that multiplies it.
+internal fn read_decimal(text: Str) -> (Integer, Int) fails ParseError {
   (is_negative, start) = read_sign(text, 0)
   written = read_float(text, start, decimal_digits, decimal_marker)
-  whole = Integer.from_digits(written.digits, is_negative)
-  if whole.is_zero() { return Float.zero() }
+  (Integer.from_digits(written.digits, is_negative), written.exponent)
+}
 
-  tens = written.exponent else fail ExponentOutOfRange {}
+// Returns whole × 10^tens, rounded.
+internal fn Float.from_decimal(whole: Integer, tens: Int, precision: Precision) -> Float
+    fails ExponentOutOfRange {
+  if whole.is_zero() { return Float.zero() }
   if not (-max_place <= tens <= max_place) { fail ExponentOutOfRange {} }
 
   // The extra trits cover the error in `trits_for`.

@@ -77,9 +77,10 @@ fn expect_end(text: Str, at: Size) fails ParseError {
   if at < text.size { fail :unexpected_character(at) }
 }
 
-// A float as it was written. Its value is the digits times the radix to the power of the exponent,
-// which is none if it doesn't fit in an Int.
-internal data Written { digits: Text, exponent: Int? }
+// A float as it was written. Its value is the digits times the radix to the power of the exponent.
+// An exponent that doesn't fit in an Int is given as the end of an Int's range that it passed. No
+// text has enough digits to bring either end back into the range of a float or a format.
+internal data Written { digits: Text, exponent: Int }
 
 // Reads digits with an optional point, and then optionally `marker` and a decimal exponent.
 internal fn read_float(text: Str, from: Size, symbols: AsciiSet, marker: Str) -> Written
@@ -95,8 +96,10 @@ internal fn read_float(text: Str, from: Size, symbols: AsciiSet, marker: Str) ->
   if not has_exponent { return Written { digits, exponent: fraction - end } }
 
   start = end + marker.size
-  expect_digits(text, read_sign(text, start).1, decimal_digits)
-  Written { digits, exponent: text[start..].to_int()?.checked_sub(end - fraction) }
+  (is_negative, first_digit) = read_sign(text, start)
+  expect_digits(text, first_digit, decimal_digits)
+  farthest = if is_negative { Int.min_value() } else { Int.max_value() }
+  Written { digits, exponent: text[start..].to_int()?.checked_sub(end - fraction) else farthest }
 }
 
 // A float is written with an exponent if it would otherwise be padded by more zeros than this.
