@@ -85,10 +85,11 @@ sum    -0-
 |-|-|
 | `unpack(word)` | Gives the word's exact Float, even if its mantissa begins with zeros. |
 | `pack(float)` | Puts the leading trit at the top of the mantissa and its place in the exponent, and drops the trits that don't fit. |
+| `parse_decimal(text)` | Reads the same texts as a float's `parse_decimal`, and gives the number that they spell, packed. A tie goes toward zero. It fails only for a bad text or an overflow, whatever the text's exponent is. |
 | `add`, `subtract`, `multiply`, `divide`, `sqrt` | Take words, and give the exact answer, packed. A tie goes toward zero. |
 | `width()`, `exponent_width`, `mantissa_width` | Give its widths. |
 
-Packing and arithmetic give a `word`, and `is_exact` says whether it equals the exact answer. A place that's too high for the exponent is an overflow. For one that's too low, the exponent stays at its lowest and the mantissa begins with zeros, so a tiny value can become zero. Zero always packs as all zeros.
+Packing, reading and arithmetic give a `word`, and `is_exact` says whether it equals the exact answer. A place that's too high for the exponent is an overflow. For one that's too low, the exponent stays at its lowest and the mantissa begins with zeros, so a tiny value can become zero. Zero always packs as all zeros.
 
 For words and formats, time and memory depend on the widths, and never on how large a count or an exponent is.
 

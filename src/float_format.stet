@@ -2,16 +2,18 @@
 
 part proofs/answers, proofs/packing
 
-import ./float { ExponentOutOfRange, Float, place_of, quotient_reaches }
+import ./float { ExponentOutOfRange, Float, place_of, quotient_reaches, read_decimal }
 import ./integer { DivisionByZero, Integer, NegativeRoot }
 import ./meaning {
   fits_in, is_nearest, is_shortened, length_of, magnitude, power_of_three, sign_of,
 }
+import ./notation { ParseError }
+import ./scaling
 import ./word { InvalidWidth, Width, WidthMismatch, Word, checked_width, max_width }
 
 // A float's range is one trit wider than this, so it holds any product or quotient of two words.
 type ExponentWidth = Int where 1 <= it <= 38
-const always_in_range = "a float has room for any answer from a format's words"
+const always_in_range = "a float has room for any answer that a format works out"
 
 // A word stands for mantissa × 3^(exponent - mantissa_width + 1).
 pub type FloatFormat {
@@ -321,4 +323,35 @@ pub fn FloatFormat.sqrt(self, word: Word) -> Packed fails WidthMismatch | Negati
   (packed, is_exact) = (@pack_in_range(root), is_product(x, root, root))
   proof root_rounds_once(self, packed, root, is_exact, x.mantissa.value(), x.exponent)
   packed.exact_only_if(is_exact)
+}
+
+// Reads the texts that `Float.parse_decimal` does, and packs the number that they spell.
+pub fn FloatFormat.parse_decimal(self, text: Str) -> Packed fails ParseError | ExponentOverflow {
+  (whole, tens) = read_decimal(text)
+  @pack_decimal(whole, tens)
+}
+
+// Packs whole × 10^tens.
+fn FloatFormat.pack_decimal(self, whole: Integer, tens: Int) -> Packed fails ExponentOverflow {
+  if whole.is_zero() { return @pack(Float.zero()) }
+
+  // Ten is more than 3^2, so the exponent moves the leading trit at least this far. That settles
+  // every number that's beyond a float's range, without working out any trits.
+  places = 2 * i128(tens)
+  if places > @max_exponent { fail ExponentOverflow {} }
+  if whole.trit_count() + places <= @last_place(-@max_exponent) {
+    return @pack(Float.zero()).exact_only_if(false)
+  }
+
+  x = Float.from_decimal(whole, tens, @mantissa_width) catch _ { panic(always_in_range) }
+  digits = Float.from_integer(whole)
+  is_exact = if tens >= 0 { is_scaled_up(x, digits, tens) } else { is_scaled_up(digits, x, -tens) }
+  @pack(x).exact_only_if(is_exact)
+}
+
+// Says whether z is x × 10^tens, for an x that isn't zero. Three doesn't divide ten, so the power
+// would have to be a factor of z's mantissa, and one that's too long for that is never worked out.
+fn is_scaled_up(z: Float, x: Float, tens: Int) -> Bool {
+  if 2 * tens >= z.mantissa.trit_count() { return false }
+  is_product(z, x, Float.from_integer(scaling.nearest(Integer.from_int(1), 0, tens)))
 }

@@ -105,7 +105,7 @@ fn model_pack(format: FloatFormat, answer: Fraction) -> Packed? {
 fn expect_answer(
   format: FloatFormat,
   answer: Fraction,
-  operation: fn() -> Packed fails WidthMismatch | DivisionByZero | ExponentOverflow,
+  operation: fn() -> Packed fails ParseError | WidthMismatch | DivisionByZero | ExponentOverflow,
 ) {
   if model_pack(format, answer) is some(packed) {
     expect operation() == packed
@@ -284,4 +284,86 @@ test "the widest exponents never leave a float's range" (x: Sample, y: Sample, w
   if left.sign() >= 0 {
     expect format.sqrt(a).word == format.pack(left.sqrt(width)).word
   }
+}
+
+test "decimal text is read straight into a word" {
+  (text, word) = each(("1", "00+00"), ("5", "+-+--"), ("-5", "+--++"), ("117", "+++++"))
+  expect small().parse_decimal(text) == exact(word)
+}
+
+expect small().parse_decimal(each("12", "+12.00", "1.2e1", "120E-1")) == exact("+-++0")
+expect small().parse_decimal(each("0", "-0.0", "0e99999999999999999999")) == exact("00000")
+expect small().parse_decimal("-.0e-99999999999999999999") == exact("00000")
+expect FloatFormat(5, 13).parse_decimal("86400") == exact("00+0+++++----00000")
+expect FloatFormat(5, 13).parse_decimal("1e58") fails ExponentOverflow {}
+
+test "a decimal that's too large overflows" {
+  text = each("122", "121.6", "-1e3", "1e99999999999999999999")
+  expect small().parse_decimal(text) fails ExponentOverflow {}
+}
+
+test "a tiny decimal's mantissa begins with zeros" {
+  expect small().parse_decimal("0.001") == inexact("--00+")
+  expect small().parse_decimal("-0.001") == inexact("--00-")
+  expect small().parse_decimal("0.0006") == inexact("00000")
+  expect small().parse_decimal("1e-99999999999999999999") == inexact("00000")
+}
+
+expect small().parse_decimal("") fails ParseError.missing_digit(0)
+expect small().parse_decimal("1e") fails ParseError.missing_digit(2)
+expect small().parse_decimal("1.2.3") fails ParseError.unexpected_character(3)
+expect small().parse_decimal("1,000") fails ParseError.unexpected_character(1)
+expect small().parse_decimal("1e99999999999999999999x") fails ParseError.unexpected_character(22)
+
+test "a decimal's tie goes toward zero, even at the top of the range" {
+  hair = "0".repeat(400) + "1"
+  expect small().parse_decimal("0.5") == inexact("0-+++")
+  expect small().parse_decimal("-0.5") == inexact("0----")
+  expect small().parse_decimal("0.5{hair}") == inexact("00+--")
+  expect small().parse_decimal("121.5") == inexact("+++++")
+  expect small().parse_decimal("-121.5") == inexact("++---")
+  expect small().parse_decimal("121.5{hair}") fails ExponentOverflow {}
+  expect small().parse_decimal("12.{hair}") == inexact("+-++0")
+}
+
+test "a decimal's exponent can be beyond a format's range, a float's or an Int's" {
+  format = FloatFormat(each(1, 38), 3)
+  digits = each("1", "-0.001", "1000.000")
+  tens = each(
+    "400000000000000000",
+    "1000000000000000000",
+    "{max_place + 1}",
+    "{Int.max_value()}",
+    "9223372036854775808",
+    "9".repeat(400),
+  )
+
+  expect format.parse_decimal("{digits}e{tens}") fails ExponentOverflow {}
+  expect format.parse_decimal("{digits}e-{tens}") == inexact("0".repeat(format.width()))
+}
+
+fn expect_decimal(format: FloatFormat, whole: big.Integer, tens: Int) {
+  answer = Fraction { numerator: whole, denominator: power(3, 0) }.scaled(10, tens)
+  expect_answer(format, answer, () => format.parse_decimal("{whole}e{tens}"))
+}
+
+test "a decimal agrees with the model" (sample: FormatSample, x: Sample, tens: i8) {
+  whole = to_big(x.integer())
+  expect_decimal(sample.format(), whole, each(Int(tens), tens / 4 - whole.decimal().size))
+}
+
+test "every short decimal agrees with the model" {
+  format = FloatFormat(each(1, 2, 3), each(1, 2, 3, 6))
+  for whole in -130..=130 {
+    for tens in -11..=8 { expect_decimal(format, big.Integer.from_int(whole), tens) }
+  }
+}
+
+test "decimals near a word or a tie agree with the model" (sample: FormatSample, x: WordSample) {
+  (format, places) = (sample.format(), each(0, 1, 70))
+  word = x.word(format)
+  next = word.add(Word(Integer.from_int(each(-1, 0, 1)), word.width)).word
+  twice = model_value(format, word).add(model_value(format, next))
+  middle = twice.scaled(2, -1).scaled(10, places).nearest()
+  for offset in -1..=1 { expect_decimal(format, middle.add_int(offset), -places) }
 }
