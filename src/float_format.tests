@@ -367,3 +367,86 @@ test "decimals near a word or a tie agree with the model" (sample: FormatSample,
   middle = twice.scaled(2, -1).scaled(10, places).nearest()
   for offset in -1..=1 { expect_decimal(format, middle.add_int(offset), -places) }
 }
+
+// Gives none for an overflow.
+fn outcome_of(operation: fn() -> Packed fails ParseError | ExponentOverflow) -> Packed? {
+  some(operation()) catch ExponentOverflow(_) { none }
+}
+
+test "a whole number reads as it packs" (sample: FormatSample, x: Sample, tens: u8, threes: u8) {
+  format = each(sample.format(), FloatFormat(38, sample.mantissa_width), FloatFormat(7, 600))
+  n = Integer.parse_decimal(x.integer().shift_left(threes).decimal() + "0".repeat(tens))
+  for whole in [x.integer(), x.integer().shift_left(threes), n] {
+    expect outcome_of(() => format.parse_decimal(whole.decimal()))
+      == outcome_of(() => format.pack(Float.from_integer(whole)))
+  }
+}
+
+test "a power of ten is exact just if the mantissa has room for it" {
+  tens = each(0..=80)
+  value = Float.from_integer(Integer.parse_decimal("1" + "0".repeat(tens)))
+  size = value.mantissa.trit_count()
+  for width in max(1, size - 1)..=size + 1 {
+    packed = FloatFormat(6, width).parse_decimal("1e{tens}")
+    expect packed == FloatFormat(6, width).pack(value) and packed.is_exact == (width >= size)
+  }
+}
+
+// Pads the digits with zeros and puts a point among them, with an exponent that makes up for both.
+data Spelling { leading_zeros: u8, trailing_zeros: u8, point: u16, has_plus: Bool, is_upper: Bool }
+
+fn Spelling.of(self, whole: Integer, tens: Int) -> Text {
+  digits = "0".repeat(@leading_zeros) + whole.abs().decimal() + "0".repeat(@trailing_zeros)
+  point = Int(@point) % (digits.size + 1)
+  exponent = i128(tens) - @trailing_zeros + (digits.size - point)
+  number = "{@sign(whole.sign() < 0)}{digits[..point]}.{digits[point..]}"
+  marker = if @is_upper { "E" } else { "e" }
+  "{number}{marker}{@sign(exponent < 0)}{"0".repeat(@leading_zeros)}{exponent.abs()}"
+}
+
+fn Spelling.sign(self, is_negative: Bool) -> Text {
+  if is_negative { "-" } else if @has_plus { "+" } else { "" }
+}
+
+test "spelling makes no difference" (
+  sample: FormatSample,
+  x: Sample,
+  far: Int,
+  spelling: Spelling,
+) {
+  format = each(sample.format(), FloatFormat(38, sample.mantissa_width), FloatFormat(38, 600))
+  tens = each(far, far / 30, far % 50, 0)
+  expect outcome_of(() => format.parse_decimal(spelling.of(x.integer(), tens)))
+    == outcome_of(() => format.parse_decimal("{x.integer().decimal()}e{tens}"))
+}
+
+// These exponents are too long for the model, so a float writes the text.
+test "decimals at both ends of every exponent's range" {
+  width = each(1..=38)
+  (format, top) = (FloatFormat(width, 2), word_of("+".repeat(width)))
+  (edge, zero) = (format.max_exponent, "0".repeat(width + 2))
+  expect format.parse_decimal(float_of(121, edge - 4).decimal(9)) == inexact("{top}++")
+  expect format.parse_decimal(float_of(122, edge - 4).decimal(9)) fails ExponentOverflow {}
+  expect format.parse_decimal(float_of(41, -edge - 5).decimal(9)) == inexact("{top.negate()}0+")
+  expect format.parse_decimal(float_of(40, -edge - 5).decimal(9)) == inexact(zero)
+}
+
+// Every trit of this format's mantissa would take longer to work out than any test may.
+test "a decimal that's far out of range costs nothing, however long the mantissa is" {
+  format = FloatFormat(38, 1 << 50)
+  expect format.parse_decimal("1e400000000000000000") fails ExponentOverflow {}
+  tiny = format.parse_decimal("1e-400000000000000000")
+  expect tiny.word.value.is_zero() and tiny.word.width == format.width() and not tiny.is_exact
+}
+
+test "a decimal with a huge exponent packs as its float does" (
+  x: Sample,
+  width: TestWidth,
+  far: Int,
+) {
+  (format, text) =
+    (FloatFormat(38, width), "{x.integer().decimal()}e{far % 340_000_000_000_000_000}")
+  value = Float.parse_decimal(text, width + 9)
+  expect outcome_of(() => format.parse_decimal(text))?.word
+    == outcome_of(() => format.pack(value))?.word
+}

@@ -1,7 +1,9 @@
 import ./float { ExponentOutOfRange, Float }
+import ./float_format { ExponentOverflow, FloatFormat }
 import ./integer { Integer }
+import ./word { InvalidWidth }
 
-type Reader = ternary_integer | ternary_float | decimal_integer | decimal_float
+type Reader = ternary_integer | ternary_float | decimal_integer | decimal_float | decimal_format
 
 fn Reader.error_in(self, text: Str) -> ParseError? {
   {
@@ -10,11 +12,13 @@ fn Reader.error_in(self, text: Str) -> ParseError? {
       :ternary_float => _ = Float.parse_ternary(text)
       :decimal_integer => _ = Integer.parse_decimal(text)
       :decimal_float => _ = Float.parse_decimal(text, 9)
+      :decimal_format => _ = FloatFormat(2, 3).parse_decimal(text)
     }
   } catch e {
     match e {
       ParseError(error) => return error
-      ExponentOutOfRange(_) => {}
+      ExponentOutOfRange(_) | ExponentOverflow(_) => {}
+      InvalidWidth(_) => panic("the format is valid")
     }
   }
 
@@ -84,6 +88,7 @@ fn expect_only_floats_are_read(text: Str) {
     == (is_float(text, "-0+", "*3^") or is_float(text, "T01", "*3^"))
   expect (Reader.decimal_float.error_in(text) is none)
     == is_signed(text.replace("E", "e"), unsigned => is_float(unsigned, "0123456789", "e"))
+  expect Reader.decimal_format.error_in(text) == Reader.decimal_float.error_in(text)
 }
 
 test "a float's text is read just if it's well formed" (pieces: List<Piece>) {

@@ -70,3 +70,6 @@ test "a caller can catch each failure, and tell them apart" {
 
 expect FloatFormat(2, 3).pack(Float.from_int(14))
   == Packed { word: Word.parse_ternary("+0+--"), is_exact: false }
+
+expect FloatFormat(2, 3).parse_decimal("1.2e1")
+  == Packed { word: Word.parse_ternary("+-++0"), is_exact: true }
