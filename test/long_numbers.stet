@@ -80,6 +80,7 @@ fn main() {
 
   check_words(Word(a, size), Word(b, size))
   check_format(Word(a, size), Word(b, size))
+  check_format_decimal(a, digits)
 }
 
 fn check_words(a: Word, b: Word) {
@@ -115,4 +116,22 @@ fn check_format(a: Word, b: Word) {
   check("format divide", format.divide(huge, huge) == format.pack(Float.from_int(1)))
   check("format underflow", format.divide(tiny, huge).word.value.is_zero())
   check("format sqrt", format.unpack(format.sqrt(huge).word) == x.sqrt(a.width))
+}
+
+fn check_format_decimal(n: Integer, digits: Str) {
+  (format, short) = (FloatFormat(38, n.trit_count()), FloatFormat(2, 3))
+  (packed, zeros) = (format.pack(Float.from_integer(n)), "0".repeat(digits.size))
+  check("format decimal", format.parse_decimal(digits) == packed and packed.is_exact)
+  check("format decimal spelling", format.parse_decimal("{digits}.{zeros}") == packed)
+
+  tie = format.parse_decimal("{digits}.5")
+  check("format decimal tie", tie.word == packed.word and not tie.is_exact)
+  check("format long tie", "{short.parse_decimal("0.5{zeros}").word}" == "0-+++")
+  check("format long near tie", "{short.parse_decimal("0.5{zeros}1").word}" == "00+--")
+
+  // Each of these is off by under half of its last place, so their product is 1 but for its end.
+  huge = format.parse_decimal("1e300000000000000000")
+  tiny = format.parse_decimal("1e-300000000000000000")
+  one = format.unpack(huge.word).multiply(format.unpack(tiny.word), format.mantissa_width - 3)
+  check("format huge decimal", one == Float.from_int(1) and not huge.is_exact and not tiny.is_exact)
 }
