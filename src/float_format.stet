@@ -1,6 +1,6 @@
 // Floats that are packed into words, with the exponent field high and the mantissa low.
 
-part proofs/answers, proofs/packing
+part proofs/answers, proofs/decimals, proofs/packing
 
 import ./float { ExponentOutOfRange, Float, place_of, quotient_reaches, read_decimal }
 import ./integer { DivisionByZero, Integer, NegativeRoot }
@@ -327,17 +327,29 @@ pub fn FloatFormat.sqrt(self, word: Word) -> Packed fails WidthMismatch | Negati
 
 // Reads the texts that `Float.parse_decimal` does, and packs the number that they spell.
 pub fn FloatFormat.parse_decimal(self, text: Str) -> Packed fails ParseError | ExponentOverflow {
+  claim if read_decimal(text) returns (digits, exponent) {
+    (a, b) = (digits.value() * Int(10).power(exponent), Int(10).power(-exponent))
+    fails == @is_too_large(a, b, 0) and if succeeds { @is_answer(result, a, b, 0) }
+  }
+
   (whole, tens) = read_decimal(text)
   @pack_decimal(whole, tens)
 }
 
 // Packs whole × 10^tens.
 fn FloatFormat.pack_decimal(self, whole: Integer, tens: Int) -> Packed fails ExponentOverflow {
+  spec a = whole.value() * Int(10).power(tens)
+  spec b = Int(10).power(-tens)
+
+  claim fails == @is_too_large(a, b, 0)
+  claim if succeeds { @is_answer(result, a, b, 0) }
+
   if whole.is_zero() { return @pack(Float.zero()) }
 
   // Ten is more than 3^2, so the exponent moves the leading trit at least this far. That settles
   // every number that's beyond a float's range, without working out any trits.
   places = 2 * i128(tens)
+  proof far_decimal_is_out_of_range(self, whole.value(), tens)
   if places > @max_exponent { fail ExponentOverflow {} }
   if whole.trit_count() + places <= @last_place(-@max_exponent) {
     return @pack(Float.zero()).exact_only_if(false)
@@ -346,12 +358,20 @@ fn FloatFormat.pack_decimal(self, whole: Integer, tens: Int) -> Packed fails Exp
   x = Float.from_decimal(whole, tens, @mantissa_width) catch _ { panic(always_in_range) }
   digits = Float.from_integer(whole)
   is_exact = if tens >= 0 { is_scaled_up(x, digits, tens) } else { is_scaled_up(digits, x, -tens) }
+  proof decimal_zeros_move_out(x, digits, whole.value(), tens)
+  proof rounded_answer_is_packed(self, x, is_exact, a, b, 0, @mantissa_width)
   @pack(x).exact_only_if(is_exact)
 }
 
 // Says whether z is x × 10^tens, for an x that isn't zero. Three doesn't divide ten, so the power
 // would have to be a factor of z's mantissa, and one that's too long for that is never worked out.
 fn is_scaled_up(z: Float, x: Float, tens: Int) -> Bool {
+  proved require x.mantissa.value() != 0, tens >= 0
+  claim result == is_times_power_of_ten(z, x, tens)
+
+  proof power_of_ten_lengthens(z, x, tens)
   if 2 * tens >= z.mantissa.trit_count() { return false }
-  is_product(z, x, Float.from_integer(scaling.nearest(Integer.from_int(1), 0, tens)))
+  power = Float.from_integer(scaling.nearest(Integer.from_int(1), 0, tens))
+  proof power_of_ten_has_no_zeros(power, tens)
+  is_product(z, x, power)
 }

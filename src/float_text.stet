@@ -35,12 +35,23 @@ internal fn read_decimal(text: Str) -> (Integer, Int) fails ParseError {
 // Returns whole × 10^tens, rounded.
 internal fn Float.from_decimal(whole: Integer, tens: Int, precision: Precision) -> Float
     fails ExponentOutOfRange {
+  spec a = whole.value() * Int(10).power(tens)
+  spec b = Int(10).power(-tens)
+
+  claim if succeeds { result.is_quotient(a, b, 0, precision) }
+
   if whole.is_zero() { return Float.zero() }
   if not (-max_place <= tens <= max_place) { fail ExponentOutOfRange {} }
 
   // The extra trits cover the error in `trits_for`.
   threes = precision + 3 - whole.trit_count() - scaling.trits_for(tens)
-  Float(scaling.nearest(whole, threes, tens), -threes).round(precision)
+  scaled = scaling.nearest(whole, threes, tens)
+  if scaled.trit_count() < precision { panic("the extra trits cover the estimate's error") }
+
+  spec quotient = scaled.value()
+  rounded = Float.rounded(scaled, -threes, precision)
+  proof scaled_quotient_rounds_once(rounded, quotient, a, threes, b, precision)
+  rounded
 }
 
 // Writes the nearest number with that many significant digits, and leaves off trailing zeros after

@@ -178,6 +178,25 @@ internal proof fn quotient_rounds_once(
   }
 }
 
+// The same for a quotient that was scaled by any power of three, up or down.
+proof fn scaled_quotient_rounds_once(
+  x: Float,
+  quotient: Int,
+  a: Int,
+  threes: Int,
+  b: Int,
+  precision: Int,
+) {
+  require a != 0, 1 <= precision <= length_of(quotient), x.is_rounded(quotient, -threes, precision)
+  require is_nearest(quotient, a * power_of_three(threes), b * power_of_three(-threes))
+  claim x.is_quotient(a, b, 0, precision)
+
+  (up, down, last) = (max(0, threes), max(0, -threes), x.last_place(precision))
+  quotient_rounds_once(x, quotient, a, up, b * power_of_three(down), down, precision)
+  meaning.powers_multiply(down, max(0, last - down))
+  meaning.common_power_cancels(x.in_units(last), a, max(0, down - last), b, max(down, last))
+}
+
 // Dropping trits from a nearest root leaves the number between the squares of the halves on either
 // side.
 proof fn shortened_root_is_nearest(kept: Int, root: Int, n: Int, dropped: Int) {
