@@ -375,3 +375,50 @@ fn is_scaled_up(z: Float, x: Float, tens: Int) -> Bool {
   proof power_of_ten_has_no_zeros(power, tens)
   is_product(z, x, power)
 }
+
+// A whole number's decimal text gives the same result as packing it, or fails as that does.
+pub proof fn whole_number_reads_as_it_packs(format: FloatFormat, n: Integer, text: Str) {
+  require parsed_int(text) == n.value()
+  claim if Float.from_integer(n) returns x and format.parse_decimal(text) returns read {
+    not format.is_above_the_range(x) and if format.pack(x) returns packed { read == packed }
+  }
+
+  claim if Float.from_integer(n) returns x and format.parse_decimal(text) fails {
+    format.is_above_the_range(x)
+  }
+
+  if Float.from_integer(n) returns x { exact_answer_is_packed(format, x, n.value(), 0) }
+  equal_fractions_pack_alike(format, n.value(), 1, n.value(), 1)
+}
+
+// Says whether m × 10^i and n × 10^j are equal, for any i and j.
+spec fn are_equal_decimals(m: Int, i: Int, n: Int, j: Int) -> Bool {
+  m * Int(10).power(i) * Int(10).power(-j) == n * Int(10).power(j) * Int(10).power(-i)
+}
+
+// Two texts whose digits and exponents make the same number give the same result, or both fail.
+pub proof fn spelling_makes_no_difference(format: FloatFormat, text: Str, other: Str) {
+  claim if read_decimal(text) returns (m, i)
+      and read_decimal(other) returns (n, j)
+      and format.parse_decimal(text) returns packed
+      and format.parse_decimal(other) returns again {
+    if are_equal_decimals(m.value(), i, n.value(), j) { again == packed }
+  }
+
+  claim if read_decimal(text) returns (m, i)
+      and read_decimal(other) returns (n, j)
+      and format.parse_decimal(text) succeeds
+      and format.parse_decimal(other) fails {
+    not are_equal_decimals(m.value(), i, n.value(), j)
+  }
+
+  if read_decimal(text) returns (m, i) and read_decimal(other) returns (n, j) {
+    equal_fractions_pack_alike(
+      format,
+      m.value() * Int(10).power(i),
+      Int(10).power(-i),
+      n.value() * Int(10).power(j),
+      Int(10).power(-j),
+    )
+  }
+}

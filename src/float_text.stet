@@ -27,6 +27,8 @@ pub fn Float.parse_decimal(text: Str, precision: Precision) -> Float
 
 // Returns the text's digits as a whole number, and the power of ten that multiplies it.
 internal fn read_decimal(text: Str) -> (Integer, Int) fails ParseError {
+  claim if parsed_int(text) is some(n) { succeeds and result.0.value() == n and result.1 == 0 }
+
   (is_negative, start) = read_sign(text, 0)
   written = read_float(text, start, decimal_digits, decimal_marker)
   (Integer.from_digits(written.digits, is_negative), written.exponent)

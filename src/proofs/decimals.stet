@@ -1,4 +1,5 @@
-// Why a decimal's exponent alone can show that it's out of range, or isn't exact.
+// Why a decimal's exponent alone can show that it's out of range, or isn't exact, and why equal
+// numbers give the same result.
 
 part of float_format
 
@@ -71,4 +72,101 @@ proof fn decimal_zeros_move_out(x: Float, digits: Float, whole: Int, tens: Int) 
     x.mantissa.value() * down,
     x.exponent,
   )
+}
+
+// Rounding a word's mantissa to a higher place would leave it too short to be packed there.
+proof fn no_answer_is_higher(format: FloatFormat, low: Packed, high: Packed, a: Int, b: Int) {
+  spec (place, last) = (format.rounding_place(low.word), format.rounding_place(high.word))
+
+  require format.is_answer(low, a, b, 0), format.is_answer(high, a, b, 0)
+
+  claim last <= place
+
+  if last > place {
+    (mantissa, unit) = (format.mantissa_of(low.word), power_of_three(last - place))
+    kept = (mantissa + unit / 2).floor_div(unit)
+    meaning.powers_are_odd(last - place)
+    prove is_shortened(kept, mantissa, last - place)
+    quotient_drops_trits(kept, last, mantissa, place, a, b, 0)
+    nearest_is_unique(
+      kept,
+      format.mantissa_of(high.word),
+      a * power_of_three(-last),
+      b * power_of_three(last),
+    )
+    fields_fit(format, low.word)
+    meaning.length_decides_fit(mantissa, format.mantissa_width)
+    meaning.dropping_shortens(kept, mantissa, last - place)
+  }
+}
+
+proof fn nearest_is_unique(quotient: Int, other: Int, n: Int, divisor: Int) {
+  require is_nearest(quotient, n, divisor), is_nearest(other, n, divisor)
+  claim quotient == other
+
+  if quotient != other {
+    meaning.no_quotient_is_better(quotient, other, n, divisor)
+    meaning.no_quotient_is_better(other, quotient, n, divisor)
+  }
+}
+
+proof fn answer_is_unique(format: FloatFormat, packed: Packed, other: Packed, a: Int, b: Int) {
+  require format.is_answer(packed, a, b, 0), format.is_answer(other, a, b, 0)
+  claim packed == other
+
+  no_answer_is_higher(format, packed, other, a, b)
+  no_answer_is_higher(format, other, packed, a, b)
+  last = format.rounding_place(packed.word)
+  nearest_is_unique(
+    format.mantissa_of(packed.word),
+    format.mantissa_of(other.word),
+    a * power_of_three(-last),
+    b * power_of_three(last),
+  )
+  same_fields_same_word(format, packed.word, other.word)
+}
+
+proof fn common_factor_keeps_answer(format: FloatFormat, packed: Packed, a: Int, b: Int, by: Int) {
+  require by >= 1, format.is_answer(packed, a, b, 0)
+  claim format.is_answer(packed, a * by, b * by, 0)
+
+  last = format.rounding_place(packed.word)
+  meaning.scaling_keeps_nearest(
+    format.mantissa_of(packed.word),
+    a * power_of_three(-last),
+    b * power_of_three(last),
+    by,
+  )
+}
+
+proof fn common_factor_keeps_overflow(format: FloatFormat, a: Int, b: Int, by: Int) {
+  require by >= 1
+  claim format.is_too_large(a * by, b * by, 0) == format.is_too_large(a, b, 0)
+
+  meaning.magnitudes_multiply(a, by)
+  meaning.magnitudes_multiply(b, by)
+  meaning.magnitudes_multiply(
+    2 * magnitude(a) - magnitude(b) * power_of_three(format.max_exponent + 1),
+    by,
+  )
+}
+
+proof fn equal_fractions_pack_alike(format: FloatFormat, a: Int, b: Int, c: Int, d: Int) {
+  require b >= 1, d >= 1
+
+  claim if a * d == c * b { format.is_too_large(a, b, 0) == format.is_too_large(c, d, 0) }
+  claim every packed: Packed, other: Packed {
+    if a * d == c * b and format.is_answer(packed, a, b, 0) and format.is_answer(other, c, d, 0) {
+      packed == other
+    }
+  } by {
+    if a * d == c * b and format.is_answer(packed, a, b, 0) and format.is_answer(other, c, d, 0) {
+      common_factor_keeps_answer(format, packed, a, b, d)
+      common_factor_keeps_answer(format, other, c, d, b)
+      answer_is_unique(format, packed, other, a * d, b * d)
+    }
+  }
+
+  common_factor_keeps_overflow(format, a, b, d)
+  common_factor_keeps_overflow(format, c, d, b)
 }

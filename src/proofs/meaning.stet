@@ -72,7 +72,7 @@ internal proof fn dropping_adds_up(kept: Int, between: Int, n: Int, earlier: Int
   powers_multiply(later, earlier)
 }
 
-proof fn scaling_keeps_nearest(quotient: Int, n: Int, divisor: Int, by: Int) {
+internal proof fn scaling_keeps_nearest(quotient: Int, n: Int, divisor: Int, by: Int) {
   require by >= 1
   claim is_nearest(quotient, n * by, divisor * by) == is_nearest(quotient, n, divisor)
 
