@@ -31,7 +31,6 @@ proof fn far_decimal_is_out_of_range(format: FloatFormat, whole: Int, tens: Int)
   powers_of_ten_are_known(magnitude(tens))
   if 2 * tens > format.max_exponent {
     meaning.powers_grow(format.max_exponent + 1, 2 * tens)
-    meaning.magnitudes_multiply(whole, Int(10).power(tens))
   } else if length_of(whole) + 2 * tens <= lowest {
     meaning.powers_multiply(length_of(whole), -lowest)
     meaning.powers_grow(length_of(whole) - lowest, -2 * tens)
@@ -48,7 +47,6 @@ proof fn power_of_ten_lengthens(z: Float, x: Float, tens: Int) {
 
   product = x.mantissa.value() * Int(10).power(tens)
   powers_of_ten_are_known(tens)
-  meaning.magnitudes_multiply(x.mantissa.value(), Int(10).power(tens))
   meaning.length_decides_fit(z.mantissa.value(), 2 * tens)
   prove product % 3 != 0
 }
@@ -86,7 +84,6 @@ proof fn no_answer_is_higher(format: FloatFormat, low: Packed, high: Packed, a: 
     (mantissa, unit) = (format.mantissa_of(low.word), power_of_three(last - place))
     kept = (mantissa + unit / 2).floor_div(unit)
     meaning.powers_are_odd(last - place)
-    prove is_shortened(kept, mantissa, last - place)
     quotient_drops_trits(kept, last, mantissa, place, a, b, 0)
     nearest_is_unique(
       kept,
@@ -103,11 +100,6 @@ proof fn no_answer_is_higher(format: FloatFormat, low: Packed, high: Packed, a: 
 proof fn nearest_is_unique(quotient: Int, other: Int, n: Int, divisor: Int) {
   require is_nearest(quotient, n, divisor), is_nearest(other, n, divisor)
   claim quotient == other
-
-  if quotient != other {
-    meaning.no_quotient_is_better(quotient, other, n, divisor)
-    meaning.no_quotient_is_better(other, quotient, n, divisor)
-  }
 }
 
 proof fn answer_is_unique(format: FloatFormat, packed: Packed, other: Packed, a: Int, b: Int) {
@@ -139,18 +131,6 @@ proof fn common_factor_keeps_answer(format: FloatFormat, packed: Packed, a: Int,
   )
 }
 
-proof fn common_factor_keeps_overflow(format: FloatFormat, a: Int, b: Int, by: Int) {
-  require by >= 1
-  claim format.is_too_large(a * by, b * by, 0) == format.is_too_large(a, b, 0)
-
-  meaning.magnitudes_multiply(a, by)
-  meaning.magnitudes_multiply(b, by)
-  meaning.magnitudes_multiply(
-    2 * magnitude(a) - magnitude(b) * power_of_three(format.max_exponent + 1),
-    by,
-  )
-}
-
 proof fn equal_fractions_pack_alike(format: FloatFormat, a: Int, b: Int, c: Int, d: Int) {
   require b >= 1, d >= 1
 
@@ -166,7 +146,4 @@ proof fn equal_fractions_pack_alike(format: FloatFormat, a: Int, b: Int, c: Int,
       answer_is_unique(format, packed, other, a * d, b * d)
     }
   }
-
-  common_factor_keeps_overflow(format, a, b, d)
-  common_factor_keeps_overflow(format, c, d, b)
 }
