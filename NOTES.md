@@ -1,7 +1,7 @@
 # Notes
 
 ## Open questions about the spec
-None.
+- Is it fast enough that a format's decimal reader takes longer for each digit of a huge exponent that's in or near its range? The ticket asks for no noticeable difference, but the word needs the leading trits of that power of ten, which take a few multiplications per digit. I took that as allowed. It's under a millisecond for a mantissa of up to 1,000 trits, but about 1.5 s for one of two million.
 
 ## Rules that must always hold
 1. No digit is ever both positive and negative.

@@ -91,7 +91,7 @@ sum    -0-
 
 Packing, reading and arithmetic give a `word`, and `is_exact` says whether it equals the exact answer. A place that's too high for the exponent is an overflow. For one that's too low, the exponent stays at its lowest and the mantissa begins with zeros, so a tiny value can become zero. Zero always packs as all zeros.
 
-For words and formats, time and memory depend on the widths, and never on how large a count or an exponent is.
+For words and formats, time and memory depend on the widths, and never on how large a count or an exponent is. A format's `parse_decimal` also depends on the text's length, and takes a few multiplications at the mantissa's width for each digit of an exponent that's in or near the format's range. So `1e300000000000000000` takes about 30 µs with M = 27, and 11 ms with M = 10,000. An exponent that's well out of range is settled at once.
 
 ## A small machine
 This one has an accumulator and words of six trits. An instruction is a two-trit operation above a four-trit address.
@@ -189,7 +189,7 @@ Proved of floats:
 - Negation only swaps the mantissa's masks. `new`, `from_int`, `from_integer`, `abs`, `sign` and `compare` are exact, and `to_integer` gives the nearest integer.
 - `round`, `add`, `subtract`, `multiply`, `divide` and `sqrt` give the multiple of the last place kept that's nearest to the exact answer. A quotient's tie goes toward zero.
 - `new`, `add`, `subtract`, `multiply` and `divide` fail just when the exact answer is out of range, or the divisor is zero. `sqrt` fails just for a negative number.
-- The step that scales by a power of ten, for decimal text, rounds to nearest.
+- The step that scales by a power of ten, for decimal text, rounds to nearest. Once `parse_decimal` has found a text's digits and exponent, the float that it gives is their number, rounded like a quotient.
 
 Proved of words:
 - A word never holds more trits than its width. `new` fails just for an invalid width or a value that doesn't fit, and `wrap` keeps the low trits.
@@ -204,12 +204,14 @@ Proved of formats:
 - `pack`, `add`, `subtract`, `multiply`, `divide` and `sqrt` give a packed word that's within half of its last place of the exact answer, with a tie toward zero. They give zero only for an answer that's within half of the format's lowest place.
 - Each of those calls its word exact just when it is.
 - They fail just for another width, an exact answer that's too large, a zero divisor or a negative root.
+- Once `parse_decimal` has found a text's digits and exponent, it gives their number packed in the same way, calls it exact just when it is, and fails just if it's too large. So two texts whose digits and exponents make the same number give the same result. Finding those in a text with a point or an exponent is only tested, and so is an exponent that doesn't fit in an `Int`.
+- A whole number's text, with no point or exponent, gives the same result as packing that number, and is refused just when packing it is.
 
 Only tested:
-- A float's text, in both bases: reading its parts, choosing how many digits to work out, and placing the point. So a float's round trips are only tested too.
+- A float's text, in both bases: reading its parts, choosing how many digits to work out, and placing the point. So a float's round trips are only tested too, and so is which texts a format refuses as badly written.
 - The offset in a `ParseError`, and how `layout` draws a trace.
 - How close the first estimate of a quotient or a root is. The proved code corrects it, so a poor one would be slow or would panic, but couldn't give a wrong answer.
-- That calls end, and don't panic. Indexes and overflows that aren't proved safe are checked at run time. So is that a format's answers stay in a float's range, and that its roots don't overflow.
-- That a huge count or exponent costs no extra time or memory.
+- That calls end, and don't panic. Indexes and overflows that aren't proved safe are checked at run time. So is that a format's answers stay in a float's range, that its roots don't overflow, and that reading a decimal works out enough trits.
+- That a huge count or exponent costs no extra time or memory, beyond what's said above of a format's `parse_decimal`.
 
-The tests compare the package with binary big integers and exact fractions, and test/long_numbers.stet checks the main operations, with ties and the edges of roots, at two million trits. A format is also compared with a slow model, on every pair of short words and on drawn long ones. test/readme.sh runs the small machine above.
+The tests compare the package with binary big integers and exact fractions, and test/long_numbers.stet checks the main operations, with ties and the edges of roots, at two million trits. A format is also compared with a slow model, on every pair of short words, on short decimals, and on drawn long words and decimals. test/readme.sh runs the small machine above.
