@@ -431,11 +431,12 @@ test "decimals at both ends of every exponent's range" {
   expect format.parse_decimal(float_of(40, -edge - 5).decimal(9)) == inexact(zero)
 }
 
-// Every trit of this format's mantissa would take longer to work out than any test may.
+// No memory would hold this mantissa. So the test passes no text, which a thorough run would damage
+// into a number that's in range.
 test "a decimal that's far out of range costs nothing, however long the mantissa is" {
-  format = FloatFormat(38, 1 << 50)
-  expect format.parse_decimal("1e400000000000000000") fails ExponentOverflow {}
-  tiny = format.parse_decimal("1e-400000000000000000")
+  (format, one) = (FloatFormat(38, 1 << 50), Integer.from_int(1))
+  expect format.pack_decimal(one, 400_000_000_000_000_000) fails ExponentOverflow {}
+  tiny = format.pack_decimal(one, -400_000_000_000_000_000)
   expect tiny.word.value.is_zero() and tiny.word.width == format.width() and not tiny.is_exact
 }
 
