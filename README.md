@@ -173,7 +173,7 @@ These are from bench/main.stet, on one core of a recent x86-64 server. Dividends
 | 1,000,000 | 60 µs | 7 ms | 33 ms | 36 ms | 37 ms |
 
 ## What's proved, and what's tested
-The proofs are for numbers of any length, and cover every call that returns or fails. They compare the results with ordinary whole numbers, in the words of src/meaning.stet. `stet prove --list-claims` lists them.
+The rules below are proved for numbers of any length, by comparing results with ordinary whole numbers. The proofs don't rule out a call that panics or never ends. `stet prove --list-claims` lists the claims.
 
 Proved of integers:
 - No trit is ever both positive and negative, and negation only swaps each block's masks. A value has one form, so `==` compares values.
@@ -187,9 +187,9 @@ Proved of integers:
 Proved of floats:
 - A value has one form, and the place of its leading trit always fits in 39 trits.
 - Negation only swaps the mantissa's masks. `new`, `from_int`, `from_integer`, `abs`, `sign` and `compare` are exact, and `to_integer` gives the nearest integer.
-- `round`, `add`, `subtract`, `multiply`, `divide` and `sqrt` give the multiple of the last place kept that's nearest to the exact answer. A quotient's tie goes toward zero.
+- `round`, `add`, `subtract`, `multiply`, `divide` and `sqrt` round the exact answer to the number of trits asked for, and are off by at most half of the last place. A quotient's tie goes toward zero.
 - `new`, `add`, `subtract`, `multiply` and `divide` fail just when the exact answer is out of range, or the divisor is zero. `sqrt` fails just for a negative number.
-- The step that scales by a power of ten, for decimal text, rounds to nearest. Once `parse_decimal` has found a text's digits and exponent, the float that it gives is their number, rounded like a quotient.
+- The step inside `parse_decimal` and `decimal` that scales by a power of ten rounds to nearest. Those two calls as a whole are only tested.
 
 Proved of words:
 - A word never holds more trits than its width. `new` fails just for an invalid width or a value that doesn't fit, and `wrap` keeps the low trits.
@@ -202,16 +202,17 @@ Proved of words:
 Proved of formats:
 - `unpack` gives a word's exact value, and fails just for another width. A packed word comes back unchanged from unpacking and packing again.
 - `pack`, `add`, `subtract`, `multiply`, `divide` and `sqrt` give a packed word that's within half of its last place of the exact answer, with a tie toward zero. They give zero only for an answer that's within half of the format's lowest place.
-- Each of those calls its word exact just when it is.
+- For each of them, `is_exact` is true just when the word equals the exact answer.
 - They fail just for another width, an exact answer that's too large, a zero divisor or a negative root.
-- Once `parse_decimal` has found a text's digits and exponent, it gives their number packed in the same way, calls it exact just when it is, and fails just if it's too large. So two texts whose digits and exponents make the same number give the same result. Finding those in a text with a point or an exponent is only tested, and so is an exponent that doesn't fit in an `Int`.
+- `parse_decimal` packs a text's number in the same way, with the right `is_exact`, and overflows just when it's too large. So a number's spelling makes no difference. This is proved from the digits and exponent that were read. Reading them from a text with a point or an exponent is only tested.
 - A whole number's text, with no point or exponent, gives the same result as packing that number, and is refused just when packing it is.
 
 Only tested:
-- A float's text, in both bases: reading its parts, choosing how many digits to work out, and placing the point. So a float's round trips are only tested too, and so is which texts a format refuses as badly written.
+- Reading and writing a float's text, in both bases. That includes keeping as many digits as were asked for, refusing a text just when it's badly written or out of range, and getting a float back from its text.
+- Which texts a format refuses as badly written, and how it reads an exponent that doesn't fit in an `Int`.
 - The offset in a `ParseError`, and how `layout` draws a trace.
 - How close the first estimate of a quotient or a root is. The proved code corrects it, so a poor one would be slow or would panic, but couldn't give a wrong answer.
-- That calls end, and don't panic. Indexes and overflows that aren't proved safe are checked at run time. So is that a format's answers stay in a float's range, that its roots don't overflow, and that reading a decimal works out enough trits.
+- That calls end, and don't panic. Indexes and overflows that aren't proved safe are checked on every call, and would panic. So are three assumptions: a format's answers stay in a float's range, its roots don't overflow, and reading a decimal works out enough trits.
 - That a huge count or exponent costs no extra time or memory, beyond what's said above of a format's `parse_decimal`.
 
 The tests compare the package with binary big integers and exact fractions, and test/long_numbers.stet checks the main operations, with ties and the edges of roots, at two million trits. A format is also compared with a slow model, on every pair of short words, on short decimals, and on drawn long words and decimals. test/readme.sh runs the small machine above.
