@@ -20,3 +20,19 @@ These are gaps that README.md or NOTES.md already names, with the likeliest to m
 
 ### What's called proved
 README.md said that `Float.parse_decimal` is proved to round its number rightly. Only a step inside it is, and only when that step succeeds. In a scratch copy, a reader that kept one trit too few and refused every exponent beyond ±300 still passed `stet prove`. The committed reader gave the right answers above. The other rules match their claims.
+
+## 2027-01-09, a second review, at f0b474f
+No bug was found. This one looked where the first didn't.
+
+### What was tried
+Another project imported the package. Its 290,000 calls were compared with a new model in Python, and most were about a float's text, which isn't proved.
+- Writing floats: every float of up to six trits at 53 exponents, those beside powers of ten and decimal ties, and exponents at both ends of the range. Another 12,000 were read back from both bases, and from ternary padded with thousands of zeros.
+- Every text of up to five pieces from `+ - 0 1 T . * t *3^`, as a ternary float. Also 8,000 trace layouts, whose printed columns all add up.
+- Other builds: those calls, and 32,000 on formats, words and traces, gave the same answers in WebAssembly, in JavaScript and from 16 tasks at once. JavaScript took about 20 times as long. The importing project passes `stet release` and `stet prove deps`.
+- Forging a value from outside, such as a trit in both masks or a word that's wider than its width. The compiler refused all seven ways.
+- For time: four million trits times and divided by numbers of 11 lengths, divisors built to strain long division, texts of two million digits on and beside a tie, and near ties with 18-digit exponents. Each took under 2 s.
+- Both tickets ask that older calls keep their speed. The benchmark is no slower than before either, and a float's decimal text is as fast as before the last.
+
+### For the owner to decide
+The four points above still stand. This adds to the third.
+- **A float that's out of range can be worked out in full before it's refused.** At a precision of two million, `Float.parse_decimal("1e1000000000000000000", …)` takes 1.4 s to fail with `ExponentOutOfRange`, though `1e3000000000000000000` fails at once. At 2^56 the first one panics, and the highest power of three divided by the lowest runs out of memory, so a caller can't catch either as that failure.
