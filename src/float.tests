@@ -279,3 +279,23 @@ test "precision costs nothing if there are no more trits to find" (x: FloatSampl
   expect zero.divide(value, precision) == zero
   expect value.abs().negate().sqrt(precision) fails NegativeRoot {}
 }
+
+fn quotient_of(a: Int, b: Int, precision: Precision) -> Float {
+  Float.from_int(a).divide(Float.from_int(b), precision)
+}
+
+expect "{quotient_of(6, 3, each(1 << 40, max_precision))}" == "+-"
+expect "{quotient_of(-2, 9, max_precision)}" == "0.-+"
+expect "{Float.from_int(4).sqrt(max_precision)}" == "+-"
+expect "{Float(Integer.from_int(4), -2).sqrt(max_precision)}" == "+.-"
+expect "{Float.from_int(9).sqrt(max_precision)}" == "+0"
+expect Float.from_int(1).decimal(max_precision) == "1"
+expect three_to(40).decimal(each(20, max_precision)) == "12157665459056928801"
+expect three_to(max_place).divide(Float.from_int(1), max_precision) == three_to(max_place)
+
+test "an answer that doesn't fit is rounded" {
+  expect "{quotient_of(1, 2, 5)} {Float.parse_decimal("0.5", 5)}" == "0.+++++ 0.+++++"
+  expect "{quotient_of(10, 2, 2)} {Float.from_int(25).sqrt(2)}" == "+-0 +-0"
+  expect three_to(-1).decimal(5) == "0.33333"
+  expect three_to(40).decimal(19) == "12157665459056928800"
+}
