@@ -299,3 +299,58 @@ test "an answer that doesn't fit is rounded" {
   expect three_to(-1).decimal(5) == "0.33333"
   expect three_to(40).decimal(19) == "12157665459056928800"
 }
+
+// Precisions that hold an answer of that length: just enough, more, and more than any memory holds.
+fn precisions_from(length: Size, near: u16, far: Size) -> List<Precision> {
+  least = max(1, length)
+  [least, least + 1, least + near / 8, 1 << 40, max(1 << 40, far), max_precision]
+}
+
+fn expect_exact(
+  answer: Float,
+  near: u16,
+  far: Size,
+  operation: fn(Precision) -> Float fails DivisionByZero | NegativeRoot | ExponentOutOfRange,
+) {
+  for precision in precisions_from(answer.mantissa.trit_count(), near, far) {
+    expect operation(precision) == answer
+  }
+}
+
+test "arithmetic gives an exact answer at every precision that holds it" (
+  x: FloatSample,
+  y: FloatSample,
+  near: u16,
+  far: Size,
+) {
+  (a, b) = (x.float(), y.float())
+  (sum, product, square) = (a.add(b, 640), a.multiply(b, 640), a.multiply(a, 640))
+  expect_exact(a, near, far, precision => a.round(precision))
+  expect_exact(sum, near, far, precision => a.add(b, precision))
+  expect_exact(a, near, far, precision => sum.subtract(b, precision))
+  expect_exact(product, near, far, precision => a.multiply(b, precision))
+  expect_exact(a.abs(), near, far, precision => square.sqrt(precision))
+  if not b.is_zero() {
+    expect_exact(a, near, far, precision => product.divide(b, precision))
+  }
+}
+
+// Only a whole number can be written in full in both bases.
+test "a whole number is read and written in full at every precision that holds it" (
+  x: Sample,
+  threes: u8,
+  tens: u8,
+  padding: u8,
+  near: u16,
+  far: Size,
+) {
+  digits = x.integer().shift_left(threes).decimal()
+  n = Integer.parse_decimal(digits + "0".repeat(tens))
+  padded = Integer.parse_decimal(digits + "0".repeat(padding))
+  value = Float.from_integer(n)
+  expect_exact(value, near, far, kept => Float.from_decimal(padded, Int(tens) - padding, kept))
+
+  for count in precisions_from(n.abs().decimal().trim_chars("0").size, near, far) {
+    expect fraction_of_decimal(value.decimal(count)).compare(fraction_of(value)) == 0
+  }
+}
