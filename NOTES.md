@@ -18,6 +18,7 @@
 12. A word comes back unchanged from its text, and a packed word from unpacking and packing again.
 13. A whole number that a format can hold gives the same result from its decimal text as from packing it.
 14. How a number is spelled in decimal makes no difference to a format's result.
+15. Once a precision holds the exact answer, asking for more never changes that answer or stops the program. Time and memory then depend on the lengths of the input and the answer.
 
 ## Other rules
 - Every tie goes toward zero, in integers, words, floats, formats and decimal text. So 7 / 2 is 3 with remainder 1, and -7 / 2 is -3 with remainder -1.

@@ -21,6 +21,16 @@ pub const max_place = 2_026_277_576_509_488_133
 // How many digits an operation keeps, counting from the leading one.
 pub type Precision = Size where it >= 1
 
+// Up to this many trits, working an answer out in full is too quick to be worth a shortcut.
+const cheap_precision = 1000
+
+// Says whether to look for an exact answer first, if that takes numbers of this length. The search
+// then adds little when it finds none, and without it the cost is still in proportion to the
+// length.
+fn is_generous(precision: Precision, length: Int) -> Bool {
+  (precision - cheap_precision) / 4 > length
+}
+
 // The value is mantissa × 3^exponent. The mantissa never ends in 0, and zero's exponent is 0, so
 // `==` compares values.
 pub type Float { pub readonly mantissa: Integer, pub readonly exponent: Int }
@@ -319,6 +329,12 @@ pub fn Float.divide(self, divisor: Float, precision: Precision) -> Float
   if divisor.is_zero() { fail DivisionByZero {} }
   if @is_zero() { return self }
 
+  // The divisor's mantissa isn't a multiple of three, so any other quotient has endless trits.
+  if is_generous(precision, @mantissa.trit_count())
+      and @mantissa.exact_quotient(divisor.mantissa) is some(exact) {
+    return Float.rounded(exact, @exponent - divisor.exponent, precision)
+  }
+
   // This gives the integer quotient at least `precision` trits. Rounding it again does no harm,
   // since in balanced ternary two roundings give the same as one.
   shift = max(0, precision + divisor.mantissa.trit_count() - @mantissa.trit_count())
@@ -345,6 +361,12 @@ pub fn Float.sqrt(self, precision: Precision) -> Float fails NegativeRoot {
   // As in `divide`, these come before the shift.
   if @sign() < 0 { fail NegativeRoot {} }
   if @is_zero() { return self }
+
+  // The mantissa isn't a multiple of three, so any other root has endless trits.
+  if is_generous(precision, @mantissa.trit_count()) and @exponent % 2 == 0 {
+    nearest = @mantissa.sqrt_nearest()
+    if nearest.remainder.is_zero() { return normalized(nearest.root, @exponent / 2) }
+  }
 
   // This gives the integer root at least `precision` trits, and leaves an even exponent.
   wanted = @exponent - max(0, 2 * precision - @mantissa.trit_count())

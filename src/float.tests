@@ -95,12 +95,17 @@ test "every pair of tiny floats is rounded rightly" {
   }
 }
 
-test "a square root is the exact one, rounded" (x: FloatSample, precision: TestPrecision) {
+fn expect_root(x: Float, precision: Precision) {
   // The integer nearest to √n is (√4n + 1) / 2, rounded down. This has trits to spare.
-  exact = fraction_of(x.float().abs()).scaled(9, 300)
+  places = precision + 300
+  exact = fraction_of(x).scaled(9, places)
   root = exact.nearest().mul_int(4).magnitude.sqrt().to_integer().add_int(1).shr(1)
-  close = Fraction { numerator: root, denominator: power(3, 300) }
-  expect_rounded(x.float().abs().sqrt(precision), close, precision)
+  close = Fraction { numerator: root, denominator: power(3, places) }
+  expect_rounded(x.sqrt(precision), close, precision)
+}
+
+test "a square root is the exact one, rounded" (x: FloatSample, precision: TestPrecision) {
+  expect_root(x.float().abs(), precision)
 }
 
 test "the ends of the exponent's range" {
@@ -354,3 +359,19 @@ test "a whole number is read and written in full at every precision that holds i
     expect fraction_of_decimal(value.decimal(count)).compare(fraction_of(value)) == 0
   }
 }
+
+// Here the calls look for an exact answer first. These operands are one trit from having one.
+test "an answer that's nearly exact is rounded at a generous precision" (x: Sample, y: Sample) {
+  (a, b) = (x.integer().wrap(60), y.integer().wrap(60).abs())
+  (step, precision) = (Integer.from_int(each(-1, 1)), 2 * cheap_precision)
+  expect_arithmetic(Float.from_integer(a.multiply(b).add(step)), Float.from_integer(b), precision)
+  expect_root(Float.from_integer(a.multiply(a).add(step).abs()), precision)
+  expect_root(Float(a.multiply(a), -1), precision)
+
+  digits = a.multiply(Integer.from_int(1000)).add(step)
+  exact = fraction_of(Float.from_integer(digits)).scaled(10, -3)
+  expect_rounded(Float.from_decimal(digits, -3, precision), exact, precision)
+}
+
+expect Float.parse_decimal("1e-300000000000000000", 2 * cheap_precision).round(9)
+  == Float.parse_decimal("1e-300000000000000000", 9)

@@ -45,8 +45,15 @@ internal fn Float.from_decimal(whole: Integer, tens: Int, precision: Precision) 
   if whole.is_zero() { return Float.zero() }
   if not (-max_place <= tens <= max_place) { fail ExponentOutOfRange {} }
 
+  // Three doesn't divide ten, so a decimal has endless trits unless it's a whole number.
+  growth = scaling.trits_for(tens)
+  if is_generous(precision, whole.trit_count() + max(0, growth))
+      and scaling.exactly(whole, tens) is some(exact) {
+    return Float.rounded(exact, 0, precision)
+  }
+
   // The extra trits cover the error in `trits_for`.
-  threes = precision + 3 - whole.trit_count() - scaling.trits_for(tens)
+  threes = precision + 3 - whole.trit_count() - growth
   scaled = scaling.nearest(whole, threes, tens)
   if scaled.trit_count() < precision { panic("the extra trits cover the estimate's error") }
 
@@ -63,9 +70,12 @@ pub fn Float.decimal(self, digits: Precision) -> Text {
 
   unsigned = @mantissa.abs()
   var place = @least_decimal_place()
+
+  // A whole number has only zeros after its point. Any other float has endless digits there.
+  kept = if @exponent >= 0 { min(digits, place + 2) } else { digits }
   loop {
-    rounded = scaling.nearest(unsigned, @exponent, digits - 1 - place).decimal()
-    if rounded.size <= digits {
+    rounded = scaling.nearest(unsigned, @exponent, kept - 1 - place).decimal()
+    if rounded.size <= kept {
       return (if @sign() < 0 { "-" } else { "" }) + write_float(rounded, place, decimal_marker)
     }
 
