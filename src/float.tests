@@ -375,3 +375,15 @@ test "an answer that's nearly exact is rounded at a generous precision" (x: Samp
 
 expect Float.parse_decimal("1e-300000000000000000", 2 * cheap_precision).round(9)
   == Float.parse_decimal("1e-300000000000000000", 9)
+
+test "a quotient that's out of range is refused at a huge precision" {
+  (huge, tiny, precision) =
+    (three_to(max_place), three_to(-max_place), each(1, 10_000_000, max_precision))
+
+  expect huge.divide(tiny, precision) fails ExponentOutOfRange {}
+  expect tiny.divide(huge, precision) fails ExponentOutOfRange {}
+  expect tiny.divide(Float.from_int(2), precision) fails ExponentOutOfRange {}
+  expect huge.divide(three_to(-1), precision) fails ExponentOutOfRange {}
+}
+
+expect "{three_to(max_place).divide(Float(Integer.from_int(2), -1), 5)}" == "+.++++*3^{max_place}"
