@@ -1,5 +1,5 @@
 import big
-import ./reference { Fraction, Pattern, Sample, fraction_of, patterned, power, to_big }
+import ./reference { Fraction, Pattern, Sample, fraction_of, leading_at, patterned, power, to_big }
 
 data FloatSample { mantissa: Sample, exponent: i8 }
 
@@ -387,3 +387,62 @@ test "a quotient that's out of range is refused at a huge precision" {
 }
 
 expect "{three_to(max_place).divide(Float(Integer.from_int(2), -1), 5)}" == "+.++++*3^{max_place}"
+
+// Checks a call whose answer has its leading trit at that place.
+fn expect_place(
+  place: Int,
+  far: Size,
+  operation: fn(Precision) -> Float fails DivisionByZero | ExponentOutOfRange,
+) {
+  if place.abs() <= max_place {
+    for kept in [1, 27, 2 * cheap_precision] { expect operation(kept).leading_place() == place }
+  } else {
+    for kept in precisions_from(1, 9999, far) { expect operation(kept) fails ExponentOutOfRange {} }
+  }
+}
+
+test "arithmetic is refused at every precision, or at none" (x: Sample, y: Sample, far: Size) {
+  // The second divisor makes a tie.
+  (m, n) = (x.integer(), each(y.integer(), x.integer().add(x.integer())))
+  if m.is_zero() or n.is_zero() { return }
+
+  // The same calls on numbers near 1 show how far the leading trit moves.
+  (edge, step) = (each(max_place, -max_place), each(-max_place, -2, -1, 0, 1, 2, max_place))
+  (a, b) = (leading_at(m, edge), leading_at(n, step))
+  (c, d) = (leading_at(m, 0), leading_at(n, 0))
+  expect_place(edge - step + c.divide(d, 1).leading_place(), far, kept => a.divide(b, kept))
+  expect_place(edge + step + c.multiply(d, 1).leading_place(), far, kept => a.multiply(b, kept))
+  if step != edge or c == d.negate() { return }
+
+  expect_place(edge + c.add(d, 1).leading_place(), far, kept => a.add(b, kept))
+}
+
+// Each end of the range is half of a power of three. Its digits come from 80-digit logarithms, and
+// are rounded down.
+const top_of_range: (Int, Int) = (274_315_690_430_594_624, 966_780_099_714_523_763)
+const bottom_of_range: (Int, Int) = (273_407_619_820_332_364, -966_780_099_714_523_798)
+
+test "a decimal is refused at every precision, or at none" (x: Sample, beyond: u32, far: Size) {
+  ((end, tens), is_top) = each((top_of_range, true), (bottom_of_range, false))
+  head = each(end, end + 1, end / 10, end * 10, end / 3 + Int(beyond) * 200_000_000)
+
+  // The last digits are too few to move the head past the end.
+  tail = x.integer().abs().decimal()
+  whole = Integer.parse_decimal(each("", "-") + "{head}0{tail}")
+  exponent = tens - tail.size - 1
+  if (head > end) != is_top {
+    for kept in [1, 27, 2 * cheap_precision] {
+      expect Float.from_decimal(whole, exponent, kept).round(1)
+        == Float.from_decimal(whole, exponent, 1)
+    }
+
+    return
+  }
+
+  for outward in [0, 1, Int(beyond) * 200_000_000] {
+    farther = if is_top { exponent + outward } else { exponent - outward }
+    for kept in precisions_from(1, 9999, far) {
+      expect Float.from_decimal(whole, farther, kept) fails ExponentOutOfRange {}
+    }
+  }
+}

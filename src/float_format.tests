@@ -1,6 +1,8 @@
 import big
 import ./float { max_place }
-import ./reference { Fraction, Sample, TestWidth, all_words, fraction_of, power, to_big, word_of }
+import ./reference {
+  Fraction, Sample, TestWidth, all_words, fraction_of, leading_at, power, to_big, word_of,
+}
 
 fn small() -> FloatFormat { FloatFormat(2, 3) }
 
@@ -450,4 +452,31 @@ test "a decimal with a huge exponent packs as its float does" (
   value = Float.parse_decimal(text, width + 9)
   expect outcome_of(() => format.parse_decimal(text))?.word
     == outcome_of(() => format.pack(value))?.word
+}
+
+// A float writes each decimal, with enough digits to keep its leading trit in place.
+test "a decimal overflows or becomes zero at once, however wide the mantissa" (
+  x: Sample,
+  exponent_width: ExponentWidth,
+  near: u8,
+  far: Size,
+) {
+  if x.size == 0 { return }
+
+  format = FloatFormat(exponent_width, each(2, 2000, max(1 << 40, far - 38), max_width - 38))
+  (top, bottom) = (format.max_exponent, format.last_place(-format.max_exponent))
+  outward = each(1, 2, 3, 4, 5, 1 + Int(near), 1 + far)
+  expect read_at(format, x, top + outward) fails ExponentOverflow {}
+  tiny = read_at(format, x, bottom - outward)
+  expect tiny == Packed { word: Word(Integer.zero(), format.width()), is_exact: false }
+  if format.mantissa_width > 2000 { return }
+
+  for place in [top, bottom] {
+    expect format.unpack(read_at(format, x, place).word).leading_place() == place
+  }
+}
+
+fn read_at(format: FloatFormat, x: Sample, place: Int) -> Packed {
+  (whole, tens) = read_decimal(leading_at(x.integer(), place).decimal(x.size / 2 + 3))
+  format.pack_decimal(whole, tens)
 }

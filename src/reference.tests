@@ -47,6 +47,11 @@ pub fn patterned(size: Size, pattern: Pattern, seed: u8) -> Integer {
   Integer.from_trits(trits)
 }
 
+// Returns the float with those trits whose leading one is at that place.
+pub fn leading_at(mantissa: Integer, place: Int) -> Float {
+  Float(mantissa, place - mantissa.trit_count() + 1)
+}
+
 pub type TestWidth = Int where 1 <= it <= 200
 
 // The word is full if the sample is long enough, and otherwise begins with zeros.
