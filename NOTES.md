@@ -1,7 +1,7 @@
 # Notes
 
 ## Open questions about the spec
-- Is it fast enough that a format's decimal reader takes longer for each digit of a huge exponent that's in or near its range? The ticket asks for no noticeable difference, but the word needs the leading trits of that power of ten, which take a few multiplications per digit. I took that as allowed. It's under a millisecond for a mantissa of up to 1,000 trits, but about 1.5 s for one of two million.
+None.
 
 ## Rules that must always hold
 1. No digit is ever both positive and negative.
@@ -19,6 +19,7 @@
 13. A whole number that a format can hold gives the same result from its decimal text as from packing it.
 14. How a number is spelled in decimal makes no difference to a format's result.
 15. Once a precision holds the exact answer, asking for more never changes that answer or stops the program. Time and memory then depend on the lengths of the input and the answer.
+16. Whether a float is out of range never depends on the precision, and refusing it takes no longer at a large one. Nor does a decimal take longer to overflow a format, or to become zero in it, if the mantissa is wide.
 
 ## Other rules
 - Every tie goes toward zero, in integers, words, floats, formats and decimal text. So 7 / 2 is 3 with remainder 1, and -7 / 2 is -3 with remainder -1.
@@ -36,3 +37,4 @@
 - A format's arithmetic takes any word of its width, even one whose mantissa begins with zeros, and always gives a packed word. So adding zero can change a word, though not its value.
 - A format reads just the decimal texts that a float does, and refuses the others with the same error and offset. Its only other failure is an overflow, even for an exponent beyond a float's range. A tiny number becomes zero instead, and zero with any sign or exponent is all zeros.
 - A format rounds the number that a text spells, so it's exact only if the word equals that number. A tie at the top of the range goes toward zero too, so with E = 2 and M = 3, `121.5` is `+++++` and doesn't overflow.
+- A format's decimal reader may take longer for each digit of a huge exponent, if the word that it gives isn't zero.

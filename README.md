@@ -91,7 +91,7 @@ sum    -0-
 
 Packing, reading and arithmetic give a `word`, and `is_exact` says whether it equals the exact answer. A place that's too high for the exponent is an overflow. For one that's too low, the exponent stays at its lowest and the mantissa begins with zeros, so a tiny value can become zero. Zero always packs as all zeros.
 
-For words and formats, time and memory depend on the widths, and never on how large a count or an exponent is. A format's `parse_decimal` also depends on the text's length, and takes a few multiplications at the mantissa's width for each digit of an exponent that's in or near the format's range. So `1e300000000000000000` takes about 30 µs with M = 27, and 11 ms with M = 10,000. An exponent that's well out of range is settled at once.
+For words and formats, time and memory depend on the widths, and never on how large a count or an exponent is. A format's `parse_decimal` also depends on the text's length, and takes a few multiplications at the mantissa's width for each digit of the exponent. So `1e300000000000000000` takes about 30 µs with M = 27, and 11 ms with M = 10,000. A decimal that overflows or becomes zero takes no longer for a huge mantissa than for a narrow one.
 
 ## A small machine
 This one has an accumulator and words of six trits. An instruction is a two-trit operation above a four-trit address.
@@ -152,7 +152,7 @@ Trits are written `+0-`, or `10T` if you pass `:letters`, and either is read. A 
 
 A call can fail with `ParseError`, `DivisionByZero`, `NegativeRoot` or `ExponentOutOfRange`. The last means that the place of a float's leading trit doesn't fit in 39 trits, which is about ±2 × 10^18. Otherwise only memory limits a length or a precision.
 
-A huge precision, up to 2^56, means "keep every digit". If the exact answer fits, time and memory depend on its length and the input's. An answer that doesn't end, such as 1 / 2, is worked out to the full precision, and stops the program if memory doesn't hold it.
+A huge precision, up to 2^56, means "keep every digit". If the exact answer fits, time and memory depend on its length and the input's. An answer that doesn't end, such as 1 / 2, is worked out to the full precision, and stops the program if memory doesn't hold it. A float that's out of range is refused as quickly at a huge precision as at a small one.
 
 Words and formats add these failures. A zero divisor, a negative root and a bad text fail as they do for other numbers.
 

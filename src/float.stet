@@ -328,6 +328,10 @@ pub fn Float.divide(self, divisor: Float, precision: Precision) -> Float
   // The shift below takes as much memory as the precision, which these answers don't need.
   if divisor.is_zero() { fail DivisionByZero {} }
   if @is_zero() { return self }
+  if precision > cheap_precision
+      and (@reaches_over(divisor, max_place + 1) or not @reaches_over(divisor, -max_place)) {
+    fail ExponentOutOfRange {}
+  }
 
   // The divisor's mantissa isn't a multiple of three, so any other quotient has endless trits.
   if is_generous(precision, @mantissa.trit_count())
@@ -352,6 +356,22 @@ pub fn Float.divide(self, divisor: Float, precision: Precision) -> Float
     precision,
   )
   rounded
+}
+
+// Says whether the leading trit of self / divisor is at that place or above, without dividing.
+fn Float.reaches_over(self, divisor: Float, place: Int) -> Bool {
+  spec a = @mantissa.value()
+  spec b = divisor.mantissa.value()
+
+  proved require a != 0, b != 0
+  claim result == quotient_reaches(a, b, @exponent - divisor.exponent, place)
+
+  lead = @leading_place() - divisor.leading_place()
+  if not (place - 1 <= lead <= place) { return lead > place }
+
+  shift = @exponent - divisor.exponent - place
+  twice = @mantissa.add(@mantissa).abs().shift_left(max(0, shift))
+  twice.compare(divisor.mantissa.abs().shift_left(max(0, -shift))) > 0
 }
 
 pub fn Float.sqrt(self, precision: Precision) -> Float fails NegativeRoot {

@@ -351,8 +351,14 @@ fn FloatFormat.pack_decimal(self, whole: Integer, tens: Int) -> Packed fails Exp
   places = 2 * i128(tens)
   proof far_decimal_is_out_of_range(self, whole.value(), tens)
   if places > @max_exponent { fail ExponentOverflow {} }
-  if whole.trit_count() + places <= @last_place(-@max_exponent) {
-    return @pack(Float.zero()).exact_only_if(false)
+  lowest = @last_place(-@max_exponent)
+  if whole.trit_count() + places <= lowest { return @pack(Float.zero()).exact_only_if(false) }
+
+  // The leading trit alone settles any other number that overflows or becomes zero.
+  if float.needs_range_check(whole, tens, @mantissa_width, lowest, @max_exponent) {
+    leading = Float.from_decimal(whole, tens, 1) catch _ { panic(always_in_range) }
+    if leading.leading_place() > @max_exponent { fail ExponentOverflow {} }
+    if leading.leading_place() < lowest { return @pack(Float.zero()).exact_only_if(false) }
   }
 
   x = Float.from_decimal(whole, tens, @mantissa_width) catch _ { panic(always_in_range) }

@@ -45,6 +45,37 @@ internal fn Float.from_decimal(whole: Integer, tens: Int, precision: Precision) 
   if whole.is_zero() { return Float.zero() }
   if not (-max_place <= tens <= max_place) { fail ExponentOutOfRange {} }
 
+  // Rounding never moves the leading trit, so this fails just when the full answer would.
+  if needs_range_check(whole, tens, precision, -max_place, max_place) {
+    _ = rounded_decimal(whole, tens, 1)
+  }
+
+  rounded_decimal(whole, tens, precision)
+}
+
+// Says whether to find the leading trit of whole × 10^tens before the others, in case its place is
+// outside `low..=high`. That's wasted if it's inside, so a doubt only counts at a large precision.
+internal fn needs_range_check(
+  whole: Integer,
+  tens: Int,
+  precision: Precision,
+  low: Int,
+  high: Int,
+) -> Bool {
+  // This is within three of the place.
+  estimate = whole.trit_count() + scaling.trits_for(tens)
+  margin = if precision > cheap_precision { 3 } else { -3 }
+  not (low + margin <= estimate <= high - margin)
+}
+
+fn rounded_decimal(whole: Integer, tens: Int, precision: Precision) -> Float
+    fails ExponentOutOfRange {
+  spec a = whole.value() * Int(10).power(tens)
+  spec b = Int(10).power(-tens)
+
+  proved require whole.value() != 0
+  claim if succeeds { result.is_quotient(a, b, 0, precision) }
+
   // Three doesn't divide ten, so a decimal has endless trits unless it's a whole number.
   growth = scaling.trits_for(tens)
   if is_generous(precision, whole.trit_count() + max(0, growth))
