@@ -325,7 +325,7 @@ pub fn Float.divide(self, divisor: Float, precision: Precision) -> Float
     result.is_quotient(a, b, @exponent - divisor.exponent, precision)
   }
 
-  // The shift below takes as much memory as the precision, which these answers don't need.
+  // Dividing can take as much memory as the precision, which these answers don't need.
   if divisor.is_zero() { fail DivisionByZero {} }
   if @is_zero() { return self }
   if precision > cheap_precision
@@ -333,28 +333,43 @@ pub fn Float.divide(self, divisor: Float, precision: Precision) -> Float
     fail ExponentOutOfRange {}
   }
 
-  // The divisor's mantissa isn't a multiple of three, so any other quotient has endless trits.
-  if is_generous(precision, @mantissa.trit_count())
-      and @mantissa.exact_quotient(divisor.mantissa) is some(exact) {
-    return Float.rounded(exact, @exponent - divisor.exponent, precision)
+  rounded_quotient(@mantissa, divisor.mantissa, @exponent - divisor.exponent, precision)
+}
+
+// Returns dividend / divisor × 3^exponent, rounded.
+inline fn rounded_quotient(
+  dividend: Integer,
+  divisor: Integer,
+  exponent: Int,
+  precision: Precision,
+) -> Float fails ExponentOutOfRange {
+  spec a = dividend.value()
+  spec b = divisor.value()
+
+  proved require a != 0, b != 0
+  claim fails == not is_quotient_in_range(a, b, exponent)
+  claim if fails {
+    magnitude(exponent + length_of(a) - length_of(b)) >= max_place
+  }
+
+  claim if succeeds { result.is_quotient(a, b, exponent, precision) }
+
+  // Neither a mantissa nor a power of ten is a multiple of three. So the quotient has endless trits
+  // unless it's a whole number.
+  size = dividend.trit_count()
+  if is_generous(precision, size) and size >= divisor.trit_count() {
+    division = dividend.divide_by_nonzero(divisor)
+    if division.remainder.is_zero() { return Float.rounded(division.quotient, exponent, precision) }
   }
 
   // This gives the integer quotient at least `precision` trits. Rounding it again does no harm,
   // since in balanced ternary two roundings give the same as one.
-  shift = max(0, precision + divisor.mantissa.trit_count() - @mantissa.trit_count())
-  quotient = @mantissa.shift_left(shift).divide_by_nonzero(divisor.mantissa).quotient
+  shift = max(0, precision + divisor.trit_count() - size)
+  quotient = dividend.shift_left(shift).divide_by_nonzero(divisor).quotient
   proof shifted_quotient_has_length(quotient.value(), a, shift, b)
-  proof quotient_keeps_range(quotient.value(), a, shift, b, @exponent - divisor.exponent)
-  rounded = Float.rounded(quotient, @exponent - shift - divisor.exponent, precision)
-  proof quotient_rounds_once(
-    rounded,
-    quotient.value(),
-    a,
-    shift,
-    b,
-    @exponent - divisor.exponent,
-    precision,
-  )
+  proof quotient_keeps_range(quotient.value(), a, shift, b, exponent)
+  rounded = Float.rounded(quotient, exponent - shift, precision)
+  proof quotient_rounds_once(rounded, quotient.value(), a, shift, b, exponent, precision)
   rounded
 }
 
@@ -378,7 +393,7 @@ pub fn Float.sqrt(self, precision: Precision) -> Float fails NegativeRoot {
   claim fails == (@mantissa.value() < 0)
   claim if succeeds { result.is_root_of(@mantissa.value(), @exponent, precision) }
 
-  // As in `divide`, these come before the shift.
+  // As in `divide`, these come first.
   if @sign() < 0 { fail NegativeRoot {} }
   if @is_zero() { return self }
 

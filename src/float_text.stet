@@ -76,11 +76,14 @@ fn rounded_decimal(whole: Integer, tens: Int, precision: Precision) -> Float
   proved require whole.value() != 0
   claim if succeeds { result.is_quotient(a, b, 0, precision) }
 
-  // Three doesn't divide ten, so a decimal has endless trits unless it's a whole number.
+  // With the power of ten written out in full, an exact answer is found as a quotient's is.
   growth = scaling.trits_for(tens)
-  if is_generous(precision, whole.trit_count() + max(0, growth))
-      and scaling.exactly(whole, tens) is some(exact) {
-    return Float.rounded(exact, 0, precision)
+  if is_generous(precision, whole.trit_count() + growth.abs()) {
+    if tens >= 0 {
+      return Float.rounded(scaling.nearest(whole, 0, tens), 0, precision)
+    }
+
+    return rounded_quotient(whole, scaling.nearest(Integer.from_int(1), 0, -tens), 0, precision)
   }
 
   // The extra trits cover the error in `trits_for`.

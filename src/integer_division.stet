@@ -40,16 +40,6 @@ internal fn Integer.divide_by_nonzero(self, divisor: Integer) -> Division {
   settle(quotient, @subtract(quotient.multiply(divisor)), divisor)
 }
 
-// Returns none if there would be a remainder.
-internal fn Integer.exact_quotient(self, divisor: Integer) -> Integer? {
-  require not @is_zero(), not divisor.is_zero()
-  claim if result is some(quotient) { quotient.value() * divisor.value() == @value() }
-
-  if @trit_count() < divisor.trit_count() { return none }
-  Division { quotient, remainder } = @divide_by_nonzero(divisor)
-  if remainder.is_zero() { quotient } else { none }
-}
-
 fn divide_small(a: i128, b: i128) -> Division {
   claim result.is_of(a, b)
 

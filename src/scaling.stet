@@ -47,20 +47,6 @@ internal fn nearest(n: Integer, threes: Int, tens: Int) -> Integer {
   }
 }
 
-// Returns n × 10^tens, or none if that isn't a whole number.
-internal fn exactly(n: Integer, tens: Int) -> Integer? {
-  require not n.is_zero()
-  claim if result is some(answer) {
-    answer.value() * Int(10).power(-tens) == n.value() * Int(10).power(tens)
-  }
-
-  if tens >= 0 { return nearest(n, 0, tens) }
-
-  // Ten is more than 3^2, so this power would be longer than n. It might not even fit in memory.
-  if -2 * tens >= n.trit_count() { return none }
-  n.exact_quotient(nearest(Integer.from_int(1), 0, -tens))
-}
-
 // Multiplies n × 3^places by the factor, or divides it, and rounds to nearest.
 fn scale(n: Integer, places: Int, factor: Integer, divides: Bool) -> Integer {
   claim is_scaled_by(result.value(), n.value(), places, factor.value(), divides)
