@@ -196,3 +196,17 @@ test "logic agrees with a loop over the trits" (x: Sample, y: Sample, width: Tes
   expect a.tritwise_product(b) == trit_by_trit(a, b, (s, t) => s * t)
   expect a.negate() == trit_by_trit(a, b, (s, _) => -s)
 }
+
+test "the widest words are divided by the usual rules" {
+  width = each((1 << 55) + 1, max_width)
+  (zero, five) = (Word(Integer.zero(), width), Word(Integer.from_int(5), width))
+  expect Word.divide(zero, five, five)
+    == WordDivision { quotient: Word(Integer.from_int(1), width), remainder: zero }
+  expect Word.divide(zero, Word(Integer.from_int(-7), width), Word(Integer.from_int(2), width))
+    == WordDivision {
+      quotient: Word(Integer.from_int(-3), width),
+      remainder: Word(Integer.from_int(-1), width),
+    }
+
+  expect Word.divide(each(zero, five), five, zero) fails DivisionByZero {}
+}
