@@ -210,3 +210,35 @@ test "the widest words are divided by the usual rules" {
 
   expect Word.divide(each(zero, five), five, zero) fails DivisionByZero {}
 }
+
+// Makes each call that keeps a short value short, and that needn't make a wider word.
+fn short_results(x: Sample, y: Sample, width: Width) -> List<Integer> {
+  (a, b, zero) = (x.word(width), y.word(width), Word(Integer.zero(), width))
+  (sum, difference, parts) = (a.add(b, carry: 1), a.subtract(b), a.split(9))
+  var words: List<Word> = [
+    sum.word,
+    difference.word,
+    a.negate(),
+    a.shift(9),
+    a.shift(-9),
+    a.rotate(9),
+  ]
+  words += [a.tritwise_min(b), a.tritwise_max(b), a.tritwise_product(b)]
+  words += [Word.wrap(a.value, width), parts.high.join(parts.low)]
+  if b.value.is_zero() {
+    expect Word.divide(a, a, b) fails DivisionByZero {}
+  } else {
+    division = Word.divide(zero, a, b)
+    words += [division.quotient, division.remainder]
+  }
+
+  expect words.all(word => word.width == width)
+  words.map(word => word.value)
+}
+
+test "short values give the same results at every width" (x: Sample, y: Sample, far: Size) {
+  // This is wide enough for any sample's results.
+  enough = 400
+  width = each(max(enough, far), max(enough, max_width - far), max_width / 2 + 1, max_width)
+  expect short_results(x, y, width) == short_results(x, y, enough)
+}
