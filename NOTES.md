@@ -32,8 +32,8 @@ None.
 - Decimal output breaks a tie toward zero, so 25 to one digit is `20`.
 - There's one zero, and no infinity or NaN. A float that's too small fails like one that's too large, and doesn't become zero. Only a format turns a tiny value into zero.
 - A trace of a difference shows the addition of the negated right operand. A word's carry in isn't negated.
-- Asking for a width that no word or format can have is a failure that the caller can catch, and not a panic. Like any length here, a width ends at 2^56, which no memory holds. A join, product or trace that would pass that panics.
-- Widths are checked before values, so dividing by a zero of the wrong width fails for its width. A word's division needs the same width in all three operands.
+- Asking for a width that no word or format can have is a failure that the caller can catch, and not a panic.
+- Widths are checked before values, so dividing by a zero of the wrong width fails for its width. A word's division needs the same width in all three operands, and refuses a zero divisor even if no memory would hold the dividend.
 - A format's arithmetic takes any word of its width, even one whose mantissa begins with zeros, and always gives a packed word. So adding zero can change a word, though not its value.
 - A format reads just the decimal texts that a float does, and refuses the others with the same error and offset. Its only other failure is an overflow, even for an exponent beyond a float's range. A tiny number becomes zero instead, and zero with any sign or exponent is all zeros.
 - A format rounds the number that a text spells, so it's exact only if the word equals that number. A tie at the top of the range goes toward zero too, so with E = 2 and M = 3, `121.5` is `+++++` and doesn't overflow.

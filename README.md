@@ -58,6 +58,8 @@ A float is `mantissa` × 3^`exponent`. Each call that rounds takes the number of
 ## Word
 A word has a `width` of one trit or more, and an Integer `value` that fits it. Two words are equal when both are. Arithmetic and logic refuse operands of different widths.
 
+A width can be up to 2^56. A join, product or trace that would be wider panics. A product is twice as wide as its operands, and a trace's carries are one trit wider. Division works at every width, so long as memory holds the dividend's value.
+
 | Call | What it does |
 |-|-|
 | `new(value, width)`, `wrap(value, width)` | Make one exactly, or from the value's low trits. |

@@ -202,8 +202,10 @@ pub fn Word.divide(high: Word, low: Word, divisor: Word) -> WordDivision
   width = high.width
   low.expect_width(width)
   divisor.expect_width(width)
+  if divisor.value.is_zero() { fail DivisionByZero {} }
 
-  division = high.join(low).value.divide(divisor.value)
+  // The dividend isn't made by `join`, since it may be wider than a word can be.
+  division = high.value.shift_left(width).add(low.value).divide_by_nonzero(divisor.value)
   proof meaning.quotient_fits(division.quotient.value(), n, d, width)
   proof meaning.length_decides_fit(division.quotient.value(), width)
   if division.quotient.trit_count() > width { fail QuotientOverflow {} }
