@@ -193,7 +193,8 @@ Proved of floats:
 - Negation only swaps the mantissa's masks. `new`, `from_int`, `from_integer`, `abs`, `sign` and `compare` are exact, and `to_integer` gives the nearest integer.
 - `round`, `add`, `subtract`, `multiply`, `divide` and `sqrt` round the exact answer to the number of trits asked for, and are off by at most half of the last place. A quotient's tie goes toward zero.
 - `new`, `add`, `subtract`, `multiply` and `divide` fail just when the exact answer is out of range, or the divisor is zero. `sqrt` fails just for a negative number.
-- The step inside `parse_decimal` and `decimal` that scales by a power of ten rounds to nearest. Those two calls as a whole are only tested.
+- `parse_decimal` rounds a text's number as `divide` does, and refuses that number just when it's out of range, whatever the precision. This is proved from the digits and exponent that were read. Reading them from a text with a point or an exponent is only tested.
+- The step inside `decimal` that scales by a power of ten rounds to nearest. The call as a whole is only tested.
 
 Proved of words:
 - A word never holds more trits than its width. `new` fails just for an invalid width or a value that doesn't fit, and `wrap` keeps the low trits.
@@ -212,11 +213,12 @@ Proved of formats:
 - A whole number's text, with no point or exponent, gives the same result as packing that number, and is refused just when packing it is.
 
 Only tested:
-- Reading and writing a float's text, in both bases. That includes keeping as many digits as were asked for, refusing a text just when it's badly written or out of range, and getting a float back from its text.
-- Which texts a format refuses as badly written, and how it reads an exponent that doesn't fit in an `Int`.
+- Writing a float's text in both bases, and reading its ternary text. That includes writing as many digits as were asked for, refusing a ternary text just when it's badly written or out of range, and getting a float back from its text.
+- Which decimal texts a float or a format refuses as badly written, and how they read an exponent that doesn't fit in an `Int`.
 - The offset in a `ParseError`, and how `layout` draws a trace.
 - How close the first estimate of a quotient or a root is. The proved code corrects it, so a poor one would be slow or would panic, but couldn't give a wrong answer.
 - That calls end, and don't panic. Indexes and overflows that aren't proved safe are checked on every call, and would panic. So are three assumptions: a format's answers stay in a float's range, its roots don't overflow, and reading a decimal works out enough trits.
 - That a huge count or exponent costs no extra time or memory, beyond what's said above of a format's `parse_decimal`.
+- That a huge precision or width costs nothing for an exact answer, a float that's out of range, a decimal that overflows a format or becomes zero in it, or a word's division.
 
-The tests compare the package with binary big integers and exact fractions, and test/long_numbers.stet checks the main operations, with ties and the edges of roots, at two million trits. A format is also compared with a slow model, on every pair of short words, on short decimals, and on drawn long words and decimals. test/readme.sh runs the small machine above.
+The tests compare the package with binary big integers and exact fractions, and test/long_numbers.stet checks the main operations, with ties and the edges of roots, at two million trits. A format is also compared with a slow model, on every pair of short words, on short decimals, and on drawn long words and decimals. test/short_answers.stet reads decimals at huge precisions and widths. test/readme.sh runs the small machine above.

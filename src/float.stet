@@ -24,9 +24,8 @@ pub type Precision = Size where it >= 1
 // Up to this many trits, working an answer out in full is too quick to be worth a shortcut.
 const cheap_precision = 1000
 
-// Says whether to look for an exact answer first, if that takes numbers of this length. The search
-// then adds little when it finds none, and without it the cost is still in proportion to the
-// length.
+// Says whether to look for an exact answer first, among numbers of this length. If so, the search
+// adds little when it finds none. If not, the full answer is at most a few times that long.
 fn is_generous(precision: Precision, length: Int) -> Bool {
   (precision - cheap_precision) / 4 > length
 }
@@ -328,6 +327,9 @@ pub fn Float.divide(self, divisor: Float, precision: Precision) -> Float
   // Dividing can take as much memory as the precision, which these answers don't need.
   if divisor.is_zero() { fail DivisionByZero {} }
   if @is_zero() { return self }
+
+  proof lengths_bound_quotient(a, b, @exponent - divisor.exponent, max_place + 1)
+  proof lengths_bound_quotient(a, b, @exponent - divisor.exponent, -max_place)
   if precision > cheap_precision
       and (@reaches_over(divisor, max_place + 1) or not @reaches_over(divisor, -max_place)) {
     fail ExponentOutOfRange {}
@@ -348,10 +350,6 @@ inline fn rounded_quotient(
 
   proved require a != 0, b != 0
   claim fails == not is_quotient_in_range(a, b, exponent)
-  claim if fails {
-    magnitude(exponent + length_of(a) - length_of(b)) >= max_place
-  }
-
   claim if succeeds { result.is_quotient(a, b, exponent, precision) }
 
   // Neither a mantissa nor a power of ten is a multiple of three. So the quotient has endless trits
@@ -359,7 +357,13 @@ inline fn rounded_quotient(
   size = dividend.trit_count()
   if is_generous(precision, size) and size >= divisor.trit_count() {
     division = dividend.divide_by_nonzero(divisor)
-    if division.remainder.is_zero() { return Float.rounded(division.quotient, exponent, precision) }
+    if division.remainder.is_zero() {
+      spec exact = division.quotient.value()
+      proof quotient_keeps_range(exact, a, 0, b, exponent)
+      rounded = Float.rounded(division.quotient, exponent, precision)
+      proof exact_quotient_rounds_once(rounded, exact, a, b, exponent, precision)
+      return rounded
+    }
   }
 
   // This gives the integer quotient at least `precision` trits. Rounding it again does no harm,
@@ -381,6 +385,7 @@ fn Float.reaches_over(self, divisor: Float, place: Int) -> Bool {
   proved require a != 0, b != 0
   claim result == quotient_reaches(a, b, @exponent - divisor.exponent, place)
 
+  proof lengths_bound_quotient(a, b, @exponent - divisor.exponent, place)
   lead = @leading_place() - divisor.leading_place()
   if not (place - 1 <= lead <= place) { return lead > place }
 
@@ -400,7 +405,13 @@ pub fn Float.sqrt(self, precision: Precision) -> Float fails NegativeRoot {
   // The mantissa isn't a multiple of three, so any other root has endless trits.
   if is_generous(precision, @mantissa.trit_count()) and @exponent % 2 == 0 {
     nearest = @mantissa.sqrt_nearest()
-    if nearest.remainder.is_zero() { return normalized(nearest.root, @exponent / 2) }
+    if nearest.remainder.is_zero() {
+      spec whole = nearest.root.value()
+      proof root_is_in_range(self, @exponent / 2, whole)
+      exact = normalized(nearest.root, @exponent / 2)
+      proof exact_root_is_nearest(exact, whole, self, precision)
+      return exact
+    }
   }
 
   // This gives the integer root at least `precision` trits, and leaves an even exponent.

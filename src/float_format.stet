@@ -357,6 +357,8 @@ fn FloatFormat.pack_decimal(self, whole: Integer, tens: Int) -> Packed fails Exp
   // The leading trit alone settles any other number that overflows or becomes zero.
   if float.needs_range_check(whole, tens, @mantissa_width, lowest, @max_exponent) {
     leading = Float.from_decimal(whole, tens, 1) catch _ { panic(always_in_range) }
+    proof answer_keeps_place(leading, a, b, 0, 1, @max_exponent + 1)
+    proof answer_keeps_place(leading, a, b, 0, 1, lowest)
     if leading.leading_place() > @max_exponent { fail ExponentOverflow {} }
     if leading.leading_place() < lowest { return @pack(Float.zero()).exact_only_if(false) }
   }

@@ -21,6 +21,12 @@ pub fn Float.ternary(self, notation: Notation = :signs) -> Text {
 // Reads text such as "-1.25" or "6.02e23", and rounds it as the arithmetic does.
 pub fn Float.parse_decimal(text: Str, precision: Precision) -> Float
     fails ParseError | ExponentOutOfRange {
+  claim if read_decimal(text) returns (digits, exponent) {
+    (a, b) = (digits.value() * Int(10).power(exponent), Int(10).power(-exponent))
+    fails == not is_quotient_in_range(a, b, 0)
+      and if succeeds { result.is_quotient(a, b, 0, precision) }
+  }
+
   (whole, tens) = read_decimal(text)
   Float.from_decimal(whole, tens, precision)
 }
@@ -40,9 +46,12 @@ internal fn Float.from_decimal(whole: Integer, tens: Int, precision: Precision) 
   spec a = whole.value() * Int(10).power(tens)
   spec b = Int(10).power(-tens)
 
+  claim fails == not is_quotient_in_range(a, b, 0)
   claim if succeeds { result.is_quotient(a, b, 0, precision) }
 
   if whole.is_zero() { return Float.zero() }
+  proof integer.length_is_a_size(whole)
+  proof if magnitude(tens) > max_place { far_power_is_out_of_range(whole.value(), tens) }
   if not (-max_place <= tens <= max_place) { fail ExponentOutOfRange {} }
 
   // Rounding never moves the leading trit, so this fails just when the full answer would.
@@ -74,13 +83,17 @@ fn rounded_decimal(whole: Integer, tens: Int, precision: Precision) -> Float
   spec b = Int(10).power(-tens)
 
   proved require whole.value() != 0
+  claim fails == not is_quotient_in_range(a, b, 0)
   claim if succeeds { result.is_quotient(a, b, 0, precision) }
 
   // With the power of ten written out in full, an exact answer is found as a quotient's is.
   growth = scaling.trits_for(tens)
   if is_generous(precision, whole.trit_count() + growth.abs()) {
     if tens >= 0 {
-      return Float.rounded(scaling.nearest(whole, 0, tens), 0, precision)
+      proof quotient_keeps_range(a, a, 0, 1, 0)
+      rounded = Float.rounded(scaling.nearest(whole, 0, tens), 0, precision)
+      proof exact_quotient_rounds_once(rounded, a, a, 1, 0, precision)
+      return rounded
     }
 
     return rounded_quotient(whole, scaling.nearest(Integer.from_int(1), 0, -tens), 0, precision)
@@ -92,6 +105,7 @@ fn rounded_decimal(whole: Integer, tens: Int, precision: Precision) -> Float
   if scaled.trit_count() < precision { panic("the extra trits cover the estimate's error") }
 
   spec quotient = scaled.value()
+  proof scaled_quotient_keeps_range(quotient, a, threes, b)
   rounded = Float.rounded(scaled, -threes, precision)
   proof scaled_quotient_rounds_once(rounded, quotient, a, threes, b, precision)
   rounded

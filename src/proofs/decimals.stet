@@ -3,18 +3,11 @@
 
 part of float_format
 
-proof fn powers_of_ten_are_known(tens: Int) {
-  require tens >= 0
-  claim Int(10).power(tens) >= power_of_three(2 * tens) and Int(10).power(tens) % 3 == 1
-
-  if tens > 0 { powers_of_ten_are_known(tens - 1) }
-}
-
 proof fn power_of_ten_has_no_zeros(x: Float, tens: Int) {
   require tens >= 0, x.is_exactly(Int(10).power(tens), 0)
   claim x.mantissa.value() == Int(10).power(tens) and x.exponent == 0
 
-  powers_of_ten_are_known(tens)
+  meaning.powers_of_ten_are_known(tens)
 }
 
 proof fn far_decimal_is_out_of_range(format: FloatFormat, whole: Int, tens: Int) {
@@ -28,7 +21,7 @@ proof fn far_decimal_is_out_of_range(format: FloatFormat, whole: Int, tens: Int)
     2 * magnitude(a) * power_of_three(-lowest) < b and not format.is_too_large(a, b, 0)
   }
 
-  powers_of_ten_are_known(magnitude(tens))
+  meaning.powers_of_ten_are_known(magnitude(tens))
   if 2 * tens > format.max_exponent {
     meaning.powers_grow(format.max_exponent + 1, 2 * tens)
   } else if length_of(whole) + 2 * tens <= lowest {
@@ -46,7 +39,7 @@ proof fn power_of_ten_lengthens(z: Float, x: Float, tens: Int) {
   claim if is_times_power_of_ten(z, x, tens) { length_of(z.mantissa.value()) > 2 * tens }
 
   product = x.mantissa.value() * Int(10).power(tens)
-  powers_of_ten_are_known(tens)
+  meaning.powers_of_ten_are_known(tens)
   meaning.length_decides_fit(z.mantissa.value(), 2 * tens)
   prove product % 3 != 0
 }

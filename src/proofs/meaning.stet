@@ -20,6 +20,13 @@ internal proof fn powers_grow(m: Int, n: Int) {
 // This is why dropping trits never meets a tie.
 internal proof fn powers_are_odd(n: Int) { claim power_of_three(n) % 2 == 1 }
 
+internal proof fn powers_of_ten_are_known(tens: Int) {
+  require tens >= 0
+  claim Int(10).power(tens) >= power_of_three(2 * tens) and Int(10).power(tens) % 3 == 1
+
+  if tens > 0 { powers_of_ten_are_known(tens - 1) }
+}
+
 internal proof fn magnitudes_multiply(a: Int, b: Int) {
   claim magnitude(a * b) == magnitude(a) * magnitude(b)
     and sign_of(a * b) == sign_of(a) * sign_of(b)

@@ -188,41 +188,25 @@ proof fn quotient_drops_trits(
 }
 
 // Rounding never moves an answer's leading trit, so it can't cause an overflow or hide one.
-proof fn answer_overflows(
-  format: FloatFormat,
-  x: Float,
-  a: Int,
-  b: Int,
-  exponent: Int,
-  precision: Int,
-) {
+proof fn answer_keeps_place(x: Float, a: Int, b: Int, exponent: Int, precision: Int, place: Int) {
   require b != 0, x.is_quotient(a, b, exponent, precision)
-  claim format.is_above_the_range(x) == format.is_too_large(a, b, exponent)
+  claim quotient_reaches(a, b, exponent, place)
+    == (x.mantissa.value() != 0 and leading_place_of(x) >= place)
 
   if a != 0 {
-    (place, top) = (x.last_place(precision), format.max_exponent + 1)
-    (up, down) = (max(0, exponent - place), max(0, place - exponent))
-    float.units_keep_sign(x, place)
+    last = x.last_place(precision)
+    (up, down) = (max(0, exponent - last), max(0, last - exponent))
+    float.units_keep_sign(x, last)
     float.quotient_keeps_place(
-      x.in_units(place),
+      x.in_units(last),
       a,
       up,
       b * power_of_three(down),
       exponent + down,
-      top,
+      place,
     )
-    divisor_zeros_move_out(a, b, down, exponent, top)
+    float.divisor_zeros_move_out(a, b, down, exponent, place)
   }
-}
-
-proof fn divisor_zeros_move_out(a: Int, b: Int, zeros: Int, exponent: Int, place: Int) {
-  require zeros >= 0
-  claim quotient_reaches(a, b * power_of_three(zeros), exponent + zeros, place)
-    == quotient_reaches(a, b, exponent, place)
-
-  (up, down) = (max(0, exponent + zeros - place), max(0, place - exponent - zeros))
-  meaning.powers_multiply(zeros, down)
-  float.powers_cancel(2 * magnitude(a), up, magnitude(b), zeros + down)
 }
 
 proof fn exact_float_is_a_quotient(x: Float, n: Int, exponent: Int, precision: Int) {
@@ -260,7 +244,7 @@ proof fn rounded_answer_is_packed(
     }
   }
 
-  answer_overflows(format, x, a, b, exponent, precision)
+  answer_keeps_place(x, a, b, exponent, precision, format.max_exponent + 1)
 }
 
 proof fn exact_answer_is_packed(format: FloatFormat, x: Float, n: Int, exponent: Int) {

@@ -139,6 +139,62 @@ proof fn quotient_keeps_range(quotient: Int, a: Int, shift: Int, b: Int, exponen
   quotient_keeps_place(quotient, a, shift, b, exponent, max_place + 1)
 }
 
+proof fn scaled_quotient_keeps_range(quotient: Int, a: Int, threes: Int, b: Int) {
+  require a != 0, quotient != 0
+  require is_nearest(quotient, a * power_of_three(threes), b * power_of_three(-threes))
+  claim is_quotient_in_range(a, b, 0) == is_in_range(quotient, -threes)
+
+  (up, down) = (max(0, threes), max(0, -threes))
+  quotient_keeps_range(quotient, a, up, b * power_of_three(down), down)
+  divisor_zeros_move_out(a, b, down, 0, -max_place)
+  divisor_zeros_move_out(a, b, down, 0, max_place + 1)
+}
+
+internal proof fn divisor_zeros_move_out(a: Int, b: Int, zeros: Int, exponent: Int, place: Int) {
+  require zeros >= 0
+  claim quotient_reaches(a, b * power_of_three(zeros), exponent + zeros, place)
+    == quotient_reaches(a, b, exponent, place)
+
+  (up, down) = (max(0, exponent + zeros - place), max(0, place - exponent - zeros))
+  meaning.powers_multiply(zeros, down)
+  powers_cancel(2 * magnitude(a), up, magnitude(b), zeros + down)
+}
+
+// A quotient's leading place is within one of the difference of its operands'.
+proof fn lengths_bound_quotient(a: Int, b: Int, exponent: Int, place: Int) {
+  spec lead = exponent + length_of(a) - length_of(b)
+
+  require a != 0, b != 0
+
+  claim if lead > place { quotient_reaches(a, b, exponent, place) }
+  claim if lead < place - 1 { not quotient_reaches(a, b, exponent, place) }
+
+  (up, down) = (max(0, exponent - place), max(0, place - exponent))
+  (left, right) = (a * power_of_three(up), b * power_of_three(down))
+  meaning.dropping_shortens(a, left, up)
+  meaning.dropping_shortens(b, right, down)
+  meaning.magnitudes_multiply(a, power_of_three(up))
+  meaning.magnitudes_multiply(b, power_of_three(down))
+  if lead > place { meaning.powers_grow(length_of(right), length_of(left) - 1) }
+  if lead < place - 1 {
+    meaning.powers_grow(length_of(left) + 1, length_of(right) - 1)
+  }
+}
+
+// No digits bring such a power of ten back into range.
+proof fn far_power_is_out_of_range(whole: Int, tens: Int) {
+  require whole != 0, length_of(whole) <= 1 << 56, magnitude(tens) > max_place
+  claim not is_quotient_in_range(whole * Int(10).power(tens), Int(10).power(-tens), 0)
+
+  meaning.powers_of_ten_are_known(magnitude(tens))
+  if tens > 0 {
+    meaning.powers_grow(max_place + 1, 2 * tens)
+  } else {
+    meaning.powers_multiply(length_of(whole), max_place)
+    meaning.powers_grow(length_of(whole) + max_place, -2 * tens)
+  }
+}
+
 // Dropping trits from a nearest quotient gives the nearest quotient by a larger divisor.
 internal proof fn shortened_quotient_is_nearest(
   kept: Int,
@@ -178,7 +234,24 @@ internal proof fn quotient_rounds_once(
   }
 }
 
-// The same for a quotient that was scaled by any power of three, up or down.
+// An exact quotient has all the trits that are wanted, since zeros can follow it.
+proof fn exact_quotient_rounds_once(
+  x: Float,
+  quotient: Int,
+  a: Int,
+  b: Int,
+  exponent: Int,
+  precision: Int,
+) {
+  require precision >= 1, a != 0, quotient * b == a, x.is_rounded(quotient, exponent, precision)
+  claim x.is_quotient(a, b, exponent, precision)
+
+  padded = quotient * power_of_three(precision)
+  low_trits_change_nothing(x, quotient, exponent, padded, precision, precision)
+  quotient_rounds_once(x, padded, a, precision, b, exponent, precision)
+}
+
+// A quotient can be scaled by any power of three, up or down.
 proof fn scaled_quotient_rounds_once(
   x: Float,
   quotient: Int,
@@ -228,6 +301,22 @@ proof fn root_rounds_once(x: Float, root: Int, exponent: Int, square: Float, pre
     powers_cancel((2 * kept - 1) * (2 * kept - 1), 2 * dropped, 4 * n, shift)
     powers_cancel((2 * kept + 1) * (2 * kept + 1), 2 * dropped, 4 * n, shift)
   }
+}
+
+proof fn exact_root_is_nearest(x: Float, root: Int, square: Float, precision: Int) {
+  spec (n, half) = (square.mantissa.value(), square.exponent / 2)
+
+  require root > 0, root * root == n, square.exponent % 2 == 0, length_of(n) <= precision
+  require x.is_exactly(root, half)
+
+  claim x.is_root_of(n, square.exponent, precision)
+
+  padded = root * power_of_three(precision)
+  root_is_half_as_long(root, n)
+  low_trits_change_nothing(x, root, half, padded, precision, precision)
+  meaning.powers_multiply(precision, precision)
+  prove padded * padded == square.in_units(2 * (half - precision))
+  root_rounds_once(x, padded, half - precision, square, precision)
 }
 
 internal proof fn powers_cancel(a: Int, i: Int, b: Int, j: Int) {
