@@ -173,8 +173,6 @@ proof fn lengths_bound_quotient(a: Int, b: Int, exponent: Int, place: Int) {
   (left, right) = (a * power_of_three(up), b * power_of_three(down))
   meaning.dropping_shortens(a, left, up)
   meaning.dropping_shortens(b, right, down)
-  meaning.magnitudes_multiply(a, power_of_three(up))
-  meaning.magnitudes_multiply(b, power_of_three(down))
   if lead > place { meaning.powers_grow(length_of(right), length_of(left) - 1) }
   if lead < place - 1 {
     meaning.powers_grow(length_of(left) + 1, length_of(right) - 1)
@@ -315,7 +313,6 @@ proof fn exact_root_is_nearest(x: Float, root: Int, square: Float, precision: In
   root_is_half_as_long(root, n)
   low_trits_change_nothing(x, root, half, padded, precision, precision)
   meaning.powers_multiply(precision, precision)
-  prove padded * padded == square.in_units(2 * (half - precision))
   root_rounds_once(x, padded, half - precision, square, precision)
 }
 
