@@ -2,7 +2,7 @@
 // Nothing else here can hold those, so results are checked by their remainders modulo a prime.
 
 import random
-import ternary { Block, Division, Float, FloatFormat, Integer, Word, WordTrace }
+import ternary { Block, Division, ExponentOutOfRange, Float, FloatFormat, Integer, Word, WordTrace }
 
 const prime = 2_305_843_009_213_693_951  // 2^61 - 1
 
@@ -78,9 +78,26 @@ fn main() {
   text = root_of_two.decimal(precision / 2 + 3)
   check("float decimal", Float.parse_decimal(text, precision) == root_of_two)
 
+  check_exact_answers(a, b, digits)
   check_words(Word(a, size), Word(b, size))
   check_format(Word(a, size), Word(b, size))
   check_format_decimal(a, digits)
+}
+
+// No memory would hold this precision or this width.
+fn check_exact_answers(a: Integer, b: Integer, digits: Str) {
+  (x, y, most) = (Float.from_integer(a), Float.from_integer(b), 1 << 56)
+  check("exact quotient", x.multiply(y, most).divide(y, most) == x)
+  check("exact root", x.multiply(x, most).sqrt(most) == x)
+  check("exact decimal", x.decimal(most) == digits)
+  check("exact reading", Float.parse_decimal("{digits}.{"0".repeat(digits.size)}", most) == x)
+
+  huge = "{digits}e1000000000000000000"
+  refused = some(Float.parse_decimal(huge, most)) catch ExponentOutOfRange(_) { none }
+  check("long refusal", refused is none)
+
+  (zero, low) = (Word(Integer.zero(), most), Word(a.multiply(b), most))
+  check("widest division", Word.divide(zero, low, Word(b, most)).quotient == Word(a, most))
 }
 
 fn check_words(a: Word, b: Word) {
