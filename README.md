@@ -152,7 +152,7 @@ fn main() {
 ## Text and failures
 Trits are written `+0-`, or `10T` if you pass `:letters`, and either is read. A float may have a point and a decimal exponent, as in `+.0-*3^-40`, or `6.02e23` in decimal. In a string, `{x}` shows a number's trits.
 
-A call can fail with `ParseError`, `DivisionByZero`, `NegativeRoot` or `ExponentOutOfRange`. The last means that the place of a float's leading trit doesn't fit in 39 trits, which is about ±2 × 10^18. Otherwise only memory limits a length or a precision.
+A call can fail with `ParseError`, `DivisionByZero`, `NegativeRoot` or `ExponentOutOfRange`. The last means that the place of a float's leading trit doesn't fit in 39 trits, which is about ±2 × 10^18. A float that's too small fails like one that's too large, and only a format turns a tiny value into zero. Otherwise only memory limits a length or a precision.
 
 A huge precision, up to 2^56, means "keep every digit". If the exact answer fits, time and memory depend on its length and the input's. An answer that doesn't end, such as 1 / 2, is worked out to the full precision, and stops the program if memory doesn't hold it. A float that's out of range is refused as quickly at a huge precision as at a small one.
 
