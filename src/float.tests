@@ -151,6 +151,7 @@ expect Float.parse_ternary("+*3^99999999999999999999") fails ExponentOutOfRange 
 expect Float.parse_ternary("+.+*3^{Int.min_value()}") fails ExponentOutOfRange {}
 expect Float.parse_ternary(".") fails ParseError.missing_digit(1)
 expect Float.parse_ternary("+*3^-") fails ParseError.missing_digit(5)
+expect Float.parse_ternary("+*3") fails ParseError.unexpected_character(1)
 expect Float.parse_ternary("+.0.-") fails ParseError.unexpected_character(3)
 expect Float.parse_ternary("-1.1") fails ParseError.unexpected_character(0)
 expect Float.parse_ternary("+.0-e10") fails ParseError.unexpected_character(4)
@@ -193,6 +194,11 @@ test "a float reads back from enough decimal digits" (x: Sample, exponent: Int) 
   expect Float.parse_decimal(value.decimal(precision / 2 + 3), precision) == value
 }
 
+test "reading a decimal drops trits, even where another float of that length is nearer" {
+  expect "{Float.parse_decimal("0.51", 1)}" == "+"
+  expect "{Float.parse_decimal("0.5", 1)}" == "0.+"
+}
+
 test "digits far down decide a near tie" {
   (text, trits) =
     each(("0.5", "0.++"), ("0.4" + "9".repeat(400), "0.++"), ("0.5" + "0".repeat(400) + "1", "+.-"))
@@ -222,16 +228,26 @@ expect Float.from_int(2).sqrt(81).decimal(30) == "1.4142135623730950488016887242
 expect Float.parse_decimal("-.125", 40).decimal(15) == "-0.125"
 expect Float.parse_decimal("+6.02E23", 40).decimal(15) == "6.02e23"
 
+test "a decimal gets an exponent in place of more than nine zeros of padding" {
+  expect Float.from_int(1_000_000_000).decimal(3) == "1000000000"
+  expect Float.from_int(10_000_000_000).decimal(3) == "1e10"
+  expect three_to(-18).decimal(3) == "0.00000000258"
+  expect three_to(-19).decimal(3) == "8.6e-10"
+}
+
 // These two come from 80-digit logarithms.
 expect three_to(max_place).decimal(20) == "1.8287712695372974944e966780099714523780"
 expect three_to(-max_place).decimal(20) == "5.4681523964066472976e-966780099714523781"
 
+expect "{Float.parse_decimal(each("5.", ".5E1"), 9)}" == "+--"
 expect Float.parse_decimal("-0e99999999999999999999", 9) == Float.zero()
 expect Float.parse_decimal("1e{max_place}", 9) fails ExponentOutOfRange {}
 expect Float.parse_decimal("1e{Int.min_value()}", 9) fails ExponentOutOfRange {}
 expect Float.parse_decimal("-", 9) fails ParseError.missing_digit(1)
 expect Float.parse_decimal("1e", 9) fails ParseError.missing_digit(2)
 expect Float.parse_decimal("1,5", 9) fails ParseError.unexpected_character(1)
+expect Float.parse_decimal(" 5", 9) fails ParseError.unexpected_character(0)
+expect Float.parse_decimal("5 ", 9) fails ParseError.unexpected_character(1)
 
 test "an exponent beyond an Int keeps its direction, and is out of a float's range" {
   (exponent, farthest) = each(
@@ -303,6 +319,15 @@ test "an answer that doesn't fit is rounded" {
   expect "{quotient_of(10, 2, 2)} {Float.from_int(25).sqrt(2)}" == "+-0 +-0"
   expect three_to(-1).decimal(5) == "0.33333"
   expect three_to(40).decimal(19) == "12157665459056928800"
+}
+
+test "an answer is the same with the search for an exact one as without it" {
+  expect "{quotient_of(1001, 7, each(6, 1000, 1001, 1100))}" == "+--+0-"
+  expect "{quotient_of(1001, 7, 5)}" == "+--+00"
+
+  long = Float.from_int(3).sqrt(2000)
+  expect "{Float.from_int(3).sqrt(5)}" == "+-.-+-"
+  expect long.mantissa.trit_count() == 2000 and "{long.round(5)}" == "+-.-+-"
 }
 
 // Precisions that hold an answer of that length: just enough, more, and more than any memory holds.

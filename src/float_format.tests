@@ -154,6 +154,13 @@ test "a word of any format unpacks and packs again" (x: Sample, y: Sample, width
 expect small().add(word_of("+++++"), word_of("+++++")) fails ExponentOverflow {}
 expect small().add(word_of("+-00+"), word_of("++000")) == exact("00+00")
 
+test "the smallest format rounds, overflows and becomes zero" {
+  format = FloatFormat(1, 1)
+  expect format.add(word_of("0+"), word_of("0+")) == inexact("++")
+  expect format.add(word_of("++"), word_of("++")) fails ExponentOverflow {}
+  expect format.multiply(word_of("-+"), word_of("-+")) == inexact("00")
+}
+
 test "arithmetic refuses a word of another width" {
   (a, b) = each((word_of("00+00"), word_of("0000")), (word_of("000+00"), word_of("00000")))
   expect small().add(a, b) fails WidthMismatch { .. }
@@ -298,6 +305,13 @@ expect small().parse_decimal(each("0", "-0.0", "0e99999999999999999999")) == exa
 expect small().parse_decimal("-.0e-99999999999999999999") == exact("00000")
 expect FloatFormat(5, 13).parse_decimal("86400") == exact("00+0+++++----00000")
 expect FloatFormat(5, 13).parse_decimal("1e58") fails ExponentOverflow {}
+
+test "reading a decimal drops trits, even where another word is nearer" {
+  expect small().parse_decimal("13.6") == inexact("+0+--")
+  expect small().parse_decimal("13.5") == inexact("+-+++")
+  expect small().unpack(word_of("+0+--")) == Float.from_int(15)
+  expect small().unpack(word_of("+-+++")) == Float.from_int(13)
+}
 
 test "a decimal that's too large overflows" {
   text = each("122", "121.6", "-1e3", "1e99999999999999999999")

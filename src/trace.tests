@@ -36,6 +36,9 @@ test "each row of a layout ends at the same column" (x: Sample, y: Sample, notat
 expect "{Trace.of_sum(Integer.zero(), Integer.from_int(8))}"
   == "carry ...\nleft    0\nright +0-\nsum   +0-"
 
+expect "{Trace.of_difference(Integer.from_int(-5), Integer.from_int(8))}"
+  == "carry ++.\nleft  -++\nright -0+\nsum   ---"
+
 test "a word's trace shows every trit, with the carry out first and the carry in last" {
   expect "{WordTrace.of_sum(word_of("+0+"), word_of("+0-"), carry: -1)}"
     == "carry +..-\nleft   +0+\nright  +0-\nsum    -0-"

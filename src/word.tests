@@ -114,6 +114,8 @@ fn divided(high: Str, low: Str, divisor: Str) -> Text {
 expect divided("+-0", "+-+", "+++") == "+++ rest 000"
 expect divided("00+", "000", "0+-") == "+++ rest 00+"
 expect divided("00-", "000", "0+-") == "--- rest 00-"
+expect divided("000", "+-+", "0-+") == "0-0 rest 00+"
+expect divided("000", "-+-", "0-+") == "0+0 rest 00-"
 expect divided("00+", "00+", "0+-") fails QuotientOverflow {}
 expect divided("00+", "00+", "000") fails DivisionByZero {}
 expect divided("00", "00+", "00+") fails WidthMismatch { .. }

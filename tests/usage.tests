@@ -1,8 +1,9 @@
 // Uses the package as another program would, through its public names alone.
 
 import ternary {
-  Block, DivisionByZero, DoesNotFit, ExponentOverflow, Float, FloatFormat, Integer, InvalidWidth,
-  NegativeRoot, Packed, ParseError, QuotientOverflow, Trace, WidthMismatch, Word, WordTrace,
+  Block, DivisionByZero, DoesNotFit, ExponentOutOfRange, ExponentOverflow, Float, FloatFormat,
+  Integer, InvalidWidth, NegativeRoot, Packed, ParseError, QuotientOverflow, Trace, WidthMismatch,
+  Word, WordTrace,
 }
 
 test "the README's example" {
@@ -66,6 +67,15 @@ test "a caller can catch each failure, and tell them apart" {
   )
 
   expect execute(line) == outcome
+}
+
+test "each failure says what went wrong" {
+  expect "{DivisionByZero {}}" == "division by zero"
+  expect "{NegativeRoot {}}" == "square root of a negative number"
+  expect "{ExponentOutOfRange {}}" == "the exponent doesn't fit in 39 trits"
+  expect "{DoesNotFit {}}" == "the value doesn't fit in the word"
+  expect "{QuotientOverflow {}}" == "the quotient doesn't fit in a word"
+  expect "{ExponentOverflow {}}" == "the value is too large for the format's exponent"
 }
 
 expect FloatFormat(2, 3).pack(Float.from_int(14))
