@@ -1,5 +1,7 @@
 import big
-import ./reference { Fraction, Pattern, Sample, fraction_of, leading_at, patterned, power, to_big }
+import ./reference {
+  Fraction, Pattern, Sample, float_of, fraction_of, leading_at, patterned, power, to_big,
+}
 
 data FloatSample { mantissa: Sample, exponent: i8 }
 
@@ -40,16 +42,14 @@ test "a float gives the nearest integer, if that fits" (x: FloatSample, width: u
   expect x.float().to_integer(width).map(n => to_big(n)) == if fits { some(rounded) } else { none }
 }
 
-fn three_to(exponent: Int) -> Float { Float(Integer.from_int(1), exponent) }
-
 expect Float.from_int(5).round(1) == Float.from_int(9)
-expect three_to(max_place).compare(three_to(-max_place)) == 1
-expect three_to(max_place).to_integer(1 << 56) is none
-expect three_to(-max_place).to_integer(9) == Integer.zero()
-expect three_to(max_place + 1) fails ExponentOutOfRange {}
-expect three_to(-max_place - 1) fails ExponentOutOfRange {}
-expect Float(Integer.from_int(2), max_place) fails ExponentOutOfRange {}
-expect Float(Integer.from_int(2), Int.max_value()) fails ExponentOutOfRange {}
+expect float_of(1, max_place).compare(float_of(1, -max_place)) == 1
+expect float_of(1, max_place).to_integer(1 << 56) is none
+expect float_of(1, -max_place).to_integer(9) == Integer.zero()
+expect float_of(1, max_place + 1) fails ExponentOutOfRange {}
+expect float_of(1, -max_place - 1) fails ExponentOutOfRange {}
+expect float_of(2, max_place) fails ExponentOutOfRange {}
+expect float_of(2, Int.max_value()) fails ExponentOutOfRange {}
 expect Float(Integer.zero(), Int.min_value()) == Float.zero()
 
 test "it's the leading trit that has to be in range, however long the mantissa is" {
@@ -60,7 +60,7 @@ test "it's the leading trit that has to be in range, however long the mantissa i
   expect Float(mantissa, exponent + outward) fails ExponentOutOfRange {}
 }
 
-expect Float(Integer.from_int(4), -max_place - 1).ternary() == "+.+*3^{-max_place}"
+expect float_of(4, -max_place - 1).ternary() == "+.+*3^{-max_place}"
 
 fn expect_arithmetic(a: Float, b: Float, precision: Precision) {
   (x, y) = (fraction_of(a), fraction_of(b))
@@ -88,7 +88,7 @@ test "every pair of tiny floats is rounded rightly" {
     for b in -5..=5 {
       for exponent in -4..=1 {
         for precision in 1..=3 {
-          expect_arithmetic(Float.from_int(a), Float(Integer.from_int(b), exponent), precision)
+          expect_arithmetic(Float.from_int(a), float_of(b, exponent), precision)
         }
       }
     }
@@ -96,12 +96,10 @@ test "every pair of tiny floats is rounded rightly" {
 }
 
 fn expect_root(x: Float, precision: Precision) {
-  // The integer nearest to √n is (√4n + 1) / 2, rounded down. This has trits to spare.
+  // This root has trits to spare.
   places = precision + 300
-  exact = fraction_of(x).scaled(9, places)
-  root = exact.nearest().mul_int(4).magnitude.sqrt().to_integer().add_int(1).shr(1)
-  close = Fraction { numerator: root, denominator: power(3, places) }
-  expect_rounded(x.sqrt(precision), close, precision)
+  root = fraction_of(x).scaled(9, places).nearest_root()
+  expect_rounded(x.sqrt(precision), Fraction.whole(root).scaled(3, -places), precision)
 }
 
 test "a square root is the exact one, rounded" (x: FloatSample, precision: TestPrecision) {
@@ -109,11 +107,11 @@ test "a square root is the exact one, rounded" (x: FloatSample, precision: TestP
 }
 
 test "the ends of the exponent's range" {
-  (huge, tiny) = (three_to(max_place), three_to(-max_place))
+  (huge, tiny) = (float_of(1, max_place), float_of(1, -max_place))
   expect huge.add(tiny, 27) == huge and tiny.subtract(huge, 27) == huge.negate()
   expect Float.zero().add(tiny, 27) == tiny and tiny.add(Float.zero(), 27) == tiny
   expect huge.multiply(tiny, 27) == Float.from_int(1)
-  expect huge.multiply(three_to(-1), 1).sqrt(9) == three_to(max_place / 2)
+  expect huge.multiply(float_of(1, -1), 1).sqrt(9) == float_of(1, max_place / 2)
   expect huge.add(huge, 27) fails ExponentOutOfRange {}
   expect tiny.multiply(tiny, 27) fails ExponentOutOfRange {}
   expect huge.divide(tiny, 27) fails ExponentOutOfRange {}
@@ -139,11 +137,11 @@ test "the point goes where the exponent says" {
     (10, "+.0-*3^12"),
   )
 
-  expect "{Float(Integer.from_int(8), exponent)}" == text
-  expect Float.parse_ternary(text) == Float(Integer.from_int(8), exponent)
+  expect "{float_of(8, exponent)}" == text
+  expect Float.parse_ternary(text) == float_of(8, exponent)
 }
 
-expect Float.parse_ternary(".1") == three_to(-1)
+expect Float.parse_ternary(".1") == float_of(1, -1)
 expect Float.parse_ternary("T.*3^+02") == Float.from_int(-9)
 expect Float.parse_ternary("+*3^{-max_place}").ternary(:letters) == "1*3^{-max_place}"
 expect Float.parse_ternary("0.0*3^99999999999999999999") == Float.zero()
@@ -157,7 +155,7 @@ expect Float.parse_ternary("-1.1") fails ParseError.unexpected_character(0)
 expect Float.parse_ternary("+.0-e10") fails ParseError.unexpected_character(4)
 
 test "decimal text is read as its exact value, rounded" (x: Sample, tens: i8, kept: TestPrecision) {
-  exact = Fraction { numerator: to_big(x.integer()), denominator: power(3, 0) }.scaled(10, tens)
+  exact = Fraction.whole(to_big(x.integer())).scaled(10, tens)
   expect_rounded(Float.parse_decimal("{to_big(x.integer())}e{tens}", kept), exact, kept)
 }
 
@@ -166,14 +164,14 @@ fn fraction_of_decimal(text: Str) -> Fraction {
   (whole, fraction) = number.cut('.')
   numerator = big.Integer.parse_decimal(whole + (fraction else "")) else panic("not digits")
   tens = (exponent else "0").to_int() else panic("not an exponent")
-  Fraction { numerator, denominator: power(10, (fraction else "").size) }.scaled(10, tens)
+  Fraction.whole(numerator).scaled(10, tens - (fraction else "").size)
 }
 
 fn expect_nearest_decimal(x: Float, digits: Precision) {
   exact = fraction_of(x)
   whole = exact.scaled(10, 70).numerator.div_rounded(exact.denominator, :down) else panic("zero")
   tens = digits + 70 - whole.abs().decimal().size
-  rounded = Fraction { numerator: exact.scaled(10, tens).nearest(), denominator: power(3, 0) }
+  rounded = Fraction.whole(exact.scaled(10, tens).nearest())
   expect fraction_of_decimal(x.decimal(digits)).compare(rounded.scaled(10, -tens)) == 0
 }
 
@@ -184,7 +182,7 @@ test "decimal text is the nearest with that many digits" (x: FloatSample, digits
 // These lie on either side of the power, often too closely for a short estimate to tell which.
 test "floats near a power of ten keep every digit" (tens: i8, kept: TestPrecision) {
   near = Float.parse_decimal("1e{tens / 2}", kept)
-  step = Float(Integer.from_int(each(-1, 0, 1)), near.leading_place() - kept)
+  step = float_of(each(-1, 0, 1), near.leading_place() - kept)
   expect_nearest_decimal(near.add(step, kept + 1), each(max(1, kept / 2 - 3), kept))
 }
 
@@ -210,17 +208,17 @@ test "digits far down decide a near tie" {
 test "the decimals on either side of a tie are read rightly" (x: Sample, threes: i16, more: u8) {
   (mantissa, exponent) = (x.integer().abs(), Int(threes) / 32)
   twice = to_big(mantissa).mul_int(2).add_int(1)
-  tie = Fraction { numerator: twice, denominator: power(2, 1) }.scaled(3, exponent)
+  tie = Fraction.whole(twice).scaled(2, -1).scaled(3, exponent)
   tens = scaling.digits_for(exponent) - 25 - more / 8
   for offset in -1..=1 {
     digits = tie.scaled(10, -tens).nearest().add_int(offset)
-    exact = Fraction { numerator: digits, denominator: power(3, 0) }.scaled(10, tens)
+    exact = Fraction.whole(digits).scaled(10, tens)
     expect_rounded(Float.parse_decimal("{digits}e{tens}", max(1, x.size)), exact, max(1, x.size))
   }
 }
 
-expect Float.parse_decimal("4.297522278585713566019358158e63", 1) == three_to(134)
-expect Float.parse_decimal("4.297522278585713566019358157e63", 1) == three_to(133)
+expect Float.parse_decimal("4.297522278585713566019358158e63", 1) == float_of(1, 134)
+expect Float.parse_decimal("4.297522278585713566019358157e63", 1) == float_of(1, 133)
 
 expect Float.from_int(25).decimal(1) == "20" and Float.from_int(-35).decimal(1) == "-30"
 expect Float.from_int(996).decimal(2) == "1000" and Float.from_int(1000).decimal(9) == "1000"
@@ -231,13 +229,13 @@ expect Float.parse_decimal("+6.02E23", 40).decimal(15) == "6.02e23"
 test "a decimal gets an exponent in place of more than nine zeros of padding" {
   expect Float.from_int(1_000_000_000).decimal(3) == "1000000000"
   expect Float.from_int(10_000_000_000).decimal(3) == "1e10"
-  expect three_to(-18).decimal(3) == "0.00000000258"
-  expect three_to(-19).decimal(3) == "8.6e-10"
+  expect float_of(1, -18).decimal(3) == "0.00000000258"
+  expect float_of(1, -19).decimal(3) == "8.6e-10"
 }
 
 // These two come from 80-digit logarithms.
-expect three_to(max_place).decimal(20) == "1.8287712695372974944e966780099714523780"
-expect three_to(-max_place).decimal(20) == "5.4681523964066472976e-966780099714523781"
+expect float_of(1, max_place).decimal(20) == "1.8287712695372974944e966780099714523780"
+expect float_of(1, -max_place).decimal(20) == "5.4681523964066472976e-966780099714523781"
 
 expect "{Float.parse_decimal(each("5.", ".5E1"), 9)}" == "+--"
 expect Float.parse_decimal("-0e99999999999999999999", 9) == Float.zero()
@@ -264,7 +262,7 @@ test "an exponent beyond an Int keeps its direction, and is out of a float's ran
 }
 
 test "a quotient is refused just when its leading trit is out of range" {
-  (huge, tiny) = (three_to(max_place), three_to(-max_place))
+  (huge, tiny) = (float_of(1, max_place), float_of(1, -max_place))
   (two, four) = (Float.from_int(2), Float.from_int(4))
 
   // In units of the edge, these are 3/2, 2, 4/5 and 1/2. Ties go toward zero.
@@ -308,17 +306,17 @@ fn quotient_of(a: Int, b: Int, precision: Precision) -> Float {
 expect "{quotient_of(6, 3, each(1 << 40, max_precision))}" == "+-"
 expect "{quotient_of(-2, 9, max_precision)}" == "0.-+"
 expect "{Float.from_int(4).sqrt(max_precision)}" == "+-"
-expect "{Float(Integer.from_int(4), -2).sqrt(max_precision)}" == "+.-"
+expect "{float_of(4, -2).sqrt(max_precision)}" == "+.-"
 expect "{Float.from_int(9).sqrt(max_precision)}" == "+0"
 expect Float.from_int(1).decimal(max_precision) == "1"
-expect three_to(40).decimal(each(20, max_precision)) == "12157665459056928801"
-expect three_to(max_place).divide(Float.from_int(1), max_precision) == three_to(max_place)
+expect float_of(1, 40).decimal(each(20, max_precision)) == "12157665459056928801"
+expect float_of(1, max_place).divide(Float.from_int(1), max_precision) == float_of(1, max_place)
 
 test "an answer that doesn't fit is rounded" {
   expect "{quotient_of(1, 2, 5)} {Float.parse_decimal("0.5", 5)}" == "0.+++++ 0.+++++"
   expect "{quotient_of(10, 2, 2)} {Float.from_int(25).sqrt(2)}" == "+-0 +-0"
-  expect three_to(-1).decimal(5) == "0.33333"
-  expect three_to(40).decimal(19) == "12157665459056928800"
+  expect float_of(1, -1).decimal(5) == "0.33333"
+  expect float_of(1, 40).decimal(19) == "12157665459056928800"
 }
 
 test "an answer is the same with the search for an exact one as without it" {
@@ -403,15 +401,15 @@ expect Float.parse_decimal("1e-300000000000000000", 2 * cheap_precision).round(9
 
 test "a quotient that's out of range is refused at a huge precision" {
   (huge, tiny, precision) =
-    (three_to(max_place), three_to(-max_place), each(1, 10_000_000, max_precision))
+    (float_of(1, max_place), float_of(1, -max_place), each(1, 10_000_000, max_precision))
 
   expect huge.divide(tiny, precision) fails ExponentOutOfRange {}
   expect tiny.divide(huge, precision) fails ExponentOutOfRange {}
   expect tiny.divide(Float.from_int(2), precision) fails ExponentOutOfRange {}
-  expect huge.divide(three_to(-1), precision) fails ExponentOutOfRange {}
+  expect huge.divide(float_of(1, -1), precision) fails ExponentOutOfRange {}
 }
 
-expect "{three_to(max_place).divide(Float(Integer.from_int(2), -1), 5)}" == "+.++++*3^{max_place}"
+expect "{float_of(1, max_place).divide(float_of(2, -1), 5)}" == "+.++++*3^{max_place}"
 
 // Checks a call whose answer has its leading trit at that place.
 fn expect_place(

@@ -1,12 +1,10 @@
 import big
 import ./float { max_place }
 import ./reference {
-  Fraction, Sample, TestWidth, all_words, fraction_of, leading_at, power, to_big, word_of,
+  Fraction, Sample, TestWidth, all_words, float_of, fraction_of, leading_at, power, to_big, word_of,
 }
 
 fn small() -> FloatFormat { FloatFormat(2, 3) }
-
-fn float_of(mantissa: Int, exponent: Int) -> Float { Float(Integer.from_int(mantissa), exponent) }
 
 fn exact(text: Str) -> Packed { Packed { word: word_of(text), is_exact: true } }
 
@@ -76,8 +74,8 @@ fn WordSample.word(self, format: FloatFormat) -> Word {
 fn model_value(format: FloatFormat, word: Word) -> Fraction {
   text = word.ternary()
   exponent = Integer.parse_ternary(text[..format.exponent_width]).to_int() else panic("it's short")
-  numerator = to_big(Integer.parse_ternary(text[format.exponent_width..]))
-  Fraction { numerator, denominator: power(3, 0) }.scaled(3, exponent - format.mantissa_width + 1)
+  mantissa = to_big(Integer.parse_ternary(text[format.exponent_width..]))
+  Fraction.whole(mantissa).scaled(3, exponent - format.mantissa_width + 1)
 }
 
 // Tries each exponent from the lowest up, until the mantissa fits, and gives none if it never does.
@@ -237,11 +235,9 @@ fn expect_root(format: FloatFormat, word: Word) {
     return
   }
 
-  // The integer nearest to √n is (√4n + 1) / 2, rounded down.
   expect format.sqrt(word) == model_search(format, place => {
     n = square.scaled(9, -place)
-    whole = n.numerator.mul_int(4).div_rounded(n.denominator, :down) else panic("it's positive")
-    root = whole.magnitude.sqrt().to_integer().add_int(1).shr(1)
+    root = n.nearest_root()
     (root, root.mul(root).mul(n.denominator) == n.numerator)
   })
 }
@@ -359,7 +355,7 @@ test "a decimal's exponent can be beyond a format's range, a float's or an Int's
 }
 
 fn expect_decimal(format: FloatFormat, whole: big.Integer, tens: Int) {
-  answer = Fraction { numerator: whole, denominator: power(3, 0) }.scaled(10, tens)
+  answer = Fraction.whole(whole).scaled(10, tens)
   expect_answer(format, answer, () => format.parse_decimal("{whole}e{tens}"))
 }
 

@@ -1,4 +1,4 @@
-import ./reference { Pattern, Sample, nearest, patterned, power, to_big }
+import ./reference { Fraction, Pattern, Sample, nearest, patterned, power, to_big }
 
 test "sums and differences are exact" (x: Sample, y: Sample) {
   (a, b) = (x.integer(), y.integer())
@@ -207,8 +207,7 @@ fn expect_roots(n: Integer) {
   expect to_big(n.sqrt_floor().root) == floor
   expect to_big(n.sqrt_floor().remainder) == to_big(n).sub(floor.mul(floor))
 
-  // The nearest integer to √n is (√4n + 1) / 2, rounded down.
-  rounded = to_big(n).mul_int(4).magnitude.sqrt().to_integer().add_int(1).shr(1)
+  rounded = Fraction.whole(to_big(n)).nearest_root()
   expect to_big(n.sqrt_nearest().root) == rounded
   expect to_big(n.sqrt_nearest().remainder) == to_big(n).sub(rounded.mul(rounded))
   expect estimate_root(n).root.subtract(n.sqrt_nearest().root).trit_count() <= 1

@@ -47,6 +47,10 @@ pub fn patterned(size: Size, pattern: Pattern, seed: u8) -> Integer {
   Integer.from_trits(trits)
 }
 
+pub fn float_of(mantissa: Int, exponent: Int) -> Float {
+  Float(Integer.from_int(mantissa), exponent)
+}
+
 // Returns the float with those trits whose leading one is at that place.
 pub fn leading_at(mantissa: Integer, place: Int) -> Float {
   Float(mantissa, place - mantissa.trit_count() + 1)
@@ -69,8 +73,12 @@ pub fn all_words(width: Size) -> List<Word> {
 // An exact value. The denominator is positive.
 pub data Fraction { numerator: big.Integer, denominator: big.Integer }
 
+pub fn Fraction.whole(n: big.Integer) -> Fraction {
+  Fraction { numerator: n, denominator: big.Integer.from_int(1) }
+}
+
 pub fn fraction_of(x: Float) -> Fraction {
-  Fraction { numerator: to_big(x.mantissa), denominator: power(3, 0) }.scaled(3, x.exponent)
+  Fraction.whole(to_big(x.mantissa)).scaled(3, x.exponent)
 }
 
 pub fn Fraction.scaled(self, base: Int, exponent: Int) -> Fraction {
@@ -85,6 +93,12 @@ pub fn Fraction.compare(self, other: Fraction) -> Int {
 }
 
 pub fn Fraction.nearest(self) -> big.Integer { nearest(@numerator, @denominator) }
+
+// The integer nearest to √n is (√4n + 1) / 2, rounded down.
+pub fn Fraction.nearest_root(self) -> big.Integer {
+  quadruple = @numerator.mul_int(4).div_rounded(@denominator, :down) else panic("it's positive")
+  quadruple.magnitude.sqrt().to_integer().add_int(1).shr(1)
+}
 
 pub fn Fraction.add(self, other: Fraction) -> Fraction {
   Fraction {
