@@ -44,7 +44,7 @@ test "a float gives the nearest integer, if that fits" (x: FloatSample, width: u
 
 expect Float.from_int(5).round(1) == Float.from_int(9)
 expect float_of(1, max_place).compare(float_of(1, -max_place)) == 1
-expect float_of(1, max_place).to_integer(1 << 56) is none
+expect float_of(1, max_place).to_integer(Size.largest()) is none
 expect float_of(1, -max_place).to_integer(9) == Integer.zero()
 expect float_of(1, max_place + 1) fails ExponentOutOfRange {}
 expect float_of(1, -max_place - 1) fails ExponentOutOfRange {}
@@ -273,18 +273,15 @@ test "a quotient is refused just when its leading trit is out of range" {
   expect tiny.divide(two, 9) fails ExponentOutOfRange {}
 }
 
-// No memory would hold this many trits.
-const max_precision = 1 << 56
-
-expect Float.from_int(1).divide(Float.zero(), max_precision) fails DivisionByZero {}
-expect Float.from_int(-1).sqrt(max_precision) fails NegativeRoot {}
-expect Float.zero().divide(Float.from_int(7), max_precision) == Float.zero()
-expect Float.zero().sqrt(max_precision) == Float.zero()
+expect Float.from_int(1).divide(Float.zero(), Size.largest()) fails DivisionByZero {}
+expect Float.from_int(-1).sqrt(Size.largest()) fails NegativeRoot {}
+expect Float.zero().divide(Float.from_int(7), Size.largest()) == Float.zero()
+expect Float.zero().sqrt(Size.largest()) == Float.zero()
 
 test "precision costs nothing if there are no more trits to find" (x: FloatSample, more: Size) {
   // This is enough for the square of any sample.
   enough = 640
-  precision = each(max(enough, more), max(enough, max_precision - more))
+  precision = each(max(enough, more), max(enough, Size.largest() - more))
   (value, zero) = (x.float(), Float.zero())
   expect value.round(precision) == value
   expect value.add(zero, precision) == value and zero.add(value, precision) == value
@@ -303,14 +300,14 @@ fn quotient_of(a: Int, b: Int, precision: Precision) -> Float {
   Float.from_int(a).divide(Float.from_int(b), precision)
 }
 
-expect "{quotient_of(6, 3, each(1 << 40, max_precision))}" == "+-"
-expect "{quotient_of(-2, 9, max_precision)}" == "0.-+"
-expect "{Float.from_int(4).sqrt(max_precision)}" == "+-"
-expect "{float_of(4, -2).sqrt(max_precision)}" == "+.-"
-expect "{Float.from_int(9).sqrt(max_precision)}" == "+0"
-expect Float.from_int(1).decimal(max_precision) == "1"
-expect float_of(1, 40).decimal(each(20, max_precision)) == "12157665459056928801"
-expect float_of(1, max_place).divide(Float.from_int(1), max_precision) == float_of(1, max_place)
+expect "{quotient_of(6, 3, each(1 << 40, Size.largest()))}" == "+-"
+expect "{quotient_of(-2, 9, Size.largest())}" == "0.-+"
+expect "{Float.from_int(4).sqrt(Size.largest())}" == "+-"
+expect "{float_of(4, -2).sqrt(Size.largest())}" == "+.-"
+expect "{Float.from_int(9).sqrt(Size.largest())}" == "+0"
+expect Float.from_int(1).decimal(Size.largest()) == "1"
+expect float_of(1, 40).decimal(each(20, Size.largest())) == "12157665459056928801"
+expect float_of(1, max_place).divide(Float.from_int(1), Size.largest()) == float_of(1, max_place)
 
 test "an answer that doesn't fit is rounded" {
   expect "{quotient_of(1, 2, 5)} {Float.parse_decimal("0.5", 5)}" == "0.+++++ 0.+++++"
@@ -331,7 +328,7 @@ test "an answer is the same with the search for an exact one as without it" {
 // Precisions that hold an answer of that length: just enough, more, and more than any memory holds.
 fn precisions_from(length: Size, near: u16, far: Size) -> List<Precision> {
   least = max(1, length)
-  [least, least + 1, least + near / 8, 1 << 40, max(1 << 40, far), max_precision]
+  [least, least + 1, least + near / 8, 1 << 40, max(1 << 40, far), Size.largest()]
 }
 
 fn expect_exact(
@@ -401,7 +398,7 @@ expect Float.parse_decimal("1e-300000000000000000", 2 * cheap_precision).round(9
 
 test "a quotient that's out of range is refused at a huge precision" {
   (huge, tiny, precision) =
-    (float_of(1, max_place), float_of(1, -max_place), each(1, 10_000_000, max_precision))
+    (float_of(1, max_place), float_of(1, -max_place), each(1, 10_000_000, Size.largest()))
 
   expect huge.divide(tiny, precision) fails ExponentOutOfRange {}
   expect tiny.divide(huge, precision) fails ExponentOutOfRange {}

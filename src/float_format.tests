@@ -11,8 +11,15 @@ fn exact(text: Str) -> Packed { Packed { word: word_of(text), is_exact: true } }
 fn inexact(text: Str) -> Packed { Packed { word: word_of(text), is_exact: false } }
 
 test "a format's widths have to be in range" {
-  (exponent_width, mantissa_width) =
-    each((0, 3), (39, 3), (Int.min_value(), 3), (2, 0), (2, -1), (2, 1 << 56), (2, Int.max_value()))
+  (exponent_width, mantissa_width) = each(
+    (0, 3),
+    (39, 3),
+    (Int.min_value(), 3),
+    (2, 0),
+    (2, -1),
+    (2, Size.largest()),
+    (2, Int.max_value()),
+  )
 
   expect FloatFormat(exponent_width, mantissa_width) fails InvalidWidth { .. }
 }

@@ -67,8 +67,8 @@ test "trailing zeros end at the lowest trit that's set" (x: Sample) {
 }
 
 expect Integer.parse_ternary("+00-+").wrap(4).ternary() == "-+"
-expect Integer.parse_ternary("+-").wrap(1 << 56).ternary() == "+-"
-expect Integer.zero().shift_left(1 << 56).is_zero()
+expect Integer.parse_ternary("+-").wrap(Size.largest()).ternary() == "+-"
+expect Integer.zero().shift_left(Size.largest()).is_zero()
 
 test "an Int converts both ways" (n: Int) {
   expect to_big(Integer.from_int(n)).to_int() == n

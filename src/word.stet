@@ -8,7 +8,7 @@ import ./meaning { fits_in, is_nearest, is_shortened, length_of, magnitude, powe
 import ./notation { Notation, ParseError, is_ternary, is_written_in, ternary_value }
 
 // The most trits that any number can have, which is more than any memory holds.
-internal const max_width = 1 << 56
+internal const max_width = Size.largest()
 
 internal type Width = Int where 1 <= it <= max_width
 

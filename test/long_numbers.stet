@@ -86,18 +86,21 @@ fn main() {
 
 // No memory would hold this precision or this width.
 fn check_exact_answers(a: Integer, b: Integer, digits: Str) {
-  (x, y, most) = (Float.from_integer(a), Float.from_integer(b), 1 << 56)
-  check("exact quotient", x.multiply(y, most).divide(y, most) == x)
-  check("exact root", x.multiply(x, most).sqrt(most) == x)
-  check("exact decimal", x.decimal(most) == digits)
-  check("exact reading", Float.parse_decimal("{digits}.{"0".repeat(digits.size)}", most) == x)
+  (x, y) = (Float.from_integer(a), Float.from_integer(b))
+  check("exact quotient", x.multiply(y, Size.largest()).divide(y, Size.largest()) == x)
+  check("exact root", x.multiply(x, Size.largest()).sqrt(Size.largest()) == x)
+  check("exact decimal", x.decimal(Size.largest()) == digits)
+
+  padded = "{digits}.{"0".repeat(digits.size)}"
+  check("exact reading", Float.parse_decimal(padded, Size.largest()) == x)
 
   huge = "{digits}e1000000000000000000"
-  refused = some(Float.parse_decimal(huge, most)) catch ExponentOutOfRange(_) { none }
+  refused = some(Float.parse_decimal(huge, Size.largest())) catch ExponentOutOfRange(_) { none }
   check("long refusal", refused is none)
 
-  (zero, low) = (Word(Integer.zero(), most), Word(a.multiply(b), most))
-  check("widest division", Word.divide(zero, low, Word(b, most)).quotient == Word(a, most))
+  (zero, low) = (Word(Integer.zero(), Size.largest()), Word(a.multiply(b), Size.largest()))
+  quotient = Word.divide(zero, low, Word(b, Size.largest())).quotient
+  check("widest division", quotient == Word(a, Size.largest()))
 }
 
 fn check_words(a: Word, b: Word) {

@@ -4,8 +4,6 @@
 
 import ternary { ExponentOutOfRange, ExponentOverflow, Float, FloatFormat }
 
-const max_precision = 1 << 56
-
 data Mismatch { call: Text, found: Text, expected: Text }
 
 fn check(call: Str, found: Str, expected: Str) {
@@ -33,12 +31,12 @@ fn check_format(text: Str, mantissa_width: Int, expected: Str) {
 }
 
 fn main() {
-  check_float("1", max_precision, "+")
-  check_float("12.50e2", max_precision, "+--0++0-")
-  check_float("-2500e-2", max_precision, "-0+-")
+  check_float("1", Size.largest(), "+")
+  check_float("12.50e2", Size.largest(), "+--0++0-")
+  check_float("-2500e-2", Size.largest(), "-0+-")
   check("1 in 100,000,000 digits", Float.from_int(1).decimal(100_000_000), "1")
 
-  for precision in [1, 10_000_000, max_precision] {
+  for precision in [1, 10_000_000, Size.largest()] {
     check_float("1e1000000000000000000", precision, "out of range")
     check_float("-1e-1000000000000000000", precision, "out of range")
   }

@@ -181,7 +181,7 @@ proof fn lengths_bound_quotient(a: Int, b: Int, exponent: Int, place: Int) {
 
 // No digits bring such a power of ten back into range.
 proof fn far_power_is_out_of_range(whole: Int, tens: Int) {
-  require whole != 0, length_of(whole) <= 1 << 56, magnitude(tens) > max_place
+  require whole != 0, length_of(whole) <= Size.largest(), magnitude(tens) > max_place
   claim not is_quotient_in_range(whole * Int(10).power(tens), Int(10).power(-tens), 0)
 
   meaning.powers_of_ten_are_known(magnitude(tens))

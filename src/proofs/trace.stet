@@ -30,7 +30,7 @@ proof fn next_block_is_traced(
   sum: [Block],
   carry: Carry,
 ) {
-  require sum.size < 1 << 56, is_trace_so_far(a, b, carry_in, carries, sum, carry)
+  require sum.size < Size.largest(), is_trace_so_far(a, b, carry_in, carries, sum, carry)
 
   spec (x, y) = (a.block_at(sum.size), b.block_at(sum.size))
   spec added = add_blocks(x, y, carry)

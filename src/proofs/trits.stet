@@ -156,7 +156,7 @@ proof fn second_block_is_large(n: Integer) {
 }
 
 internal proof fn length_is_a_size(n: Integer) {
-  claim length_of(n.value()) <= 1 << 56
+  claim length_of(n.value()) <= Size.largest()
 
   top_block_decides(n)
   meaning.length_is_unique(n.value(), n.length())
