@@ -1,3 +1,6 @@
+// The tests are in six groups: values and rounding, arithmetic, ternary text, decimal text, huge
+// precisions, and the ends of the range.
+
 import big
 import ./reference {
   Fraction, Pattern, Sample, float_of, fraction_of, leading_at, patterned, power, to_big,
@@ -21,6 +24,8 @@ fn expect_rounded(x: Float, exact: Fraction, precision: Precision) {
   expect exact.scaled(3, 1 - last_place).nearest().abs().mul_int(2).compare(power(3, precision)) > 0
 }
 
+// Values and rounding.
+
 test "dropping digits rounds to nearest" (x: FloatSample, precision: TestPrecision, more: u8) {
   value = x.float()
   expect_rounded(value.round(precision), fraction_of(value), precision)
@@ -43,24 +48,8 @@ test "a float gives the nearest integer, if that fits" (x: FloatSample, width: u
 }
 
 expect Float.from_int(5).round(1) == Float.from_int(9)
-expect float_of(1, max_place).compare(float_of(1, -max_place)) == 1
-expect float_of(1, max_place).to_integer(Size.largest()) is none
-expect float_of(1, -max_place).to_integer(9) == Integer.zero()
-expect float_of(1, max_place + 1) fails ExponentOutOfRange {}
-expect float_of(1, -max_place - 1) fails ExponentOutOfRange {}
-expect float_of(2, max_place) fails ExponentOutOfRange {}
-expect float_of(2, Int.max_value()) fails ExponentOutOfRange {}
-expect Float(Integer.zero(), Int.min_value()) == Float.zero()
 
-test "it's the leading trit that has to be in range, however long the mantissa is" {
-  mantissa = patterned(each(1, 2, 64, 200), each(Pattern.ones, Pattern.power_of_three), each(0, 1))
-  (edge, outward) = each((max_place, 1), (-max_place, -1))
-  exponent = edge - (mantissa.trit_count() - 1)
-  expect Float(mantissa, exponent).leading_place() == edge
-  expect Float(mantissa, exponent + outward) fails ExponentOutOfRange {}
-}
-
-expect float_of(4, -max_place - 1).ternary() == "+.+*3^{-max_place}"
+// Arithmetic.
 
 fn expect_arithmetic(a: Float, b: Float, precision: Precision) {
   (x, y) = (fraction_of(a), fraction_of(b))
@@ -106,20 +95,11 @@ test "a square root is the exact one, rounded" (x: FloatSample, precision: TestP
   expect_root(x.float().abs(), precision)
 }
 
-test "the ends of the exponent's range" {
-  (huge, tiny) = (float_of(1, max_place), float_of(1, -max_place))
-  expect huge.add(tiny, 27) == huge and tiny.subtract(huge, 27) == huge.negate()
-  expect Float.zero().add(tiny, 27) == tiny and tiny.add(Float.zero(), 27) == tiny
-  expect huge.multiply(tiny, 27) == Float.from_int(1)
-  expect huge.multiply(float_of(1, -1), 1).sqrt(9) == float_of(1, max_place / 2)
-  expect huge.add(huge, 27) fails ExponentOutOfRange {}
-  expect tiny.multiply(tiny, 27) fails ExponentOutOfRange {}
-  expect huge.divide(tiny, 27) fails ExponentOutOfRange {}
-}
-
 expect Float.from_int(1).divide(Float.from_int(2), 4).mantissa.ternary() == "++++"
 expect Float.from_int(-1).divide(Float.from_int(2), 4).mantissa.ternary() == "----"
 expect Float.from_int(-4).sqrt(9) fails NegativeRoot {}
+
+// Ternary text.
 
 test "ternary text reads back exactly" (x: FloatSample, notation: Notation, far: i32) {
   value = each(x.float(), Float(x.mantissa.integer(), far))
@@ -143,16 +123,14 @@ test "the point goes where the exponent says" {
 
 expect Float.parse_ternary(".1") == float_of(1, -1)
 expect Float.parse_ternary("T.*3^+02") == Float.from_int(-9)
-expect Float.parse_ternary("+*3^{-max_place}").ternary(:letters) == "1*3^{-max_place}"
-expect Float.parse_ternary("0.0*3^99999999999999999999") == Float.zero()
-expect Float.parse_ternary("+*3^99999999999999999999") fails ExponentOutOfRange {}
-expect Float.parse_ternary("+.+*3^{Int.min_value()}") fails ExponentOutOfRange {}
 expect Float.parse_ternary(".") fails ParseError.missing_digit(1)
 expect Float.parse_ternary("+*3^-") fails ParseError.missing_digit(5)
 expect Float.parse_ternary("+*3") fails ParseError.unexpected_character(1)
 expect Float.parse_ternary("+.0.-") fails ParseError.unexpected_character(3)
 expect Float.parse_ternary("-1.1") fails ParseError.unexpected_character(0)
 expect Float.parse_ternary("+.0-e10") fails ParseError.unexpected_character(4)
+
+// Decimal text.
 
 test "decimal text is read as its exact value, rounded" (x: Sample, tens: i8, kept: TestPrecision) {
   exact = Fraction.whole(to_big(x.integer())).scaled(10, tens)
@@ -233,50 +211,47 @@ test "a decimal gets an exponent in place of more than nine zeros of padding" {
   expect float_of(1, -19).decimal(3) == "8.6e-10"
 }
 
-// These two come from 80-digit logarithms.
-expect float_of(1, max_place).decimal(20) == "1.8287712695372974944e966780099714523780"
-expect float_of(1, -max_place).decimal(20) == "5.4681523964066472976e-966780099714523781"
-
 expect "{Float.parse_decimal(each("5.", ".5E1"), 9)}" == "+--"
-expect Float.parse_decimal("-0e99999999999999999999", 9) == Float.zero()
-expect Float.parse_decimal("1e{max_place}", 9) fails ExponentOutOfRange {}
-expect Float.parse_decimal("1e{Int.min_value()}", 9) fails ExponentOutOfRange {}
 expect Float.parse_decimal("-", 9) fails ParseError.missing_digit(1)
 expect Float.parse_decimal("1e", 9) fails ParseError.missing_digit(2)
 expect Float.parse_decimal("1,5", 9) fails ParseError.unexpected_character(1)
 expect Float.parse_decimal(" 5", 9) fails ParseError.unexpected_character(0)
 expect Float.parse_decimal("5 ", 9) fails ParseError.unexpected_character(1)
 
-test "an exponent beyond an Int keeps its direction, and is out of a float's range" {
-  (exponent, farthest) = each(
-    ("99999999999999999999", Int.max_value()),
-    ("+9223372036854775810", Int.max_value()),
-    ("-99999999999999999999", Int.min_value()),
-    ("{Int.min_value()}", Int.min_value()),
-  )
+// Huge precisions, and the search for an exact answer.
 
-  expect read_decimal("-1.1e{exponent}") == (Integer.from_int(-11), farthest)
-  expect Float.parse_decimal("-1.1e{exponent}", 9) fails ExponentOutOfRange {}
-  expect Float.parse_ternary("1.1*3^{exponent}") fails ExponentOutOfRange {}
-  expect Float.parse_ternary("0.0*3^{exponent}") == Float.zero()
+fn quotient_of(a: Int, b: Int, precision: Precision) -> Float {
+  Float.from_int(a).divide(Float.from_int(b), precision)
 }
 
-test "a quotient is refused just when its leading trit is out of range" {
-  (huge, tiny) = (float_of(1, max_place), float_of(1, -max_place))
-  (two, four) = (Float.from_int(2), Float.from_int(4))
-
-  // In units of the edge, these are 3/2, 2, 4/5 and 1/2. Ties go toward zero.
-  expect huge.divide(Float(two.mantissa, -1), 9).leading_place() == max_place
-  expect Float(four.mantissa, max_place - 1)
-    .divide(Float(two.mantissa, -1), 9) fails ExponentOutOfRange {}
-  expect Float(four.mantissa, -max_place).divide(Float.from_int(5), 9).leading_place() == -max_place
-  expect tiny.divide(two, 9) fails ExponentOutOfRange {}
-}
+expect "{quotient_of(6, 3, each(1 << 40, Size.largest()))}" == "+-"
+expect "{quotient_of(-2, 9, Size.largest())}" == "0.-+"
+expect "{Float.from_int(4).sqrt(Size.largest())}" == "+-"
+expect "{float_of(4, -2).sqrt(Size.largest())}" == "+.-"
+expect "{Float.from_int(9).sqrt(Size.largest())}" == "+0"
+expect Float.from_int(1).decimal(Size.largest()) == "1"
+expect float_of(1, 40).decimal(each(20, Size.largest())) == "12157665459056928801"
 
 expect Float.from_int(1).divide(Float.zero(), Size.largest()) fails DivisionByZero {}
 expect Float.from_int(-1).sqrt(Size.largest()) fails NegativeRoot {}
 expect Float.zero().divide(Float.from_int(7), Size.largest()) == Float.zero()
 expect Float.zero().sqrt(Size.largest()) == Float.zero()
+
+test "an answer that doesn't fit is rounded" {
+  expect "{quotient_of(1, 2, 5)} {Float.parse_decimal("0.5", 5)}" == "0.+++++ 0.+++++"
+  expect "{quotient_of(10, 2, 2)} {Float.from_int(25).sqrt(2)}" == "+-0 +-0"
+  expect float_of(1, -1).decimal(5) == "0.33333"
+  expect float_of(1, 40).decimal(19) == "12157665459056928800"
+}
+
+test "an answer is the same with the search for an exact one as without it" {
+  expect "{quotient_of(1001, 7, each(6, 1000, 1001, 1100))}" == "+--+0-"
+  expect "{quotient_of(1001, 7, 5)}" == "+--+00"
+
+  long = Float.from_int(3).sqrt(2000)
+  expect "{Float.from_int(3).sqrt(5)}" == "+-.-+-"
+  expect long.mantissa.trit_count() == 2000 and "{long.round(5)}" == "+-.-+-"
+}
 
 test "precision costs nothing if there are no more trits to find" (x: FloatSample, more: Size) {
   // This is enough for the square of any sample.
@@ -294,35 +269,6 @@ test "precision costs nothing if there are no more trits to find" (x: FloatSampl
 
   expect zero.divide(value, precision) == zero
   expect value.abs().negate().sqrt(precision) fails NegativeRoot {}
-}
-
-fn quotient_of(a: Int, b: Int, precision: Precision) -> Float {
-  Float.from_int(a).divide(Float.from_int(b), precision)
-}
-
-expect "{quotient_of(6, 3, each(1 << 40, Size.largest()))}" == "+-"
-expect "{quotient_of(-2, 9, Size.largest())}" == "0.-+"
-expect "{Float.from_int(4).sqrt(Size.largest())}" == "+-"
-expect "{float_of(4, -2).sqrt(Size.largest())}" == "+.-"
-expect "{Float.from_int(9).sqrt(Size.largest())}" == "+0"
-expect Float.from_int(1).decimal(Size.largest()) == "1"
-expect float_of(1, 40).decimal(each(20, Size.largest())) == "12157665459056928801"
-expect float_of(1, max_place).divide(Float.from_int(1), Size.largest()) == float_of(1, max_place)
-
-test "an answer that doesn't fit is rounded" {
-  expect "{quotient_of(1, 2, 5)} {Float.parse_decimal("0.5", 5)}" == "0.+++++ 0.+++++"
-  expect "{quotient_of(10, 2, 2)} {Float.from_int(25).sqrt(2)}" == "+-0 +-0"
-  expect float_of(1, -1).decimal(5) == "0.33333"
-  expect float_of(1, 40).decimal(19) == "12157665459056928800"
-}
-
-test "an answer is the same with the search for an exact one as without it" {
-  expect "{quotient_of(1001, 7, each(6, 1000, 1001, 1100))}" == "+--+0-"
-  expect "{quotient_of(1001, 7, 5)}" == "+--+00"
-
-  long = Float.from_int(3).sqrt(2000)
-  expect "{Float.from_int(3).sqrt(5)}" == "+-.-+-"
-  expect long.mantissa.trit_count() == 2000 and "{long.round(5)}" == "+-.-+-"
 }
 
 // Precisions that hold an answer of that length: just enough, more, and more than any memory holds.
@@ -396,6 +342,51 @@ test "an answer that's nearly exact is rounded at a generous precision" (x: Samp
 expect Float.parse_decimal("1e-300000000000000000", 2 * cheap_precision).round(9)
   == Float.parse_decimal("1e-300000000000000000", 9)
 
+// The ends of the range.
+
+expect float_of(1, max_place).compare(float_of(1, -max_place)) == 1
+expect float_of(1, max_place).to_integer(Size.largest()) is none
+expect float_of(1, -max_place).to_integer(9) == Integer.zero()
+expect float_of(1, max_place + 1) fails ExponentOutOfRange {}
+expect float_of(1, -max_place - 1) fails ExponentOutOfRange {}
+expect float_of(2, max_place) fails ExponentOutOfRange {}
+expect float_of(2, Int.max_value()) fails ExponentOutOfRange {}
+expect Float(Integer.zero(), Int.min_value()) == Float.zero()
+
+test "it's the leading trit that has to be in range, however long the mantissa is" {
+  mantissa = patterned(each(1, 2, 64, 200), each(Pattern.ones, Pattern.power_of_three), each(0, 1))
+  (edge, outward) = each((max_place, 1), (-max_place, -1))
+  exponent = edge - (mantissa.trit_count() - 1)
+  expect Float(mantissa, exponent).leading_place() == edge
+  expect Float(mantissa, exponent + outward) fails ExponentOutOfRange {}
+}
+
+test "the ends of the exponent's range" {
+  (huge, tiny) = (float_of(1, max_place), float_of(1, -max_place))
+  expect huge.add(tiny, 27) == huge and tiny.subtract(huge, 27) == huge.negate()
+  expect Float.zero().add(tiny, 27) == tiny and tiny.add(Float.zero(), 27) == tiny
+  expect huge.multiply(tiny, 27) == Float.from_int(1)
+  expect huge.multiply(float_of(1, -1), 1).sqrt(9) == float_of(1, max_place / 2)
+  expect huge.add(huge, 27) fails ExponentOutOfRange {}
+  expect tiny.multiply(tiny, 27) fails ExponentOutOfRange {}
+  expect huge.divide(tiny, 27) fails ExponentOutOfRange {}
+}
+
+expect float_of(1, max_place).divide(Float.from_int(1), Size.largest()) == float_of(1, max_place)
+expect "{float_of(1, max_place).divide(float_of(2, -1), 5)}" == "+.++++*3^{max_place}"
+
+test "a quotient is refused just when its leading trit is out of range" {
+  (huge, tiny) = (float_of(1, max_place), float_of(1, -max_place))
+  (two, four) = (Float.from_int(2), Float.from_int(4))
+
+  // In units of the edge, these are 3/2, 2, 4/5 and 1/2. Ties go toward zero.
+  expect huge.divide(Float(two.mantissa, -1), 9).leading_place() == max_place
+  expect Float(four.mantissa, max_place - 1)
+    .divide(Float(two.mantissa, -1), 9) fails ExponentOutOfRange {}
+  expect Float(four.mantissa, -max_place).divide(Float.from_int(5), 9).leading_place() == -max_place
+  expect tiny.divide(two, 9) fails ExponentOutOfRange {}
+}
+
 test "a quotient that's out of range is refused at a huge precision" {
   (huge, tiny, precision) =
     (float_of(1, max_place), float_of(1, -max_place), each(1, 10_000_000, Size.largest()))
@@ -406,7 +397,33 @@ test "a quotient that's out of range is refused at a huge precision" {
   expect huge.divide(float_of(1, -1), precision) fails ExponentOutOfRange {}
 }
 
-expect "{float_of(1, max_place).divide(float_of(2, -1), 5)}" == "+.++++*3^{max_place}"
+expect float_of(4, -max_place - 1).ternary() == "+.+*3^{-max_place}"
+expect Float.parse_ternary("+*3^{-max_place}").ternary(:letters) == "1*3^{-max_place}"
+expect Float.parse_ternary("0.0*3^99999999999999999999") == Float.zero()
+expect Float.parse_ternary("+*3^99999999999999999999") fails ExponentOutOfRange {}
+expect Float.parse_ternary("+.+*3^{Int.min_value()}") fails ExponentOutOfRange {}
+
+// These two come from 80-digit logarithms.
+expect float_of(1, max_place).decimal(20) == "1.8287712695372974944e966780099714523780"
+expect float_of(1, -max_place).decimal(20) == "5.4681523964066472976e-966780099714523781"
+
+expect Float.parse_decimal("-0e99999999999999999999", 9) == Float.zero()
+expect Float.parse_decimal("1e{max_place}", 9) fails ExponentOutOfRange {}
+expect Float.parse_decimal("1e{Int.min_value()}", 9) fails ExponentOutOfRange {}
+
+test "an exponent beyond an Int keeps its direction, and is out of a float's range" {
+  (exponent, farthest) = each(
+    ("99999999999999999999", Int.max_value()),
+    ("+9223372036854775810", Int.max_value()),
+    ("-99999999999999999999", Int.min_value()),
+    ("{Int.min_value()}", Int.min_value()),
+  )
+
+  expect read_decimal("-1.1e{exponent}") == (Integer.from_int(-11), farthest)
+  expect Float.parse_decimal("-1.1e{exponent}", 9) fails ExponentOutOfRange {}
+  expect Float.parse_ternary("1.1*3^{exponent}") fails ExponentOutOfRange {}
+  expect Float.parse_ternary("0.0*3^{exponent}") == Float.zero()
+}
 
 // Checks a call whose answer has its leading trit at that place.
 fn expect_place(
