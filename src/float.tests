@@ -253,28 +253,19 @@ test "an answer is the same with the search for an exact one as without it" {
   expect long.mantissa.trit_count() == 2000 and "{long.round(5)}" == "+-.-+-"
 }
 
-test "precision costs nothing if there are no more trits to find" (x: FloatSample, more: Size) {
-  // This is enough for the square of any sample.
-  enough = 640
-  precision = each(max(enough, more), max(enough, Size.largest() - more))
-  (value, zero) = (x.float(), Float.zero())
-  expect value.round(precision) == value
-  expect value.add(zero, precision) == value and zero.add(value, precision) == value
-  expect value.subtract(value, precision) == zero
-  expect value.multiply(value, precision) == value.multiply(value, enough)
-  expect zero.decimal(precision) == "0" and Float.parse_decimal("0.0", precision) == zero
-  expect zero.sqrt(precision) == zero
-  expect value.divide(zero, precision) fails DivisionByZero {}
-  if value.is_zero() { return }
-
-  expect zero.divide(value, precision) == zero
-  expect value.abs().negate().sqrt(precision) fails NegativeRoot {}
-}
-
 // Precisions that hold an answer of that length: just enough, more, and more than any memory holds.
 fn precisions_from(length: Size, near: u16, far: Size) -> List<Precision> {
   least = max(1, length)
-  [least, least + 1, least + near / 8, 1 << 40, max(1 << 40, far), Size.largest()]
+  [
+    least,
+    least + 1,
+    least + near / 8,
+    max(least, far),
+    1 << 40,
+    max(1 << 40, far),
+    max(least, Size.largest() - far),
+    Size.largest(),
+  ]
 }
 
 fn expect_exact(
@@ -294,15 +285,34 @@ test "arithmetic gives an exact answer at every precision that holds it" (
   near: u16,
   far: Size,
 ) {
-  (a, b) = (x.float(), y.float())
-  (sum, product, square) = (a.add(b, 640), a.multiply(b, 640), a.multiply(a, 640))
+  // This is enough for any sum or product of two samples.
+  enough = 640
+  (a, b, zero) = (x.float(), y.float(), Float.zero())
+  (sum, product, square) = (a.add(b, enough), a.multiply(b, enough), a.multiply(a, enough))
   expect_exact(a, near, far, precision => a.round(precision))
+  expect_exact(a, near, far, precision => a.add(zero, precision))
+  expect_exact(a, near, far, precision => zero.add(a, precision))
+  expect_exact(zero, near, far, precision => a.subtract(a, precision))
   expect_exact(sum, near, far, precision => a.add(b, precision))
   expect_exact(a, near, far, precision => sum.subtract(b, precision))
   expect_exact(product, near, far, precision => a.multiply(b, precision))
+  expect_exact(square, near, far, precision => a.multiply(a, precision))
   expect_exact(a.abs(), near, far, precision => square.sqrt(precision))
   if not b.is_zero() {
     expect_exact(a, near, far, precision => product.divide(b, precision))
+    expect_exact(zero, near, far, precision => zero.divide(b, precision))
+  }
+}
+
+test "zero and refusals are the same at every precision" (x: FloatSample, near: u16, far: Size) {
+  (value, zero) = (x.float(), Float.zero())
+  for precision in precisions_from(1, near, far) {
+    expect zero.decimal(precision) == "0" and Float.parse_decimal("0.0", precision) == zero
+    expect zero.sqrt(precision) == zero
+    expect value.divide(zero, precision) fails DivisionByZero {}
+    if not value.is_zero() {
+      expect value.abs().negate().sqrt(precision) fails NegativeRoot {}
+    }
   }
 }
 
