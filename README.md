@@ -73,11 +73,17 @@ A width can be up to 2^56. A join, product or trace that would be wider panics. 
 
 `WordTrace.of_sum` and `WordTrace.of_difference` take a carry in too. Their row of carries has the carry out first and the carry in last. Only sums and differences have traces.
 
-```
-carry +..-
-left   +0+
-right  +0-
-sum    -0-
+```stet
+import hobby/ternary { Word, WordTrace }
+
+fn main() {
+  (a, b) = (Word.parse_ternary("+0+"), Word.parse_ternary("+0-"))
+  Console.print("{WordTrace.of_sum(a, b, carry: -1)}")
+  // carry +..-
+  // left   +0+
+  // right  +0-
+  // sum    -0-
+}
 ```
 
 ## FloatFormat
@@ -221,4 +227,4 @@ Only tested:
 - That a huge count or exponent costs no extra time or memory, beyond what's said above of a format's `parse_decimal`.
 - That a huge precision or width costs nothing for an exact answer, a float that's out of range, a decimal that overflows a format or becomes zero in it, or a word's division.
 
-The tests compare the package with binary big integers and exact fractions, and test/long_numbers.stet checks the main operations, with ties and the edges of roots, at two million trits. A format is also compared with a slow model, on every pair of short words, on short decimals, and on drawn long words and decimals. test/short_answers.stet reads decimals at huge precisions and widths. test/readme.sh runs the small machine above.
+The tests compare the package with binary big integers and exact fractions, and test/long_numbers.stet checks the main operations, with ties and the edges of roots, at two million trits. A format is also compared with a slow model, on every pair of short words, on short decimals, and on drawn long words and decimals. test/short_answers.stet reads decimals at huge precisions and widths. test/readme.sh runs the examples above.
