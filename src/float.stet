@@ -7,7 +7,7 @@ part float_text, proofs/float, proofs/rounding
 import ./block { Trit }
 import ./integer { DivisionByZero, Integer, NegativeRoot }
 import ./meaning {
-  fits_in, is_nearest, is_shortened, length_of, magnitude, power_of_three, sign_of,
+  are_equal, fits_in, is_nearest, is_shortened, length_of, magnitude, power_of_three, sign_of,
 }
 import ./notation {
   Notation, ParseError, decimal_digits, read_float, read_sign, trit_symbols_of, write_float,
@@ -40,6 +40,8 @@ pub Float is Equal
 
 // The place of the leading trit of n × 3^exponent.
 internal spec fn place_of(n: Int, exponent: Int) -> Int { exponent + length_of(n) - 1 }
+
+internal spec fn leading_place_of(x: Float) -> Int { place_of(x.mantissa.value(), x.exponent) }
 
 spec fn is_in_range(n: Int, exponent: Int) -> Bool { n == 0 or fits_in(place_of(n, exponent), 39) }
 

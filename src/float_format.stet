@@ -2,10 +2,10 @@
 
 part proofs/answers, proofs/decimals, proofs/packing
 
-import ./float { ExponentOutOfRange, Float, place_of, quotient_reaches, read_decimal }
+import ./float { ExponentOutOfRange, Float, leading_place_of, quotient_reaches, read_decimal }
 import ./integer { DivisionByZero, Integer, NegativeRoot }
 import ./meaning {
-  fits_in, is_nearest, is_shortened, length_of, magnitude, power_of_three, sign_of,
+  are_equal, fits_in, is_nearest, is_shortened, length_of, magnitude, power_of_three, sign_of,
 }
 import ./notation { ParseError }
 import ./scaling
@@ -244,7 +244,7 @@ fn FloatFormat.pack_sum(self, x: Float, y: Float) -> Packed fails ExponentOverfl
     or sum.exponent == min(x.exponent, y.exponent)
 
   proof sum_loses_its_lowest_trit(sum, x, y, @mantissa_width)
-  proof rounded_float_is_a_quotient(sum, n, low, @mantissa_width + 1)
+  proof float.rounded_float_is_a_quotient(sum, n, low, @mantissa_width + 1)
   proof rounded_answer_is_packed(self, sum, is_exact, n, 1, low, @mantissa_width + 1)
   @pack(sum).exact_only_if(is_exact)
 }
@@ -357,8 +357,8 @@ fn FloatFormat.pack_decimal(self, whole: Integer, tens: Int) -> Packed fails Exp
   // The leading trit alone settles any other number that overflows or becomes zero.
   if float.needs_range_check(whole, tens, @mantissa_width, lowest, @max_exponent) {
     leading = Float.from_decimal(whole, tens, 1) catch _ { panic(always_in_range) }
-    proof answer_keeps_place(leading, a, b, 0, 1, @max_exponent + 1)
-    proof answer_keeps_place(leading, a, b, 0, 1, lowest)
+    proof float.answer_keeps_place(leading, a, b, 0, 1, @max_exponent + 1)
+    proof float.answer_keeps_place(leading, a, b, 0, 1, lowest)
     if leading.leading_place() > @max_exponent { fail ExponentOverflow {} }
     if leading.leading_place() < lowest { return @pack(Float.zero()).exact_only_if(false) }
   }

@@ -34,6 +34,11 @@ internal spec fn length_of(n: Int) -> Int {
   if n == 0 { 0 } else { 1 + length_of((magnitude(n) + 1) / 3) }
 }
 
+// Says whether a × 3^i and b × 3^j are equal, for any i and j.
+internal spec fn are_equal(a: Int, i: Int, b: Int, j: Int) -> Bool {
+  a * power_of_three(i - j) == b * power_of_three(j - i)
+}
+
 // Says whether `kept` is what's left of n without its lowest trits. That's so if it differs from n
 // by less than half of its own last place.
 internal spec fn is_shortened(kept: Int, n: Int, dropped: Int) -> Bool {

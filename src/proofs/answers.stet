@@ -18,18 +18,6 @@ proof fn equal_floats_have_equal_values(x: Float, n: Int, exponent: Int, y: Floa
   }
 }
 
-proof fn rounded_float_is_a_quotient(x: Float, n: Int, exponent: Int, precision: Int) {
-  require precision >= 1, x.is_rounded(n, exponent, precision)
-  claim x.is_quotient(n, 1, exponent, precision)
-  claim are_equal(x.mantissa.value(), x.exponent, n, exponent) == (x.in_units(exponent) == n)
-
-  if length_of(n) > precision {
-    float.quotient_rounds_once(x, n, n, 0, 1, exponent, precision)
-  } else {
-    exact_float_is_a_quotient(x, n, exponent, precision)
-  }
-}
-
 // Rounding loses nothing if it only drops zeros.
 proof fn short_float_is_kept(x: Float, n: Int, zeros: Int, exponent: Int, precision: Int) {
   spec whole = n * power_of_three(zeros)

@@ -47,8 +47,6 @@ proof fn zeros_only_lengthen(x: Float, place: Int, trits: Int) {
   meaning.length_decides_fit(x.in_units(place), trits)
 }
 
-spec fn leading_place_of(x: Float) -> Int { place_of(x.mantissa.value(), x.exponent) }
-
 spec fn FloatFormat.is_above_the_range(self, x: Float) -> Bool {
   x.mantissa.value() != 0 and leading_place_of(x) > @max_exponent
 }
@@ -114,11 +112,6 @@ proof fn packing_drops_trits(format: FloatFormat, packed: Packed, x: Float, plac
     meaning.powers_multiply(last - x.exponent, x.exponent - place)
     prove mantissa * power_of_three(last - x.exponent) != x.mantissa.value()
   }
-}
-
-// Says whether a × 3^i and b × 3^j are equal, for any i and j.
-spec fn are_equal(a: Int, i: Int, b: Int, j: Int) -> Bool {
-  a * power_of_three(i - j) == b * power_of_three(j - i)
 }
 
 // Moving a power of three between a number and its exponent changes nothing.
@@ -187,40 +180,8 @@ proof fn quotient_drops_trits(
   exact_quotient_is_found(quotient, n, divisor, kept * power_of_three(last - place))
 }
 
-// Rounding never moves an answer's leading trit, so it can't cause an overflow or hide one.
-proof fn answer_keeps_place(x: Float, a: Int, b: Int, exponent: Int, precision: Int, place: Int) {
-  require b != 0, x.is_quotient(a, b, exponent, precision)
-  claim quotient_reaches(a, b, exponent, place)
-    == (x.mantissa.value() != 0 and leading_place_of(x) >= place)
-
-  if a != 0 {
-    last = x.last_place(precision)
-    (up, down) = (max(0, exponent - last), max(0, last - exponent))
-    float.units_keep_sign(x, last)
-    float.quotient_keeps_place(
-      x.in_units(last),
-      a,
-      up,
-      b * power_of_three(down),
-      exponent + down,
-      place,
-    )
-    float.divisor_zeros_move_out(a, b, down, exponent, place)
-  }
-}
-
-proof fn exact_float_is_a_quotient(x: Float, n: Int, exponent: Int, precision: Int) {
-  require x.is_exactly(n, exponent), length_of(n) <= precision
-  claim x.is_quotient(n, 1, exponent, precision)
-  claim are_equal(x.mantissa.value(), x.exponent, n, exponent)
-
-  float.units_keep_sign(x, exponent)
-  if n != 0 {
-    float.units_get_smaller(x, exponent, precision - length_of(n))
-  }
-}
-
-// Both of those at once, for whichever word packing gives.
+// Packing a float that was rounded to enough trits overflows just when the exact answer would, and
+// otherwise gives the word that's nearest to that answer.
 proof fn rounded_answer_is_packed(
   format: FloatFormat,
   x: Float,
@@ -244,7 +205,7 @@ proof fn rounded_answer_is_packed(
     }
   }
 
-  answer_keeps_place(x, a, b, exponent, precision, format.max_exponent + 1)
+  float.answer_keeps_place(x, a, b, exponent, precision, format.max_exponent + 1)
 }
 
 proof fn exact_answer_is_packed(format: FloatFormat, x: Float, n: Int, exponent: Int) {
@@ -256,6 +217,6 @@ proof fn exact_answer_is_packed(format: FloatFormat, x: Float, n: Int, exponent:
   }
 
   precision = max(length_of(n), format.mantissa_width)
-  exact_float_is_a_quotient(x, n, exponent, precision)
+  float.exact_float_is_a_quotient(x, n, exponent, precision)
   rounded_answer_is_packed(format, x, true, n, 1, exponent, precision)
 }

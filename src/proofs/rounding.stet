@@ -113,7 +113,7 @@ proof fn shifted_quotient_has_length(quotient: Int, a: Int, shift: Int, b: Int) 
 }
 
 // A nearest quotient that isn't zero has its leading trit where the exact one does.
-internal proof fn quotient_keeps_place(
+proof fn quotient_keeps_place(
   quotient: Int,
   a: Int,
   shift: Int,
@@ -150,7 +150,7 @@ proof fn scaled_quotient_keeps_range(quotient: Int, a: Int, threes: Int, b: Int)
   divisor_zeros_move_out(a, b, down, 0, max_place + 1)
 }
 
-internal proof fn divisor_zeros_move_out(a: Int, b: Int, zeros: Int, exponent: Int, place: Int) {
+proof fn divisor_zeros_move_out(a: Int, b: Int, zeros: Int, exponent: Int, place: Int) {
   require zeros >= 0
   claim quotient_reaches(a, b * power_of_three(zeros), exponent + zeros, place)
     == quotient_reaches(a, b, exponent, place)
@@ -209,7 +209,7 @@ internal proof fn shortened_quotient_is_nearest(
   mul_monotonic(2 * magnitude(rest) + 1, unit, magnitude(b))
 }
 
-internal proof fn quotient_rounds_once(
+proof fn quotient_rounds_once(
   x: Float,
   quotient: Int,
   a: Int,
@@ -229,6 +229,49 @@ internal proof fn quotient_rounds_once(
     rounding_keeps_leading_place(x, quotient, exponent - shift, precision)
     shortened_quotient_is_nearest(kept, quotient, a * power_of_three(shift), b, dropped)
     meaning.common_power_cancels(kept, a, shift, b, dropped)
+  }
+}
+
+// Rounding never moves an answer's leading trit, so it can't move it into a range or out of one.
+internal proof fn answer_keeps_place(
+  x: Float,
+  a: Int,
+  b: Int,
+  exponent: Int,
+  precision: Int,
+  place: Int,
+) {
+  require b != 0, x.is_quotient(a, b, exponent, precision)
+  claim quotient_reaches(a, b, exponent, place)
+    == (x.mantissa.value() != 0 and leading_place_of(x) >= place)
+
+  if a != 0 {
+    last = x.last_place(precision)
+    (up, down) = (max(0, exponent - last), max(0, last - exponent))
+    units_keep_sign(x, last)
+    quotient_keeps_place(x.in_units(last), a, up, b * power_of_three(down), exponent + down, place)
+    divisor_zeros_move_out(a, b, down, exponent, place)
+  }
+}
+
+internal proof fn exact_float_is_a_quotient(x: Float, n: Int, exponent: Int, precision: Int) {
+  require x.is_exactly(n, exponent), length_of(n) <= precision
+  claim x.is_quotient(n, 1, exponent, precision)
+  claim are_equal(x.mantissa.value(), x.exponent, n, exponent)
+
+  units_keep_sign(x, exponent)
+  if n != 0 { units_get_smaller(x, exponent, precision - length_of(n)) }
+}
+
+internal proof fn rounded_float_is_a_quotient(x: Float, n: Int, exponent: Int, precision: Int) {
+  require precision >= 1, x.is_rounded(n, exponent, precision)
+  claim x.is_quotient(n, 1, exponent, precision)
+  claim are_equal(x.mantissa.value(), x.exponent, n, exponent) == (x.in_units(exponent) == n)
+
+  if length_of(n) > precision {
+    quotient_rounds_once(x, n, n, 0, 1, exponent, precision)
+  } else {
+    exact_float_is_a_quotient(x, n, exponent, precision)
   }
 }
 
