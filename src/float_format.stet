@@ -321,7 +321,7 @@ pub fn FloatFormat.sqrt(self, word: Word) -> Packed fails WidthMismatch | Negati
   x = @unpack(word)
   root = x.sqrt(@mantissa_width)
   (packed, is_exact) = (@pack_in_range(root), is_product(x, root, root))
-  proof root_rounds_once(self, packed, root, is_exact, x.mantissa.value(), x.exponent)
+  proof packed_root_is_the_answer(self, packed, root, is_exact, x.mantissa.value(), x.exponent)
   packed.exact_only_if(is_exact)
 }
 

@@ -153,7 +153,7 @@ expect Integer.from_int(8).divide(Integer.from_int(3)).remainder.to_int() == -1
 
 test "Newton's method is within one of the quotient" (x: Sample, y: Sample) {
   (a, b) = (x.integer().shift_left(y.size), y.integer())
-  if x.size == 0 or y.size < guard_trits { return }
+  if x.size == 0 or y.size < quotient_guard_trits { return }
 
   error = a.subtract(estimate_by_reciprocal(a, b, x.size).multiply(b))
   expect error.abs().compare(b.abs()) < 0

@@ -3,7 +3,7 @@
 part of integer
 
 // An estimate keeps this many trits more than it needs, so that what it drops costs it under 1/100.
-const guard_trits = 8
+const quotient_guard_trits = 8
 
 pub data Division { quotient: Integer, remainder: Integer }
 
@@ -78,7 +78,7 @@ fn estimate_quotient(dividend: Integer, divisor: Integer) -> Integer {
   if size < -1 { return Integer.zero() }
 
   // The low trits of a divisor that's longer than the quotient hardly affect it.
-  excess = divisor.trit_count() - size - guard_trits
+  excess = divisor.trit_count() - size - quotient_guard_trits
   if excess > 0 {
     // allow(may-not-terminate): each call shortens the divisor or about halves the quotient.
     estimate_quotient(dividend.shift_right(excess), divisor.shift_right(excess))
@@ -103,10 +103,10 @@ fn estimate_by_limbs(dividend: Integer, divisor: Integer) -> Integer {
 // gives its high half, and then gives its low half from what's left over.
 fn estimate_by_reciprocal(dividend: Integer, divisor: Integer, size: Size) -> Integer {
   half = size / 2
-  scale = divisor.trit_count() + half + guard_trits
+  scale = divisor.trit_count() + half + quotient_guard_trits
   reciprocal = estimate_quotient(Integer.from_int(1).shift_left(scale), divisor)
 
-  ignored = divisor.trit_count() - guard_trits
+  ignored = divisor.trit_count() - quotient_guard_trits
   high = dividend.shift_right(ignored + half).multiply(reciprocal).shift_right(scale - ignored)
   rest = dividend.subtract(high.multiply(divisor).shift_left(half))
   low = rest.shift_right(ignored).multiply(reciprocal).shift_right(scale - ignored)

@@ -12,7 +12,7 @@ const log3_of_10: i128 = 9_665_647_826_016_537_572
 const log10_of_3: i128 = 2_200_333_419_485_199_624
 
 // Squaring doubles an error, so the largest power loses about 42 trits.
-const guard_trits = 56
+const power_guard_trits = 56
 
 // Returns tens × log₃ 10, to within 2. The argument has to be within 2^61 of zero.
 internal fn trits_for(tens: Int) -> Int { Int((tens * log3_of_10).floor_div(1 << 62)) }
@@ -31,7 +31,7 @@ spec fn is_scaled(answer: Int, n: Int, threes: Int, tens: Int) -> Bool {
 internal fn nearest(n: Integer, threes: Int, tens: Int) -> Integer {
   claim is_scaled(result.value(), n.value(), threes, tens)
 
-  var precision = max(0, n.trit_count() + threes + trits_for(tens)) + guard_trits
+  var precision = max(0, n.trit_count() + threes + trits_for(tens)) + power_guard_trits
 
   // This ends at the latest when the power is exact. A tie needs that, but then the power is short.
   loop {
@@ -68,7 +68,7 @@ spec fn Bounds.enclose(self, n: Int) -> Bool {
 }
 
 fn power_of_ten(tens: Int, precision: Size) -> Bounds {
-  proved require precision >= guard_trits
+  proved require precision >= power_guard_trits
   claim result.enclose(Int(10).power(tens))
 
   (one, ten) = (Integer.from_int(1), Integer.from_int(10))

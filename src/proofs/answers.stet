@@ -150,7 +150,7 @@ proof fn shortened_root_is_the_answer(
   square_zeros_move_out(kept, place, dropped, n, exponent)
 }
 
-proof fn root_rounds_once(
+proof fn packed_root_is_the_answer(
   format: FloatFormat,
   packed: Packed,
   x: Float,

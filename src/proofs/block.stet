@@ -3,7 +3,7 @@
 part of block
 
 // The adder follows the schoolbook rule in every column.
-internal proof fn column_adds_up(a: Block, b: Block, carry: Carry, column: Column) {
+internal proof fn adder_is_right_in_column(a: Block, b: Block, carry: Carry, column: Column) {
   spec added = add_blocks(a, b, carry)
   spec sent = if column == 63 { added.carry_out.trit() } else { added.carries.trit(column + 1) }
 
@@ -33,7 +33,7 @@ proof fn low_columns_add_up(a: Block, b: Block, carry: Carry, count: Int) {
   claim a.value_below(count) + b.value_below(count) + carry.trit()
     == added.sum.value_below(count) + added.carry_into(count) * power_of_three(count)
 
-  column_adds_up(a, b, carry, max(0, count - 1))
+  adder_is_right_in_column(a, b, carry, max(0, count - 1))
   if count > 0 { low_columns_add_up(a, b, carry, count - 1) }
 }
 

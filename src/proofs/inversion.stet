@@ -42,7 +42,7 @@ proof fn points_pair_up(field: Field, e: Int, pairs: Int) {
   }
 }
 
-proof fn powers_cancel(field: Field, e: Int, size: Int) {
+proof fn power_sums_cancel(field: Field, e: Int, size: Int) {
   require field.has_roots(), is_size(size), 0 <= e < 2 * size
   decreases size
   claim field.residue(field.power_sum(e, size))
@@ -51,7 +51,7 @@ proof fn powers_cancel(field: Field, e: Int, size: Int) {
   if size > 1 {
     size_halves(size)
     points_pair_up(field, e, size / 2)
-    powers_cancel(field, e / 2, size / 2)
+    power_sums_cancel(field, e / 2, size / 2)
     multiples_agree(
       field,
       field.power_sum(e / 2, size / 2),
@@ -105,7 +105,7 @@ proof fn one_term_is_left(field: Field, polynomial: [Int], terms: Int, e: Int) {
   if terms > 0 {
     term = terms - 1
     one_term_is_left(field, polynomial, term, e)
-    powers_cancel(field, term + e, size)
+    power_sums_cancel(field, term + e, size)
     powers = if term == left { size } else { 0 }
     multiples_agree(field, field.power_sum(term + e, size), powers, polynomial[term])
     sums_agree(

@@ -29,7 +29,7 @@ proof fn shorter_bounds_enclose(long: Bounds, short: Bounds, n: Int, excess: Int
   spec (low, high) = (short.low.value(), short.high.value())
 
   require long.enclose(n), long.are_close(error), 0 <= error < 1 << 64
-  require excess > 0, length_of(long.high.value()) - excess >= guard_trits
+  require excess > 0, length_of(long.high.value()) - excess >= power_guard_trits
   require is_shortened(low + 1, long.low.value(), excess),
     is_shortened(high - 1, long.high.value(), excess)
   require short.exponent == long.exponent + excess
@@ -39,7 +39,7 @@ proof fn shorter_bounds_enclose(long: Bounds, short: Bounds, n: Int, excess: Int
   (unit, step) = (power_of_three(long.exponent), power_of_three(excess))
   prove long.high.value() > 0
   meaning.dropping_shortens(high - 1, long.high.value(), excess)
-  meaning.length_decides_fit(high - 1, guard_trits - 1)
+  meaning.length_decides_fit(high - 1, power_guard_trits - 1)
 
   prove low * step <= long.low.value() and long.high.value() <= high * step
   mul_monotonic(long.high.value(), high * step, error)

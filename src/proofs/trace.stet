@@ -37,12 +37,14 @@ proof fn next_block_is_traced(
   spec (all_carries, all_sum) = (carries + [added.carries], sum + [added.sum])
   claim is_trace_so_far(a, b, carry_in, all_carries, all_sum, added.carry_out)
 
-  block.column_adds_up(x, y, carry, 0)
+  block.adder_is_right_in_column(x, y, carry, 0)
   prove every place in 0..block_size * all_sum.size {
     trit_at(a.blocks, place) + trit_at(b.blocks, place) + trit_at(all_carries, place)
       == trit_at(all_sum, place) + 3 * carry_into(all_carries, added.carry_out, place + 1)
   } by {
-    if place >= block_size * sum.size { block.column_adds_up(x, y, carry, place % block_size) }
+    if place >= block_size * sum.size {
+      block.adder_is_right_in_column(x, y, carry, place % block_size)
+    }
   }
 }
 
