@@ -2,7 +2,7 @@
 // rest. That rounds to nearest, since the dropped trits are worth less than half of the last one
 // kept.
 
-part float_text, proofs/float, proofs/rounding
+part float_decimal, float_text, proofs/float, proofs/rounding
 
 import ./block { Trit }
 import ./integer { DivisionByZero, Integer, NegativeRoot }
@@ -10,7 +10,8 @@ import ./meaning {
   are_equal, fits_in, is_nearest, is_shortened, length_of, magnitude, power_of_three, sign_of,
 }
 import ./notation {
-  Notation, ParseError, decimal_digits, read_float, read_sign, trit_symbols_of, write_float,
+  Notation, ParseError, Written, decimal_digits, read_float, read_sign, trit_symbols_of,
+  write_float,
 }
 import ./scaling
 

@@ -329,7 +329,8 @@ test "a whole number is read and written in full at every precision that holds i
   n = Integer.parse_decimal(digits + "0".repeat(tens))
   padded = Integer.parse_decimal(digits + "0".repeat(padding))
   value = Float.from_integer(n)
-  expect_exact(value, near, far, kept => Float.from_decimal(padded, Int(tens) - padding, kept))
+  number = DecimalNumber { digits: padded, exponent: Int(tens) - padding }
+  expect_exact(value, near, far, kept => Float.from_decimal(number, kept))
 
   for count in precisions_from(n.abs().decimal().trim_chars("0").size, near, far) {
     expect fraction_of_decimal(value.decimal(count)).compare(fraction_of(value)) == 0
@@ -346,7 +347,11 @@ test "an answer that's nearly exact is rounded at a generous precision" (x: Samp
 
   digits = a.multiply(Integer.from_int(1000)).add(step)
   exact = fraction_of(Float.from_integer(digits)).scaled(10, -3)
-  expect_rounded(Float.from_decimal(digits, -3, precision), exact, precision)
+  expect_rounded(
+    Float.from_decimal(DecimalNumber { digits, exponent: -3 }, precision),
+    exact,
+    precision,
+  )
 }
 
 expect Float.parse_decimal("1e-300000000000000000", 2 * cheap_precision).round(9)
@@ -429,7 +434,8 @@ test "an exponent beyond an Int keeps its direction, and is out of a float's ran
     ("{Int.min_value()}", Int.min_value()),
   )
 
-  expect read_decimal("-1.1e{exponent}") == (Integer.from_int(-11), farthest)
+  expect DecimalNumber.parse("-1.1e{exponent}")
+    == DecimalNumber { digits: Integer.from_int(-11), exponent: farthest }
   expect Float.parse_decimal("-1.1e{exponent}", 9) fails ExponentOutOfRange {}
   expect Float.parse_ternary("1.1*3^{exponent}") fails ExponentOutOfRange {}
   expect Float.parse_ternary("0.0*3^{exponent}") == Float.zero()
@@ -475,12 +481,12 @@ test "a decimal is refused at every precision, or at none" (x: Sample, beyond: u
 
   // The last digits are too few to move the head past the end.
   tail = x.integer().abs().decimal()
-  whole = Integer.parse_decimal(each("", "-") + "{head}0{tail}")
+  digits = Integer.parse_decimal(each("", "-") + "{head}0{tail}")
   exponent = tens - tail.size - 1
   if (head > end) != is_top {
+    number = DecimalNumber { digits, exponent }
     for kept in [1, 27, 2 * cheap_precision] {
-      expect Float.from_decimal(whole, exponent, kept).round(1)
-        == Float.from_decimal(whole, exponent, 1)
+      expect Float.from_decimal(number, kept).round(1) == Float.from_decimal(number, 1)
     }
 
     return
@@ -489,7 +495,10 @@ test "a decimal is refused at every precision, or at none" (x: Sample, beyond: u
   for outward in [0, 1, Int(beyond) * 200_000_000] {
     farther = if is_top { exponent + outward } else { exponent - outward }
     for kept in precisions_from(1, 9999, far) {
-      expect Float.from_decimal(whole, farther, kept) fails ExponentOutOfRange {}
+      expect Float.from_decimal(
+        DecimalNumber { digits, exponent: farther },
+        kept,
+      ) fails ExponentOutOfRange {}
     }
   }
 }

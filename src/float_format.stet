@@ -2,7 +2,7 @@
 
 part proofs/answers, proofs/decimals, proofs/packing
 
-import ./float { ExponentOutOfRange, Float, leading_place_of, quotient_reaches, read_decimal }
+import ./float { DecimalNumber, ExponentOutOfRange, Float, leading_place_of, quotient_reaches }
 import ./integer { DivisionByZero, Integer, NegativeRoot }
 import ./meaning {
   are_equal, fits_in, is_nearest, is_shortened, length_of, magnitude, power_of_three, sign_of,
@@ -327,48 +327,60 @@ pub fn FloatFormat.sqrt(self, word: Word) -> Packed fails WidthMismatch | Negati
 
 // Reads the texts that `Float.parse_decimal` does, and packs the number that they spell.
 pub fn FloatFormat.parse_decimal(self, text: Str) -> Packed fails ParseError | ExponentOverflow {
-  claim if read_decimal(text) returns (digits, exponent) {
-    (a, b) = (digits.value() * Int(10).power(exponent), Int(10).power(-exponent))
+  claim if DecimalNumber.parse(text) returns number {
+    (a, b) = (number.numerator(), number.denominator())
     fails == @is_too_large(a, b, 0) and if succeeds { @is_answer(result, a, b, 0) }
   }
 
-  (whole, tens) = read_decimal(text)
-  @pack_decimal(whole, tens)
+  @pack_decimal(DecimalNumber.parse(text))
 }
 
-// Packs whole × 10^tens.
-fn FloatFormat.pack_decimal(self, whole: Integer, tens: Int) -> Packed fails ExponentOverflow {
-  spec a = whole.value() * Int(10).power(tens)
-  spec b = Int(10).power(-tens)
+fn FloatFormat.pack_decimal(self, number: DecimalNumber) -> Packed fails ExponentOverflow {
+  spec a = number.numerator()
+  spec b = number.denominator()
 
   claim fails == @is_too_large(a, b, 0)
   claim if succeeds { @is_answer(result, a, b, 0) }
 
-  if whole.is_zero() { return @pack(Float.zero()) }
+  if number.digits.is_zero() { return @pack(Float.zero()) }
 
   // Ten is more than 3^2, so the exponent moves the leading trit at least this far. That settles
   // every number that's beyond a float's range, without working out any trits.
-  places = 2 * i128(tens)
-  proof far_decimal_is_out_of_range(self, whole.value(), tens)
+  places = 2 * i128(number.exponent)
+  proof far_decimal_is_out_of_range(self, number.digits.value(), number.exponent)
   if places > @max_exponent { fail ExponentOverflow {} }
   lowest = @last_place(-@max_exponent)
-  if whole.trit_count() + places <= lowest { return @pack(Float.zero()).exact_only_if(false) }
+  if number.digits.trit_count() + places <= lowest {
+    return @pack(Float.zero()).exact_only_if(false)
+  }
 
   // The leading trit alone settles any other number that overflows or becomes zero.
-  if float.needs_range_check(whole, tens, @mantissa_width, lowest, @max_exponent) {
-    leading = Float.from_decimal(whole, tens, 1) catch _ { panic(always_in_range) }
+  if float.needs_range_check(number, @mantissa_width, lowest, @max_exponent) {
+    leading = Float.from_decimal(number, 1) catch _ { panic(always_in_range) }
     proof float.answer_keeps_place(leading, a, b, 0, 1, @max_exponent + 1)
     proof float.answer_keeps_place(leading, a, b, 0, 1, lowest)
     if leading.leading_place() > @max_exponent { fail ExponentOverflow {} }
     if leading.leading_place() < lowest { return @pack(Float.zero()).exact_only_if(false) }
   }
 
-  x = Float.from_decimal(whole, tens, @mantissa_width) catch _ { panic(always_in_range) }
-  digits = Float.from_integer(whole)
-  is_exact = if tens >= 0 { is_scaled_up(x, digits, tens) } else { is_scaled_up(digits, x, -tens) }
-  proof decimal_zeros_move_out(x, digits, whole.value(), tens)
+  x = Float.from_decimal(number, @mantissa_width) catch _ { panic(always_in_range) }
+  is_exact = equals_decimal(x, number)
   proof rounded_answer_is_packed(self, x, is_exact, a, b, 0, @mantissa_width)
   @pack(x).exact_only_if(is_exact)
+}
+
+fn equals_decimal(x: Float, number: DecimalNumber) -> Bool {
+  proved require x.mantissa.value() != 0, number.digits.value() != 0
+  claim result
+    == are_equal(x.mantissa.value() * number.denominator(), x.exponent, number.numerator(), 0)
+
+  digits = Float.from_integer(number.digits)
+  proof decimal_zeros_move_out(x, digits, number)
+  if number.exponent >= 0 {
+    is_scaled_up(x, digits, number.exponent)
+  } else {
+    is_scaled_up(digits, x, -number.exponent)
+  }
 }
 
 // Says whether z is x × 10^tens, for an x that isn't zero. Three doesn't divide ten, so the power
@@ -399,34 +411,33 @@ pub proof fn whole_number_reads_as_it_packs(format: FloatFormat, n: Integer, tex
   equal_fractions_pack_alike(format, n.value(), 1, n.value(), 1)
 }
 
-// Says whether m × 10^i and n × 10^j are equal, for any i and j.
-spec fn are_equal_decimals(m: Int, i: Int, n: Int, j: Int) -> Bool {
-  m * Int(10).power(i) * Int(10).power(-j) == n * Int(10).power(j) * Int(10).power(-i)
+spec fn are_equal_decimals(a: DecimalNumber, b: DecimalNumber) -> Bool {
+  a.numerator() * b.denominator() == b.numerator() * a.denominator()
 }
 
 // Two texts whose digits and exponents make the same number give the same result, or both fail.
 pub proof fn spelling_makes_no_difference(format: FloatFormat, text: Str, other: Str) {
-  claim if read_decimal(text) returns (m, i)
-      and read_decimal(other) returns (n, j)
+  claim if DecimalNumber.parse(text) returns a
+      and DecimalNumber.parse(other) returns b
       and format.parse_decimal(text) returns packed
       and format.parse_decimal(other) returns again {
-    if are_equal_decimals(m.value(), i, n.value(), j) { again == packed }
+    if are_equal_decimals(a, b) { again == packed }
   }
 
-  claim if read_decimal(text) returns (m, i)
-      and read_decimal(other) returns (n, j)
+  claim if DecimalNumber.parse(text) returns a
+      and DecimalNumber.parse(other) returns b
       and format.parse_decimal(text) succeeds
       and format.parse_decimal(other) fails {
-    not are_equal_decimals(m.value(), i, n.value(), j)
+    not are_equal_decimals(a, b)
   }
 
-  if read_decimal(text) returns (m, i) and read_decimal(other) returns (n, j) {
+  if DecimalNumber.parse(text) returns a and DecimalNumber.parse(other) returns b {
     equal_fractions_pack_alike(
       format,
-      m.value() * Int(10).power(i),
-      Int(10).power(-i),
-      n.value() * Int(10).power(j),
-      Int(10).power(-j),
+      a.numerator(),
+      a.denominator(),
+      b.numerator(),
+      b.denominator(),
     )
   }
 }

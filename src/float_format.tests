@@ -453,9 +453,10 @@ test "decimals at both ends of every exponent's range" {
 // No memory would hold this mantissa. So the test passes no text, which a thorough run would damage
 // into a number that's in range.
 test "a decimal that's far out of range costs nothing, however long the mantissa is" {
-  (format, one) = (FloatFormat(38, 1 << 50), Integer.from_int(1))
-  expect format.pack_decimal(one, 400_000_000_000_000_000) fails ExponentOverflow {}
-  tiny = format.pack_decimal(one, -400_000_000_000_000_000)
+  format = FloatFormat(38, 1 << 50)
+  huge = DecimalNumber { digits: Integer.from_int(1), exponent: 400_000_000_000_000_000 }
+  expect format.pack_decimal(huge) fails ExponentOverflow {}
+  tiny = format.pack_decimal(DecimalNumber { ..huge, exponent: -huge.exponent })
   expect tiny.word.value.is_zero() and tiny.word.width == format.width() and not tiny.is_exact
 }
 
@@ -494,6 +495,6 @@ test "a decimal overflows or becomes zero at once, however wide the mantissa" (
 }
 
 fn read_at(format: FloatFormat, x: Sample, place: Int) -> Packed {
-  (whole, tens) = read_decimal(leading_at(x.integer(), place).decimal(x.size / 2 + 3))
-  format.pack_decimal(whole, tens)
+  text = leading_at(x.integer(), place).decimal(x.size / 2 + 3)
+  format.pack_decimal(DecimalNumber.parse(text))
 }

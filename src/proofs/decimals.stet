@@ -44,23 +44,21 @@ proof fn power_of_ten_lengthens(z: Float, x: Float, tens: Int) {
   prove product % 3 != 0
 }
 
-proof fn decimal_zeros_move_out(x: Float, digits: Float, whole: Int, tens: Int) {
-  spec (up, down) = (Int(10).power(tens), Int(10).power(-tens))
+proof fn decimal_zeros_move_out(x: Float, digits: Float, number: DecimalNumber) {
+  require number.digits.value() != 0, digits.is_exactly(number.digits.value(), 0)
 
-  require whole != 0, digits.is_exactly(whole, 0)
-
-  claim are_equal(x.mantissa.value() * down, x.exponent, whole * up, 0)
-    == if tens >= 0 {
-      is_times_power_of_ten(x, digits, tens)
+  claim are_equal(x.mantissa.value() * number.denominator(), x.exponent, number.numerator(), 0)
+    == if number.exponent >= 0 {
+      is_times_power_of_ten(x, digits, number.exponent)
     } else {
-      is_times_power_of_ten(digits, x, -tens)
+      is_times_power_of_ten(digits, x, -number.exponent)
     }
 
   zeros_move_out(
-    digits.mantissa.value() * up,
+    digits.mantissa.value() * Int(10).power(number.exponent),
     0,
     digits.exponent,
-    x.mantissa.value() * down,
+    x.mantissa.value() * number.denominator(),
     x.exponent,
   )
 }
