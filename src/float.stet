@@ -2,7 +2,7 @@
 // rest. That rounds to nearest, since the dropped trits are worth less than half of the last one
 // kept.
 
-part float_decimal, float_text, proofs/float, proofs/rounding
+part float_decimal, float_shortcuts, float_text, proofs/float, proofs/rounding
 
 import ./block { Trit }
 import ./integer { DivisionByZero, Integer, NegativeRoot }
@@ -21,15 +21,6 @@ pub const max_place = 2_026_277_576_509_488_133
 
 // How many digits an operation keeps, counting from the leading one.
 pub type Precision = Size where it >= 1
-
-// Up to this many trits, working an answer out in full is too quick to be worth a shortcut.
-const cheap_precision = 1000
-
-// Says whether to look for an exact answer first, among numbers of this length. If so, the search
-// adds little when it finds none. If not, the full answer is at most a few times that long.
-fn is_generous(precision: Precision, length: Int) -> Bool {
-  (precision - cheap_precision) / 4 > length
-}
 
 // The value is mantissa × 3^exponent. The mantissa never ends in 0, and zero's exponent is 0, so
 // `==` compares values.
@@ -338,7 +329,9 @@ pub fn Float.divide(self, divisor: Float, precision: Precision) -> Float
     fail ExponentOutOfRange {}
   }
 
-  rounded_quotient(@mantissa, divisor.mantissa, @exponent - divisor.exponent, precision)
+  exponent = @exponent - divisor.exponent
+  quotient_if_whole(@mantissa, divisor.mantissa, exponent, precision)
+    else rounded_quotient(@mantissa, divisor.mantissa, exponent, precision)
 }
 
 // Returns dividend / divisor × 3^exponent, rounded.
@@ -355,23 +348,9 @@ inline fn rounded_quotient(
   claim fails == not is_quotient_in_range(a, b, exponent)
   claim if succeeds { result.is_quotient(a, b, exponent, precision) }
 
-  // Neither a mantissa nor a power of ten is a multiple of three. So the quotient has endless trits
-  // unless it's a whole number.
-  size = dividend.trit_count()
-  if is_generous(precision, size) and size >= divisor.trit_count() {
-    division = dividend.divide_by_nonzero(divisor)
-    if division.remainder.is_zero() {
-      spec exact = division.quotient.value()
-      proof quotient_keeps_range(exact, a, 0, b, exponent)
-      rounded = Float.rounded(division.quotient, exponent, precision)
-      proof exact_quotient_rounds_once(rounded, exact, a, b, exponent, precision)
-      return rounded
-    }
-  }
-
   // This gives the integer quotient at least `precision` trits. Rounding it again does no harm,
   // since in balanced ternary two roundings give the same as one.
-  shift = max(0, precision + divisor.trit_count() - size)
+  shift = max(0, precision + divisor.trit_count() - dividend.trit_count())
   quotient = dividend.shift_left(shift).divide_by_nonzero(divisor).quotient
   proof shifted_quotient_has_length(quotient.value(), a, shift, b)
   proof quotient_keeps_range(quotient.value(), a, shift, b, exponent)
@@ -405,22 +384,17 @@ pub fn Float.sqrt(self, precision: Precision) -> Float fails NegativeRoot {
   if @sign() < 0 { fail NegativeRoot {} }
   if @is_zero() { return self }
 
-  // The mantissa isn't a multiple of three, so any other root has endless trits.
-  if is_generous(precision, @mantissa.trit_count()) and @exponent % 2 == 0 {
-    nearest = @mantissa.sqrt_nearest()
-    if nearest.remainder.is_zero() {
-      spec whole = nearest.root.value()
-      proof root_is_in_range(self, @exponent / 2, whole)
-      exact = normalized(nearest.root, @exponent / 2)
-      proof exact_root_is_nearest(exact, whole, self, precision)
-      return exact
-    }
-  }
+  @root_if_exact(precision) else @rounded_root(precision)
+}
+
+inline fn Float.rounded_root(self, precision: Precision) -> Float {
+  proved require @mantissa.value() > 0
+  claim result.is_root_of(@mantissa.value(), @exponent, precision)
 
   // This gives the integer root at least `precision` trits, and leaves an even exponent.
   wanted = @exponent - max(0, 2 * precision - @mantissa.trit_count())
   exponent = wanted.floor_div(2)
-  root = @mantissa_at(2 * exponent).sqrt_nearest().root
+  root = integer.nearest_root(@mantissa_at(2 * exponent)).root
   proof root_is_in_range(self, exponent, root.value())
   exact = normalized(root, exponent)
   rounded = exact.round(precision)

@@ -55,7 +55,7 @@ internal fn Float.from_decimal(number: DecimalNumber, precision: Precision) -> F
   // Rounding never moves the leading trit, so this fails just when the full answer would.
   if needs_range_check(number, precision, -max_place, max_place) { _ = rounded_decimal(number, 1) }
 
-  rounded_decimal(number, precision)
+  decimal_if_short(number, precision) else rounded_decimal(number, precision)
 }
 
 // Says whether to find the leading trit of the number before the others, in case its place is
@@ -77,32 +77,12 @@ fn rounded_decimal(number: DecimalNumber, precision: Precision) -> Float fails E
   claim fails == not number.is_in_range()
   claim if succeeds { number.rounds_to(result, precision) }
 
-  spec (a, b) = (number.numerator(), number.denominator())
-
-  // With the power of ten written out in full, an exact answer is found as a quotient's is.
-  growth = scaling.trits_for(number.exponent)
-  if is_generous(precision, number.digits.trit_count() + growth.abs()) {
-    if number.exponent >= 0 {
-      proof quotient_keeps_range(a, a, 0, 1, 0)
-      rounded = Float.rounded(scaling.nearest(number.digits, 0, number.exponent), 0, precision)
-      proof exact_quotient_rounds_once(rounded, a, a, 1, 0, precision)
-      return rounded
-    }
-
-    return rounded_quotient(
-      number.digits,
-      scaling.nearest(Integer.from_int(1), 0, -number.exponent),
-      0,
-      precision,
-    )
-  }
-
   // The extra trits cover the error in `trits_for`.
-  threes = precision + 3 - number.digits.trit_count() - growth
+  threes = precision + 3 - number.digits.trit_count() - scaling.trits_for(number.exponent)
   scaled = scaling.nearest(number.digits, threes, number.exponent)
   if scaled.trit_count() < precision { panic("the extra trits cover the estimate's error") }
 
-  spec quotient = scaled.value()
+  spec (quotient, a, b) = (scaled.value(), number.numerator(), number.denominator())
   proof scaled_quotient_keeps_range(quotient, a, threes, b)
   rounded = Float.rounded(scaled, -threes, precision)
   proof scaled_quotient_rounds_once(rounded, quotient, a, threes, b, precision)

@@ -40,7 +40,8 @@ pub fn Integer.sqrt_floor(self) -> SquareRoot fails NegativeRoot {
   if nearest.remainder.sign() < 0 { nearest.step(-1) } else { nearest }
 }
 
-fn nearest_root(n: Integer) -> SquareRoot {
+// The caller has checked that n isn't negative.
+internal fn nearest_root(n: Integer) -> SquareRoot {
   claim result.is_nearest_to(n.value())
 
   if n.is_zero() { return SquareRoot { root: n, remainder: n } }
