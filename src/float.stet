@@ -322,14 +322,15 @@ pub fn Float.divide(self, divisor: Float, precision: Precision) -> Float
   if divisor.is_zero() { fail DivisionByZero {} }
   if @is_zero() { return self }
 
-  proof lengths_bound_quotient(a, b, @exponent - divisor.exponent, max_place + 1)
-  proof lengths_bound_quotient(a, b, @exponent - divisor.exponent, -max_place)
+  exponent = @exponent - divisor.exponent
+  proof lengths_bound_quotient(a, b, exponent, max_place + 1)
+  proof lengths_bound_quotient(a, b, exponent, -max_place)
   if precision > cheap_precision
-      and (@reaches_over(divisor, max_place + 1) or not @reaches_over(divisor, -max_place)) {
+      and (@quotient_reaches_place(divisor, max_place + 1)
+        or not @quotient_reaches_place(divisor, -max_place)) {
     fail ExponentOutOfRange {}
   }
 
-  exponent = @exponent - divisor.exponent
   quotient_if_whole(@mantissa, divisor.mantissa, exponent, precision)
     else rounded_quotient(@mantissa, divisor.mantissa, exponent, precision)
 }
@@ -360,7 +361,7 @@ inline fn rounded_quotient(
 }
 
 // Says whether the leading trit of self / divisor is at that place or above, without dividing.
-fn Float.reaches_over(self, divisor: Float, place: Int) -> Bool {
+fn Float.quotient_reaches_place(self, divisor: Float, place: Int) -> Bool {
   spec a = @mantissa.value()
   spec b = divisor.mantissa.value()
 

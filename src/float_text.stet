@@ -26,7 +26,9 @@ pub fn Float.decimal(self, digits: Precision) -> Text {
   unsigned = @mantissa.abs()
   var place = @least_decimal_place()
 
-  // A whole number has only zeros after its point. Any other float has endless digits there.
+  // A whole number has only zeros after its point, so it needs just the digits from its leading one
+  // down to place 0. That's place + 1 of them, or place + 2 if `place` is one too low. Any other
+  // float has endless digits after its point.
   kept = if @exponent >= 0 { min(digits, place + 2) } else { digits }
   loop {
     rounded = scaling.nearest(unsigned, @exponent, kept - 1 - place).decimal()
@@ -40,8 +42,13 @@ pub fn Float.decimal(self, digits: Precision) -> Text {
 
 // Returns the place of the leading decimal digit, or sometimes the one below it.
 fn Float.least_decimal_place(self) -> Int {
-  below = scaling.digits_for(@leading_place()) - 6
+  // `digits_for` can be 2 out. Starting this far below it leaves a head of 4 to 9 digits, which
+  // fits in an Int, and is long enough that it seldom rounds to a power of ten.
+  spare_digits = 6
+  below = scaling.digits_for(@leading_place()) - spare_digits
   head = scaling.nearest(@mantissa, @exponent, -below).to_int() else panic("it has under 10 digits")
+
+  // A head that's a power of ten may have been rounded up to it, so it counts as one digit shorter.
   below + u64(head.abs() - 1).ilog10()
 }
 
