@@ -344,26 +344,13 @@ fn FloatFormat.pack_decimal(self, number: DecimalNumber) -> Packed fails Exponen
 
   if number.digits.is_zero() { return @pack(Float.zero()) }
 
-  // Ten is more than 3^2, so the exponent moves the leading trit at least this far. That settles
-  // every number that's beyond a float's range, without working out any trits.
-  places = 2 * i128(number.exponent)
-  proof far_decimal_is_out_of_range(self, number.digits.value(), number.exponent)
-  if places > @max_exponent { fail ExponentOverflow {} }
-  lowest = @last_place(-@max_exponent)
-  if number.digits.trit_count() + places <= lowest {
-    return @pack(Float.zero()).exact_only_if(false)
+  match number.side_outside(@last_place(-@max_exponent), @max_exponent, @mantissa_width) {
+    some(:above) => fail ExponentOverflow {}
+    some(:below) => return @pack(Float.zero()).exact_only_if(false)
+    none => {}
   }
 
-  // The leading trit alone settles any other number that overflows or becomes zero.
-  if float.needs_range_check(number, @mantissa_width, lowest, @max_exponent) {
-    leading = Float.from_decimal(number, 1) catch _ { panic(always_in_range) }
-    proof float.answer_keeps_place(leading, a, b, 0, 1, @max_exponent + 1)
-    proof float.answer_keeps_place(leading, a, b, 0, 1, lowest)
-    if leading.leading_place() > @max_exponent { fail ExponentOverflow {} }
-    if leading.leading_place() < lowest { return @pack(Float.zero()).exact_only_if(false) }
-  }
-
-  x = Float.from_decimal(number, @mantissa_width) catch _ { panic(always_in_range) }
+  x = number.round(@mantissa_width) catch _ { panic(always_in_range) }
   is_exact = equals_decimal(x, number)
   proof rounded_answer_is_packed(self, x, is_exact, a, b, 0, @mantissa_width)
   @pack(x).exact_only_if(is_exact)

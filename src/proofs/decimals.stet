@@ -1,5 +1,5 @@
-// Why a decimal's exponent alone can show that it's out of range, or isn't exact, and why equal
-// numbers give the same result.
+// Why a decimal's exponent alone can show that it isn't exact, and why equal numbers give the same
+// result.
 
 part of float_format
 
@@ -8,26 +8,6 @@ proof fn power_of_ten_has_no_zeros(x: Float, tens: Int) {
   claim x.mantissa.value() == Int(10).power(tens) and x.exponent == 0
 
   meaning.powers_of_ten_are_known(tens)
-}
-
-proof fn far_decimal_is_out_of_range(format: FloatFormat, whole: Int, tens: Int) {
-  spec (a, b) = (whole * Int(10).power(tens), Int(10).power(-tens))
-  spec lowest = -format.max_exponent - format.mantissa_width + 1
-
-  require whole != 0
-
-  claim if 2 * tens > format.max_exponent { format.is_too_large(a, b, 0) }
-  claim if length_of(whole) + 2 * tens <= lowest {
-    2 * magnitude(a) * power_of_three(-lowest) < b and not format.is_too_large(a, b, 0)
-  }
-
-  meaning.powers_of_ten_are_known(magnitude(tens))
-  if 2 * tens > format.max_exponent {
-    meaning.powers_grow(format.max_exponent + 1, 2 * tens)
-  } else if length_of(whole) + 2 * tens <= lowest {
-    meaning.powers_multiply(length_of(whole), -lowest)
-    meaning.powers_grow(length_of(whole) - lowest, -2 * tens)
-  }
 }
 
 spec fn is_times_power_of_ten(z: Float, x: Float, tens: Int) -> Bool {

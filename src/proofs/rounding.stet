@@ -139,15 +139,14 @@ proof fn quotient_keeps_range(quotient: Int, a: Int, shift: Int, b: Int, exponen
   quotient_keeps_place(quotient, a, shift, b, exponent, max_place + 1)
 }
 
-proof fn scaled_quotient_keeps_range(quotient: Int, a: Int, threes: Int, b: Int) {
-  require a != 0, quotient != 0
-  require is_nearest(quotient, a * power_of_three(threes), b * power_of_three(-threes))
-  claim is_quotient_in_range(a, b, 0) == is_in_range(quotient, -threes)
+proof fn scaled_quotient_keeps_place(quotient: Int, a: Int, threes: Int, b: Int, place: Int) {
+  require quotient != 0,
+    is_nearest(quotient, a * power_of_three(threes), b * power_of_three(-threes))
+  claim quotient_reaches(a, b, 0, place) == (place_of(quotient, -threes) >= place)
 
   (up, down) = (max(0, threes), max(0, -threes))
-  quotient_keeps_range(quotient, a, up, b * power_of_three(down), down)
-  divisor_zeros_move_out(a, b, down, 0, -max_place)
-  divisor_zeros_move_out(a, b, down, 0, max_place + 1)
+  quotient_keeps_place(quotient, a, up, b * power_of_three(down), down, place)
+  divisor_zeros_move_out(a, b, down, 0, place)
 }
 
 proof fn divisor_zeros_move_out(a: Int, b: Int, zeros: Int, exponent: Int, place: Int) {
@@ -179,17 +178,22 @@ proof fn lengths_bound_quotient(a: Int, b: Int, exponent: Int, place: Int) {
   }
 }
 
-// No digits bring such a power of ten back into range.
-proof fn far_power_is_out_of_range(whole: Int, tens: Int) {
-  require whole != 0, length_of(whole) <= Size.largest(), magnitude(tens) > max_place
-  claim not is_quotient_in_range(whole * Int(10).power(tens), Int(10).power(-tens), 0)
+// Each power of ten moves the leading trit by more than two places.
+proof fn far_decimal_is_outside(number: DecimalNumber, low: Int, high: Int) {
+  spec length = length_of(number.digits.value())
+  spec moved = 2 * number.exponent
 
-  meaning.powers_of_ten_are_known(magnitude(tens))
-  if tens > 0 {
-    meaning.powers_grow(max_place + 1, 2 * tens)
-  } else {
-    meaning.powers_multiply(length_of(whole), max_place)
-    meaning.powers_grow(length_of(whole) + max_place, -2 * tens)
+  require number.digits.value() != 0, low <= 0 <= high
+
+  claim if moved > high { number.reaches(high + 1) }
+  claim if length + moved <= low { not number.reaches(low) and not number.reaches(high + 1) }
+
+  meaning.powers_of_ten_are_known(magnitude(number.exponent))
+  if moved > high {
+    meaning.powers_grow(high + 1, moved)
+  } else if length + moved <= low {
+    meaning.powers_multiply(length, -low)
+    meaning.powers_grow(length - low, -moved)
   }
 }
 
