@@ -85,12 +85,18 @@ pub fn FloatFormat.unpack(self, word: Word) -> Float fails WidthMismatch {
 // place is too low for the exponent, the mantissa begins with zeros, and may have nothing else.
 pub fn FloatFormat.pack(self, x: Float) -> Packed fails ExponentOverflow {
   claim fails == @is_too_large(x.mantissa.value(), 1, x.exponent)
-  claim fails == @is_above_the_range(x)
-  claim if succeeds {
-    @is_answer(result, x.mantissa.value(), 1, x.exponent) and @is_packing(result, x)
-  }
+  claim if succeeds { @is_answer(result, x.mantissa.value(), 1, x.exponent) }
 
   proof exact_answer_is_packed(self, x, x.mantissa.value(), x.exponent)
+  @pack_trits(x)
+}
+
+// Does the work of `pack`. Its claims say which trits are kept, which the proofs need when the
+// float is an answer that was already rounded once.
+fn FloatFormat.pack_trits(self, x: Float) -> Packed fails ExponentOverflow {
+  claim fails == @is_above_the_range(x)
+  claim if succeeds { @is_packing(result, x) }
+
   if not x.is_zero() and x.leading_place() > @max_exponent { fail ExponentOverflow {} }
   @pack_in_range(x)
 }

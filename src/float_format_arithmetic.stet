@@ -48,7 +48,7 @@ fn FloatFormat.pack_sum(self, x: Float, y: Float) -> Packed fails ExponentOverfl
   proof sum_loses_its_lowest_trit(sum, x, y, @mantissa_width)
   proof float.rounded_float_is_a_quotient(sum, n, low, @mantissa_width + 1)
   proof rounded_answer_is_packed(self, sum, is_exact, n, 1, low, @mantissa_width + 1)
-  @pack(sum).exact_only_if(is_exact)
+  @pack_trits(sum).exact_only_if(is_exact)
 }
 
 pub fn FloatFormat.multiply(self, a: Word, b: Word) -> Packed
@@ -67,7 +67,7 @@ pub fn FloatFormat.multiply(self, a: Word, b: Word) -> Packed
     x.mantissa.value() * y.mantissa.value(),
     x.exponent + y.exponent,
   )
-  @pack(product)
+  @pack_trits(product)
 }
 
 fn exact_product(x: Float, y: Float) -> Float {
@@ -109,7 +109,7 @@ pub fn FloatFormat.divide(self, a: Word, b: Word) -> Packed
     x.exponent - y.exponent,
     @mantissa_width,
   )
-  @pack(quotient).exact_only_if(is_exact)
+  @pack_trits(quotient).exact_only_if(is_exact)
 }
 
 // A root is nearer to 1 than its square is, so it can't overflow.

@@ -19,18 +19,18 @@ fn FloatFormat.pack_decimal(self, number: DecimalNumber) -> Packed fails Exponen
   claim fails == @is_too_large(a, b, 0)
   claim if succeeds { @is_answer(result, a, b, 0) }
 
-  if number.digits.is_zero() { return @pack(Float.zero()) }
+  if number.digits.is_zero() { return @pack_trits(Float.zero()) }
 
   match number.side_outside(@last_place(-@max_exponent), @max_exponent, @mantissa_width) {
     some(:above) => fail ExponentOverflow {}
-    some(:below) => return @pack(Float.zero()).exact_only_if(false)
+    some(:below) => return @pack_trits(Float.zero()).exact_only_if(false)
     none => {}
   }
 
   x = number.round(@mantissa_width) catch _ { panic(always_in_range) }
   is_exact = equals_decimal(x, number)
   proof rounded_answer_is_packed(self, x, is_exact, a, b, 0, @mantissa_width)
-  @pack(x).exact_only_if(is_exact)
+  @pack_trits(x).exact_only_if(is_exact)
 }
 
 fn equals_decimal(x: Float, number: DecimalNumber) -> Bool {

@@ -26,14 +26,19 @@ pub proof fn packed_word_comes_back(format: FloatFormat, word: Word) {
 pub proof fn whole_number_reads_as_it_packs(format: FloatFormat, n: Integer, text: Str) {
   require parsed_int(text) == n.value()
   claim if Float.from_integer(n) returns x and format.parse_decimal(text) returns read {
-    not format.is_above_the_range(x) and if format.pack(x) returns packed { read == packed }
+    not format.is_too_large(x.mantissa.value(), 1, x.exponent)
+      and if format.pack(x) returns packed { read == packed }
   }
 
   claim if Float.from_integer(n) returns x and format.parse_decimal(text) fails {
-    format.is_above_the_range(x)
+    format.is_too_large(x.mantissa.value(), 1, x.exponent)
   }
 
-  if Float.from_integer(n) returns x { exact_answer_is_packed(format, x, n.value(), 0) }
+  if Float.from_integer(n) returns x {
+    exact_answer_is_packed(format, x, n.value(), 0)
+    exact_answer_is_packed(format, x, x.mantissa.value(), x.exponent)
+  }
+
   equal_fractions_pack_alike(format, n.value(), 1, n.value(), 1)
 }
 

@@ -58,6 +58,8 @@ spec fn is_nearest_root(root: Int, n: Int, divisor: Int) -> Bool {
   root >= 0 and below * below * divisor < 4 * n < above * above * divisor
 }
 
+// Says whether the leading trit of a / b × 3^exponent is at a higher place than the exponent field
+// holds.
 pub spec fn FloatFormat.is_too_large(self, a: Int, b: Int, exponent: Int) -> Bool {
   quotient_reaches(a, b, exponent, @max_exponent + 1)
 }
