@@ -85,7 +85,7 @@ fn rounded_decimal(number: DecimalNumber, precision: Precision) -> Float fails E
 // out, and the digits' length only gives their size to within a trit.
 const max_place_error = 3
 
-fn DecimalNumber.estimated_place(self) -> Int {
+inline fn DecimalNumber.estimated_place(self) -> Int {
   @digits.trit_count() + scaling.trits_for(@exponent)
 }
 
@@ -113,7 +113,12 @@ internal type Side = below | above
 // outside them needn't be worked out in full. Returns none if it's inside. It may also do so for
 // one that's just outside, at a precision that's cheap enough for the caller to find that out by
 // rounding.
-internal fn DecimalNumber.side_outside(self, low: Int, high: Int, precision: Precision) -> Side? {
+internal inline fn DecimalNumber.side_outside(
+  self,
+  low: Int,
+  high: Int,
+  precision: Precision,
+) -> Side? {
   proved require @digits.value() != 0, low <= 0 <= high
   claim if result is some(:above) { @reaches(high + 1) }
   claim if result is some(:below) { not @reaches(low) and not @reaches(high + 1) }

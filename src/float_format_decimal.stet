@@ -12,9 +12,10 @@ pub fn FloatFormat.parse_decimal(self, text: Str) -> Packed fails ParseError | E
   @pack_decimal(DecimalNumber.parse(text))
 }
 
-fn FloatFormat.pack_decimal(self, number: DecimalNumber) -> Packed fails ExponentOverflow {
-  spec a = number.numerator()
-  spec b = number.denominator()
+inline fn FloatFormat.pack_decimal(self, take number: DecimalNumber) -> Packed
+    fails ExponentOverflow {
+  spec a = (old number).numerator()
+  spec b = (old number).denominator()
 
   claim fails == @is_too_large(a, b, 0)
   claim if succeeds { @is_answer(result, a, b, 0) }
@@ -33,13 +34,15 @@ fn FloatFormat.pack_decimal(self, number: DecimalNumber) -> Packed fails Exponen
   @pack_trits(x).exact_only_if(is_exact)
 }
 
-fn equals_decimal(x: Float, number: DecimalNumber) -> Bool {
-  proved require x.mantissa.value() != 0, number.digits.value() != 0
-  claim result
-    == are_equal(x.mantissa.value() * number.denominator(), x.exponent, number.numerator(), 0)
+inline fn equals_decimal(x: Float, take number: DecimalNumber) -> Bool {
+  spec a = (old number).numerator()
+  spec b = (old number).denominator()
 
-  digits = Float.from_integer(number.digits)
-  proof decimal_zeros_move_out(x, digits, number)
+  proved require x.mantissa.value() != 0, number.digits.value() != 0
+  claim result == are_equal(x.mantissa.value() * b, x.exponent, a, 0)
+
+  digits = Float.from_integer(take number.digits)
+  proof decimal_zeros_move_out(x, digits, old number)
   if number.exponent >= 0 {
     is_scaled_up(x, digits, number.exponent)
   } else {
