@@ -1,5 +1,6 @@
 // Balanced ternary arithmetic, whose digits (trits) are -1, 0 and 1. It has integers of any length
-// and floats of any precision, which read and write both decimal and ternary text.
+// and floats of any precision, which read and write both decimal and ternary text. For a machine's
+// registers, it has words of a fixed width, and float formats that pack into them.
 
 pub module
 
